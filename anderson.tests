@@ -1,0 +1,95 @@
+fn expect_proposal(solver: Solver, expected: [F64]) {
+  expect solver.proposal() is some(point) and point == expected
+}
+
+test "the start is evaluated first, and a damped step follows" {
+  var solver = Solver.new([0.0, 8.0], Options { damping: 0.25 })
+  expect_proposal(solver, [0.0, 8.0])
+  solver.submit([4.0, 0.0])
+  expect_proposal(solver, [1.0, 6.0])
+  expect solver.record.rounds == [Round { step: :start, verdict: :accepted(8.0) }]
+  expect solver.solution() fails Unsettled { reason: :unfinished, .. }
+}
+
+test "the solution is the point that was evaluated, and not its output" {
+  var solver = Solver.new([1.0], Options { tolerance: 0.25 })
+  solver.submit([1.25])
+  expect solver.proposal() is none
+  solution = solver.solution()
+  expect solution.point == [1.0] and solution.output == [1.25] and solution.mismatch == 0.25
+}
+
+test "an empty vector settles once it has been evaluated" {
+  var solver = Solver.new([])
+  expect solver.solution() fails Unsettled { reason: :unfinished, .. }
+  solver.submit([])
+  expect solver.solution().point.is_empty()
+}
+
+test "a damped step that fails is halved, until one is accepted" {
+  var solver = Solver.new([0.0])
+  solver.submit([8.0])
+  solver.reject()
+  expect_proposal(solver, [2.0])
+  solver.submit([each(F64.nan(), F64.infinity(), -F64.infinity())])
+  expect_proposal(solver, [1.0])
+  solver.submit([21.0])
+  expect solver.record.rounds[1..] == [
+    Round { step: :damped(0.5), verdict: :rejected },
+    Round { step: :damped(0.25), verdict: :not_finite },
+    Round { step: :damped(0.125), verdict: :accepted(20.0) },
+  ]
+}
+
+test "rounding doesn't carry a damped step past the output" {
+  var solver = Solver.new([1.0], Options { damping: 1.0 })
+  solver.submit([1e-30])
+  expect_proposal(solver, [1e-30])
+}
+
+test "a rejected start ends the run" {
+  var solver = Solver.new([1.0])
+  solver.reject()
+  expect solver.proposal() is none
+  expect solver.solution() fails Unsettled { reason: :bad_start, best: none, .. }
+}
+
+test "a run whose every step is rejected stalls" {
+  var solver = Solver.new([1.0])
+  solver.submit([2.0])
+  while solver.proposal() is not none { solver.reject() }
+  expect solver.solution() fails Unsettled { reason: :stalled, .. }
+  expect solver.record.rounds.size == 53
+}
+
+test "a run that's out of rounds reports its best point" {
+  var solver = Solver.new([0.0], Options { max_rounds: 2 })
+  solver.submit([2.0])
+  solver.submit([9.0])
+  expect solver.proposal() is none
+  _ = solver.solution() catch failure {
+    expect failure.best == Evaluation { point: [0.0], output: [2.0], mismatch: 2.0 }
+    expect "{failure}"
+      == "not settled after 2 rounds: it reached max_rounds (the least mismatch was 2)"
+    return
+  }
+
+  panic("it settled")
+}
+
+test "the last round that's allowed can settle" {
+  var solver = Solver.new([3.0], Options { max_rounds: 1, tolerance: 0.0 })
+  solver.submit([3.0])
+  expect solver.solution().point == [3.0]
+}
+
+test "a misuse is refused, and changes nothing" {
+  expect Solver.new([0.0, F64.nan()]) fails :start_not_finite(1)
+
+  var solver = Solver.new([1.0, 2.0])
+  expect solver.submit([1.0]) fails :wrong_size(2, 1)
+  solver.submit([1.0, 2.0])
+  expect solver.submit([5.0, 5.0]) fails :finished
+  expect solver.reject() fails :finished
+  expect solver.solution().record.rounds.size == 1
+}

@@ -1,0 +1,38 @@
+// A point that the caller evaluated, and the arithmetic on one such point.
+
+pub data Evaluation {
+  point: List<F64>,
+
+  // What the model gave for the point.
+  output: List<F64>,
+
+  // The largest change that the model made to an entry.
+  mismatch: F64,
+} where point.size == output.size
+
+// Returns none if any entry's change isn't a finite number.
+pub fn mismatch_of(point: [F64], output: [F64]) -> F64? {
+  require output.size == point.size
+
+  var largest = 0.0
+  for i in 0..point.size {
+    change = (output[i] - point[i]).abs()
+    if not change.is_finite() { return none }
+    if change > largest { largest = change }
+  }
+
+  largest
+}
+
+// Returns the point that's a fraction of the way from this one to its output.
+pub fn Evaluation.damped_step(self, fraction: F64) -> List<F64> {
+  List.filled_by(@point.size, i => part_way(@point[i], @output[i], fraction))
+}
+
+fn part_way(from: F64, to: F64, fraction: F64) -> F64 {
+  moved = from + fraction * (to - from)
+
+  // Rounding can carry a whole step past its end, which may be the edge of what the model accepts.
+  is_past = if from <= to { moved > to } else { moved < to }
+  if is_past { to } else { moved }
+}
