@@ -66,6 +66,21 @@ Misuse is Shown {
   }
 }
 
+// Calls `model` until it leaves a point unchanged, to within the tolerance. The model returns none
+// to reject a point. If it fails, then so does this call.
+pub fn solve<E>(
+  start: [F64],
+  model: fn([F64]) -> List<F64>? fails E,
+  options: Options = Options {},
+) -> Solution fails Unsettled | Misuse | E {
+  var solver = Solver.new(start, options)
+  while solver.proposal() is some(point) {
+    if model(point) is some(output) { solver.submit(output) } else { solver.reject() }
+  }
+
+  solver.solution()
+}
+
 type Status = running | settled | gave_up(Reason)
 
 // A run that the caller drives: ask for `proposal`, answer with `submit` or `reject`, and when

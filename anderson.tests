@@ -93,3 +93,24 @@ test "a misuse is refused, and changes nothing" {
   expect solver.reject() fails :finished
   expect solver.solution().record.rounds.size == 1
 }
+
+test "solve finds the number that is its own cosine" {
+  solution = solve([1.0], x => [x[0].cos()], Options { tolerance: 1e-13 })
+  expect solution.point[0].is_near(0.7390851332151607, 1e-12)
+}
+
+test "solve takes none as a rejection" {
+  solution = solve([0.0], x => if x[0] > 1.5 { none } else { [4.0 - 3.0 * x[0]] })
+  expect solution.point == [1.0]
+  expect solution.record.rounds[1].verdict == :rejected
+}
+
+test "solve gives up on a model with no fixed point" {
+  expect solve([0.0], x => [x[0] + 1.0]) fails Unsettled { reason: :out_of_rounds, .. }
+}
+
+data Broken {}
+
+test "a model's own failure passes through solve" {
+  expect solve([0.0], x => if x[0] > 0.0 { fail Broken {} } else { [1.0] }) fails Broken {}
+}
