@@ -6,13 +6,12 @@ import ./evaluation { mismatch_of }
 import ./options as settings
 import ./record as records
 
-pub type Fraction = settings.Fraction
-
-pub type RoundLimit = settings.RoundLimit
-
-pub type Tolerance = settings.Tolerance
-
 pub type Options = settings.Options
+pub type Block = settings.Block
+pub type Fraction = settings.Fraction
+pub type RoundLimit = settings.RoundLimit
+pub type Scale = settings.Scale
+pub type Tolerance = settings.Tolerance
 pub type Evaluation = evaluation.Evaluation
 pub type Record = records.Record
 pub type Round = records.Round
@@ -52,6 +51,7 @@ Unsettled is Shown {
 pub type Misuse =
   // It holds the entry's index.
   | start_not_finite(Int)
+  | blocks_dont_fit
   // It holds the size that was expected, and the output's.
   | wrong_size(Int, Int)
   | finished
@@ -60,6 +60,7 @@ Misuse is Shown {
   fn text(self) -> Text {
     match self {
       :start_not_finite(index) => "entry {index} of the start isn't finite"
+      :blocks_dont_fit => "the sizes of the blocks don't add up to the size of the start"
       :wrong_size(expected, found) => "the output has size {found}, but the start has {expected}"
       :finished => "the solver has finished, so there's no proposal to answer"
     }
@@ -87,6 +88,7 @@ type Status = running | settled | gave_up(Reason)
 // there are no more proposals, ask for `solution`.
 pub type Solver {
   options: Options,
+  scales: List<F64>,
   status: Status = :running,
 
   // The point that's waiting for an answer, and how it was made.
@@ -101,7 +103,8 @@ pub type Solver {
 
 pub fn Solver.new(start: [F64], options: Options = Options {}) -> Solver fails Misuse {
   if start.find_where(x => not x.is_finite()) is some(index) { fail :start_not_finite(index) }
-  Solver { options, pending: copy start }
+  scales = settings.entry_scales(options.blocks, start.size) else fail :blocks_dont_fit
+  Solver { options, scales, pending: copy start }
 }
 
 // Returns the point to evaluate next, or none if the run is over.
@@ -114,7 +117,7 @@ pub fn Solver.submit(edit self, take output: List<F64>) fails Misuse {
   if @status is not :running { fail :finished }
   if output.size != @pending.size { fail :wrong_size(@pending.size, output.size) }
 
-  mismatch = mismatch_of(@pending, output) else return @retreat(:not_finite)
+  mismatch = mismatch_of(@pending, output, @scales) else return @retreat(:not_finite)
   @accept(output, mismatch)
 }
 

@@ -114,3 +114,25 @@ data Broken {}
 test "a model's own failure passes through solve" {
   expect solve([0.0], x => if x[0] > 0.0 { fail Broken {} } else { [1.0] }) fails Broken {}
 }
+
+test "each entry's change is measured in its own block's scale" {
+  blocks = [
+    Block { size: 2, scale: 1000.0 },
+    Block { size: 0, scale: 7.0 },
+    Block { size: 1, scale: 0.25 },
+  ]
+  var solver = Solver.new([0.0, 0.0, 0.0], Options { blocks })
+  solver.submit([1000.0, -3000.0, 0.5])
+  expect solver.record.rounds[0].verdict == :accepted(3.0)
+}
+
+test "a block of tiny numbers isn't taken as settled just because it's tiny" {
+  blocks = [Block { size: 1, scale: 1e9 }, Block { size: 1, scale: 1e-12 }]
+  solution = solve([2e9, 0.0], x => [x[0] / 2.0 + 1e9, x[1] / 2.0 + 1e-12], Options { blocks })
+  expect (solution.point[1] / 2e-12).is_near(1.0, 1e-7)
+}
+
+test "blocks have to cover the vector exactly" {
+  blocks = [Block { size: 1, scale: 1.0 }, Block { size: each(0, 2, 1 << 56), scale: 1.0 }]
+  expect Solver.new([0.0, 0.0], Options { blocks }) fails :blocks_dont_fit
+}

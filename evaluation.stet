@@ -6,17 +6,17 @@ pub data Evaluation {
   // What the model gave for the point.
   output: List<F64>,
 
-  // The largest change that the model made to an entry.
+  // The largest change that the model made to an entry, divided by that entry's scale.
   mismatch: F64,
 } where point.size == output.size
 
 // Returns none if any entry's change isn't a finite number.
-pub fn mismatch_of(point: [F64], output: [F64]) -> F64? {
-  require output.size == point.size
+pub fn mismatch_of(point: [F64], output: [F64], scales: [F64]) -> F64? {
+  require output.size == point.size, scales.size == point.size
 
   var largest = 0.0
   for i in 0..point.size {
-    change = (output[i] - point[i]).abs()
+    change = ((output[i] - point[i]) / scales[i]).abs()
     if not change.is_finite() { return none }
     if change > largest { largest = change }
   }

@@ -3,9 +3,14 @@
 pub type Fraction = F64 where 0.0 < it <= 1.0
 pub type Tolerance = F64 where it >= 0.0 and it.is_finite()
 pub type RoundLimit = Int where it >= 1
+pub type Scale = F64 where it > 0.0 and it.is_finite()
+
+// A run of neighboring entries that share a unit. A change of `scale` in one of them counts as a
+// mismatch of 1, so a typical value makes a good scale.
+pub data Block { size: Size, scale: Scale }
 
 pub data Options {
-  // A point has settled when the model moves no entry by more than this.
+  // A point has settled when the model moves no entry by more than this many times its scale.
   tolerance: Tolerance = 1e-8,
 
   // The solver gives up after this many rounds, counting the rejected ones.
@@ -13,4 +18,20 @@ pub data Options {
 
   // How much of the way from a point to its output a damped step goes.
   damping: Fraction = 0.5,
+
+  // They cover the whole vector, in order. With none, every entry has a scale of 1.
+  blocks: List<Block> = [],
+}
+
+// Returns the scale of each entry, or none if the blocks don't add up to `size`.
+pub fn entry_scales(blocks: [Block], size: Size) -> List<F64>? {
+  if blocks.is_empty() { return List.filled(size, 1.0) }
+
+  var scales = List<F64>()
+  for block in blocks {
+    if block.size > size - scales.size { return none }
+    scales.grow_by(block.size, block.scale)
+  }
+
+  if scales.size == size { scales } else { none }
 }
