@@ -26,7 +26,21 @@ pub fn mismatch_of(point: [F64], output: [F64], scales: [F64]) -> F64? {
 
 // Returns the point that's a fraction of the way from this one to its output.
 pub fn Evaluation.damped_step(self, fraction: F64) -> List<F64> {
-  List.filled_by(@point.size, i => part_way(@point[i], @output[i], fraction))
+  List.filled_by(@point.size, i => @toward_output(i, fraction))
+}
+
+// Returns one entry of a damped step.
+pub fn Evaluation.toward_output(self, index: Size, fraction: F64) -> F64 {
+  require index < @point.size
+
+  part_way(@point[index], @output[index], fraction)
+}
+
+// Returns how far the model moved one entry.
+pub fn Evaluation.residual(self, index: Size) -> F64 {
+  require index < @point.size
+
+  @output[index] - @point[index]
 }
 
 fn part_way(from: F64, to: F64, fraction: F64) -> F64 {

@@ -19,6 +19,16 @@ pub data Options {
   // How much of the way from a point to its output a damped step goes.
   damping: Fraction = 0.5,
 
+  // The most changes from one round to the next that are stored. With 0, every step is damped.
+  depth: Size = 10,
+
+  // How much of the mismatch that the history can't explain goes into a shortcut. Lower it, with
+  // `damping`, for a model that overshoots.
+  mixing: Fraction = 1.0,
+
+  // A stored change is dropped when newer ones explain all but about this share of it.
+  redundancy: Fraction = 1e-6,
+
   // They cover the whole vector, in order. With none, every entry has a scale of 1.
   blocks: List<Block> = [],
 }

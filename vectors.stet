@@ -21,8 +21,10 @@ pub simd fn add_multiple(edit total: [F64], factor: F64, xs: [F64]) {
 }
 
 // A lower triangular matrix, L, which is built a row at a time.
-pub type Triangle { rows: List<List<F64>> = [] }
+pub type Triangle { rows: List<List<F64>> }
   claim every i, row in @rows { row.size == i + 1 }
+
+pub fn Triangle.new() -> Triangle { Triangle { rows: [] } }
 
 pub fn Triangle.size(self) -> Size { @rows.size }
 

@@ -8,7 +8,7 @@ expect length_of([0.0, 0.0]) == 0.0
 expect not length_of([1.0, F64.infinity()]).is_finite()
 
 test "a triangular system is solved, and so is its transpose" {
-  var triangle = Triangle {}
+  var triangle = Triangle.new()
   triangle.add_row([], 2.0)
   triangle.add_row([1.0], 4.0)
   triangle.add_row([-3.0, 5.0], 8.0)

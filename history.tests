@@ -1,0 +1,76 @@
+import random
+
+// Returns a round with this residual, at this point.
+fn round_at(point: [F64], residual: [F64]) -> Frozen<Evaluation> {
+  output = List.filled_by(point.size, i => point[i] + residual[i])
+  Frozen.of(Evaluation { point: copy point, output, mismatch: length_of(residual) })
+}
+
+// Returns a history whose residuals changed by each of these in turn.
+fn history_of(changes: [[F64; 3]], options: Options = Options {}) -> History {
+  var history = History.new(options), residual = [0.0; 3]
+  history.add(round_at([0.0; 3], residual), [1.0; 3])
+  for change in changes {
+    add_multiple(edit residual, 1.0, change)
+    history.add(round_at([0.0; 3], residual), [1.0; 3])
+  }
+
+  history
+}
+
+fn History.lengths(self) -> List<F64> { @changes.map(change => change.length) }
+
+test "two rounds of a straight line predict its fixed point" {
+  // The model is x / 2 + 4. The target of the second round is 5, and the fixed point is 8.
+  var history = History.new(Options {})
+  history.add(round_at([0.0], [4.0]), [1.0])
+  history.add(round_at([2.0], [3.0]), [1.0])
+  expect history.correction(round_at([2.0], [3.0]), [1.0]) == [3.0]
+}
+
+test "the oldest change makes room for a new one" {
+  changes = [[1.0, 0.0, 0.0], [0.0, 2.0, 0.0], [0.0, 0.0, 3.0]]
+  expect history_of(changes, Options { depth: 2 }).lengths() == [3.0, 2.0]
+  expect history_of(changes, Options { depth: 0 }).size() == 0
+}
+
+test "a change that a newer one repeats is dropped, and an older one is kept" {
+  history = history_of([[1.0, 0.0, 0.0], [0.0, 2.0, 0.0], [0.0, -3.0, 0.0]])
+  expect history.lengths() == [3.0, 1.0]
+}
+
+test "a change that's a blend of newer ones is dropped" {
+  history = history_of([[3.0, 4.0, 0.0], [0.0, 2.0, 0.0], [1.0, 0.0, 0.0]])
+  expect history.lengths() == [1.0, 2.0]
+}
+
+test "redundancy says how near a change can be to the newer ones" {
+  changes = [[1.0, 0.0, 0.0], [1.0, 1e-3, 0.0]]
+  expect history_of(changes, Options { redundancy: 1e-4 }).size() == 2
+  expect history_of(changes, Options { redundancy: 1e-2 }).size() == 1
+}
+
+test "a round that leaves the residual as it was adds nothing" {
+  expect history_of([[2.0, 0.0, 0.0], [0.0, 0.0, 0.0]]).lengths() == [2.0]
+}
+
+// At the point 0 a target equals its residual, so a correction also says what's left of the
+// residual.
+test "a correction leaves nothing that a stored change could cancel" (
+  seed: u64,
+  depth: u8,
+  size: u8,
+) {
+  var rng = random.new(seed), history = History.new(Options { depth: depth % 8 })
+  scales = List.filled_by(1 + size % 12, _ => 10.0.powi(rng.between(-6, 6)))
+  origin = List.filled(scales.size, 0.0)
+  for count in 0..15 {
+    round = round_at(origin, scales.map(scale => scale * rng.normal()))
+    history.add(round, scales)
+    expect history.size() == min(count, min(history.depth, scales.size))
+
+    correction = history.correction(round, scales)
+    left = List.filled_by(scales.size, i => (round.output[i] + correction[i]) / scales[i])
+    for change in history.changes { expect math.dot(change.direction, left).abs() < 1e-9 }
+  }
+}
