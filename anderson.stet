@@ -1,15 +1,20 @@
-// Finds a vector that a model leaves unchanged.
+// Finds a vector that a model leaves unchanged, in far fewer rounds than feeding the model its own
+// output would take. It predicts where recent rounds are heading (Anderson mixing), and falls back
+// to a damped step when such a shortcut goes wrong.
 
 pub module
 
 import ./evaluation { mismatch_of }
+import ./history { History }
 import ./options as settings
 import ./record as records
+import ./vectors { add_multiple }
 
 pub type Options = settings.Options
 pub type Block = settings.Block
 pub type Fraction = settings.Fraction
 pub type RoundLimit = settings.RoundLimit
+pub type Safeguard = settings.Safeguard
 pub type Scale = settings.Scale
 pub type Tolerance = settings.Tolerance
 pub type Evaluation = evaluation.Evaluation
@@ -98,13 +103,14 @@ pub type Solver {
   // These two are often the same point, which they then share.
   last_accepted: Frozen<Evaluation>? = none,
   best: Frozen<Evaluation>? = none,
+  history: History,
   pub readonly record: Record = Record {},
 }
 
 pub fn Solver.new(start: [F64], options: Options = Options {}) -> Solver fails Misuse {
   if start.find_where(x => not x.is_finite()) is some(index) { fail :start_not_finite(index) }
   scales = settings.entry_scales(options.blocks, start.size) else fail :blocks_dont_fit
-  Solver { options, scales, pending: copy start }
+  Solver { options, scales, pending: copy start, history: History.new(options) }
 }
 
 // Returns the point to evaluate next, or none if the run is over.
@@ -118,7 +124,11 @@ pub fn Solver.submit(edit self, take output: List<F64>) fails Misuse {
   if output.size != @pending.size { fail :wrong_size(@pending.size, output.size) }
 
   mismatch = mismatch_of(@pending, output, @scales) else return @retreat(:not_finite)
-  @accept(output, mismatch)
+  if @is_beyond_safeguard(mismatch) {
+    @retreat(:worsened(mismatch))
+  } else {
+    @accept(output, mismatch)
+  }
 }
 
 // Says that the proposal is invalid, and has no output.
@@ -145,6 +155,15 @@ pub fn Solver.solution(self) -> Solution fails Unsettled {
   fail Unsettled { reason, best: @best.map(best => best.value), record: @record }
 }
 
+// A damped step is exempt, since a run's mismatch may have to rise before it falls. So is a
+// shortcut that settles, which a safeguard below 1 could otherwise abandon.
+fn Solver.is_beyond_safeguard(self, mismatch: F64) -> Bool {
+  @step is :shortcut(_)
+    and mismatch > @options.tolerance
+    and @last_accepted is some(last)
+    and mismatch > @options.safeguard * last.mismatch
+}
+
 fn Solver.accept(edit self, take output: List<F64>, mismatch: F64) {
   @record.rounds.push(Round { step: @step, verdict: :accepted(mismatch) })
   accepted = Frozen.of(Evaluation { point: replace(edit @pending, []), output, mismatch })
@@ -153,9 +172,24 @@ fn Solver.accept(edit self, take output: List<F64>, mismatch: F64) {
 
   if mismatch <= @options.tolerance {
     @status = :settled
+    return
+  }
+
+  @history.add(accepted, @scales)
+  if @shortcut_from(accepted) is some(point) {
+    @propose(point, :shortcut(@history.size()))
   } else {
     @propose_damped(@options.damping)
   }
+}
+
+// Returns none if there's no prediction that's worth a round.
+fn Solver.shortcut_from(self, from: Evaluation) -> List<F64>? {
+  if @history.size() == 0 { return none }
+
+  var point = from.damped_step(@options.mixing)
+  add_multiple(edit point, 1.0, @history.correction(from, @scales))
+  if point.all(x => x.is_finite()) and point != from.point { point } else { none }
 }
 
 // Gives up on the proposal, and goes back to the last accepted point.
@@ -164,6 +198,10 @@ fn Solver.retreat(edit self, verdict: Verdict) {
   match @step {
     :start => @status = :gave_up(:bad_start)
     :damped(fraction) => @propose_damped(fraction / 2.0)
+    :shortcut(_) => {
+      @history.forget()
+      @propose_damped(@options.damping)
+    }
   }
 }
 

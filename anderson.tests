@@ -136,3 +136,69 @@ test "blocks have to cover the vector exactly" {
   blocks = [Block { size: 1, scale: 1.0 }, Block { size: each(0, 2, 1 << 56), scale: 1.0 }]
   expect Solver.new([0.0, 0.0], Options { blocks }) fails :blocks_dont_fit
 }
+
+// Returns a solver for x / 2 + 4. Its last accepted point is 2, with a mismatch of 3, and it's
+// proposing a shortcut to 8.
+fn at_first_shortcut(options: Options = Options {}) -> Solver {
+  var solver = Solver.new([0.0], options)
+  solver.submit([4.0])
+  solver.submit([5.0])
+  expect_proposal(solver, [8.0])
+  solver
+}
+
+test "a straight line is solved by its first shortcut" {
+  var solver = at_first_shortcut(Options { mixing: each(1.0, 0.25) })
+  solver.submit([8.0])
+  record = solver.solution().record
+  expect record.rounds[2] == Round { step: :shortcut(1), verdict: :accepted(0.0) }
+  expect "{record}" == "3 rounds, 1 shortcut accepted and 0 abandoned"
+}
+
+test "a shortcut that goes wrong is followed by a damped step from the last accepted point" {
+  var solver = at_first_shortcut()
+  verdict = each(Verdict.rejected, :not_finite, :worsened(6.5))
+  match verdict {
+    :worsened(mismatch) => solver.submit([8.0 + mismatch])
+    :not_finite => solver.submit([F64.nan()])
+    else => solver.reject()
+  }
+
+  expect_proposal(solver, [3.5])
+  expect solver.record.rounds[2] == Round { step: :shortcut(1), verdict }
+  expect solver.record.accepted_shortcuts() == 0 and solver.record.abandoned_shortcuts() == 1
+  expect solver.history.size() == 0
+}
+
+test "a shortcut that's exactly at the safeguard is accepted" {
+  var solver = at_first_shortcut()
+  solver.submit([14.0])
+  expect solver.record.rounds[2].verdict == :accepted(6.0)
+}
+
+test "a strict safeguard doesn't abandon a shortcut that settles" {
+  var solver = at_first_shortcut(Options { safeguard: 0.01, tolerance: 1.0 })
+  solver.submit([8.5])
+  expect solver.solution().point == [8.0]
+}
+
+test "with a depth of 0, every step is damped" {
+  record = solve([0.0], x => [x[0] / 2.0 + 4.0], Options { depth: 0 }).record
+  expect record.rounds[1..].all(round => round.step == :damped(0.5))
+}
+
+test "a shortcut that overflows isn't proposed" {
+  var solver = Solver.new([0.0])
+  solver.submit([1e305])
+  solver.submit([1.49999e305])
+  expect solver.step == :damped(0.5)
+}
+
+test "a shortcut back to the last accepted point isn't proposed" {
+  // The second residual is at right angles to its change, so the blend has weight 0. The step of
+  // `mixing` that's left is too short to change an entry.
+  var solver = Solver.new([1.0, 1.0], Options { mixing: 1e-20 })
+  solver.submit([3.0, 3.0])
+  solver.submit([4.0, 2.0])
+  expect_proposal(solver, [3.0, 2.0])
+}

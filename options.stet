@@ -2,6 +2,7 @@
 
 pub type Fraction = F64 where 0.0 < it <= 1.0
 pub type Tolerance = F64 where it >= 0.0 and it.is_finite()
+pub type Safeguard = F64 where it > 0.0
 pub type RoundLimit = Int where it >= 1
 pub type Scale = F64 where it > 0.0 and it.is_finite()
 
@@ -21,6 +22,9 @@ pub data Options {
 
   // The most changes from one round to the next that are stored. With 0, every step is damped.
   depth: Size = 10,
+
+  // A shortcut is abandoned if its mismatch is more than this many times the last accepted one.
+  safeguard: Safeguard = 2.0,
 
   // How much of the mismatch that the history can't explain goes into a shortcut. Lower it, with
   // `damping`, for a model that overshoots.

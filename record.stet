@@ -4,10 +4,14 @@ pub type Step =
   | start
   // It goes this fraction of the way from the last accepted point to that point's output.
   | damped(F64)
+  // It was predicted from this many stored changes.
+  | shortcut(Size)
 
 pub type Verdict =
   // It holds the mismatch.
   | accepted(F64)
+  // It holds a mismatch that was beyond the safeguard. Only a shortcut gets this verdict.
+  | worsened(F64)
   // The caller said that the proposal was invalid.
   | rejected
   // The output held a NaN or an infinity, or its mismatch was too large for an F64.
@@ -16,3 +20,27 @@ pub type Verdict =
 pub data Round { step: Step, verdict: Verdict }
 
 pub data Record { rounds: List<Round> = [] }
+
+pub fn Round.is_accepted_shortcut(self) -> Bool {
+  @step is :shortcut(_) and @verdict is :accepted(_)
+}
+
+pub fn Round.is_abandoned_shortcut(self) -> Bool {
+  @step is :shortcut(_) and @verdict is not :accepted(_)
+}
+
+pub fn Record.accepted_shortcuts(self) -> Int {
+  @rounds.count(round => round.is_accepted_shortcut())
+}
+
+pub fn Record.abandoned_shortcuts(self) -> Int {
+  @rounds.count(round => round.is_abandoned_shortcut())
+}
+
+pub Record is Shown {
+  fn text(self) -> Text {
+    rounds = @rounds.size.with_noun("round", "rounds")
+    accepted = @accepted_shortcuts().with_noun("shortcut", "shortcuts")
+    "{rounds}, {accepted} accepted and {@abandoned_shortcuts()} abandoned"
+  }
+}
