@@ -7,8 +7,9 @@ pub module
 import ./evaluation { mismatch_of }
 import ./history { History }
 import ./options as settings
+import ./reach { Reach }
 import ./record as records
-import ./vectors { add_multiple }
+import ./vectors { add_multiple, largest_scaled }
 
 pub type Options = settings.Options
 pub type Block = settings.Block
@@ -104,6 +105,7 @@ pub type Solver {
   last_accepted: Frozen<Evaluation>? = none,
   best: Frozen<Evaluation>? = none,
   history: History,
+  reach: Reach = Reach.new(),
   pub readonly record: Record = Record {},
 }
 
@@ -175,6 +177,7 @@ fn Solver.accept(edit self, take output: List<F64>, mismatch: F64) {
     return
   }
 
+  if @step is :shortcut(_) { @reach.note_accepted() }
   @history.add(accepted, @scales)
   if @shortcut_from(accepted) is some(point) {
     @propose(point, :shortcut(@history.size()))
@@ -184,11 +187,13 @@ fn Solver.accept(edit self, take output: List<F64>, mismatch: F64) {
 }
 
 // Returns none if there's no prediction that's worth a round.
-fn Solver.shortcut_from(self, from: Evaluation) -> List<F64>? {
+fn Solver.shortcut_from(edit self, from: Evaluation) -> List<F64>? {
   if @history.size() == 0 { return none }
 
+  correction = @history.correction(from, @scales)
+  share = @reach.allow(try largest_scaled(correction, @scales), from.mismatch)
   var point = from.damped_step(@options.mixing)
-  add_multiple(edit point, 1.0, @history.correction(from, @scales))
+  add_multiple(edit point, share, correction)
   if point.all(x => x.is_finite()) and point != from.point { point } else { none }
 }
 
@@ -200,6 +205,7 @@ fn Solver.retreat(edit self, verdict: Verdict) {
     :damped(fraction) => @propose_damped(fraction / 2.0)
     :shortcut(_) => {
       @history.forget()
+      @reach.note_abandoned()
       @propose_damped(@options.damping)
     }
   }
