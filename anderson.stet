@@ -7,6 +7,7 @@ pub module
 import ./evaluation { mismatch_of }
 import ./history { History }
 import ./options as settings
+import ./patience { Patience }
 import ./reach { Reach }
 import ./record as records
 import ./vectors { add_multiple, largest_scaled }
@@ -106,6 +107,7 @@ pub type Solver {
   best: Frozen<Evaluation>? = none,
   history: History,
   reach: Reach = Reach.new(),
+  patience: Patience = Patience.new(),
   pub readonly record: Record = Record {},
 }
 
@@ -178,6 +180,7 @@ fn Solver.accept(edit self, take output: List<F64>, mismatch: F64) {
   }
 
   if @step is :shortcut(_) { @reach.note_accepted() }
+  @patience.note_accepted(mismatch)
   @history.add(accepted, @scales)
   if @shortcut_from(accepted) is some(point) {
     @propose(point, :shortcut(@history.size()))
@@ -188,7 +191,7 @@ fn Solver.accept(edit self, take output: List<F64>, mismatch: F64) {
 
 // Returns none if there's no prediction that's worth a round.
 fn Solver.shortcut_from(edit self, from: Evaluation) -> List<F64>? {
-  if @history.size() == 0 { return none }
+  if @history.size() == 0 or @patience.is_paused() { return none }
 
   correction = @history.correction(from, @scales)
   share = @reach.allow(try largest_scaled(correction, @scales), from.mismatch)

@@ -124,3 +124,17 @@ test "an answer near the edge of what the model accepts" {
   expect solution.record.abandoned_shortcuts() > 0
   expect plain_rounds(start, tanks) > 2000 and rounds_of(solution) < 200
 }
+
+// Gradient descent on a convex function for which Anderson mixing goes around in a circle (Mai and
+// Johansson, 2020).
+fn circling(x: [F64]) -> List<F64> {
+  slope = if x[0].abs() < 1.0 { 25.0 * x[0] } else { x[0] / 10.0 + 24.9 * x[0].sign() }
+  [x[0] - slope / 25.0]
+}
+
+test "shortcuts that pass the safeguard but get nowhere give way to damped steps" {
+  start = [each(2.1, -30.0, 246.0)]
+  solution = solve(start, x => circling(x))
+  expect solution.point[0].abs() <= 1e-8
+  expect rounds_of(solution) <= rounds_of(solve(start, x => circling(x), Options { depth: 0 }))
+}

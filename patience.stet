@@ -1,0 +1,37 @@
+// When to pause the shortcuts. Shortcuts that each pass the safeguard can still go around in a
+// circle forever. So when the mismatch stops falling, some damped steps are taken in their place.
+// The pauses double in length until it falls again, so that in the end the damped steps get their
+// way.
+
+// Progress is a mismatch that's at most this share of the one at the last progress.
+const progress_share = 0.9
+
+// A pause starts after this many accepted rounds without progress.
+const max_idle_rounds = 10
+
+pub type Patience {
+  goal: F64,
+
+  // These count accepted rounds.
+  idle_rounds: Size = 0,
+  pause_left: Size = 0,
+  next_pause: Size = 1,
+}
+
+pub fn Patience.new() -> Patience { Patience { goal: F64.infinity() } }
+
+pub fn Patience.is_paused(self) -> Bool { @pause_left > 0 }
+
+pub fn Patience.note_accepted(edit self, mismatch: F64) {
+  if mismatch <= @goal {
+    self = Patience { goal: mismatch * progress_share }
+  } else if @pause_left > 0 {
+    @pause_left -= 1
+  } else if @idle_rounds + 1 < max_idle_rounds {
+    @idle_rounds += 1
+  } else {
+    @idle_rounds = 0
+    @pause_left = @next_pause
+    @next_pause = Size.of(@next_pause * 2) else panic("no record can hold 2^55 rounds")
+  }
+}
