@@ -43,6 +43,22 @@ pub fn Evaluation.residual(self, index: Size) -> F64 {
   @output[index] - @point[index]
 }
 
+// Whether some entry's residual differs from the other's by more than rounding could explain.
+pub fn Evaluation.differs_clearly(self, other: Evaluation) -> Bool {
+  require other.point.size == @point.size
+
+  any i in 0..@point.size {
+    (@residual(i) - other.residual(i)).abs() > @rounding_error(i) + other.rounding_error(i)
+  }
+}
+
+// Allows for a model whose output is off in its last few bits.
+fn Evaluation.rounding_error(self, index: Size) -> F64 {
+  require index < @point.size
+
+  8.0 * F64.epsilon() * max(@point[index].abs(), @output[index].abs())
+}
+
 fn part_way(from: F64, to: F64, fraction: F64) -> F64 {
   moved = from + fraction * (to - from)
 

@@ -57,6 +57,10 @@ pub fn History.forget(edit self) {
 pub fn History.add(edit self, take round: Frozen<Evaluation>, scales: [F64]) {
   if @depth == 0 { return }
 
+  // A change that's lost in rounding would predict anything. The base stays where it is, so that
+  // such changes add up until they can be measured.
+  if @base is some(last) and not round.differs_clearly(last) { return }
+
   base = replace(edit @base, round) else return
   var change = change_between(base, round, scales, @mixing) else return
 

@@ -74,3 +74,11 @@ test "a correction leaves nothing that a stored change could cancel" (
     for change in history.changes { expect math.dot(change.direction, left).abs() < 1e-9 }
   }
 }
+
+test "changes that are lost in rounding add up until they can be measured" {
+  var history = History.new(Options {})
+  for bits in 0..=20 {
+    history.add(round_at([1.0], [F64(bits) * F64.epsilon()]), [1.0])
+    expect history.size() == if bits <= 16 { 0 } else { 1 }
+  }
+}

@@ -1,6 +1,6 @@
 // Slow calculations from the literature, solved as a user would solve them.
 
-import anderson { Block, Options, Solution, solve }
+import anderson { Block, Options, Solution, Unsettled, solve }
 import math
 
 // Returns the rounds that feeding the model its own output takes to reach the default tolerance.
@@ -137,4 +137,10 @@ test "shortcuts that pass the safeguard but get nowhere give way to damped steps
   solution = solve(start, x => circling(x))
   expect solution.point[0].abs() <= 1e-8
   expect rounds_of(solution) <= rounds_of(solve(start, x => circling(x), Options { depth: 0 }))
+}
+
+test "rounding in a steady drift isn't taken for a trend" {
+  start = [each(7.0, 31.7, 32.1)]
+  expect solve(start, x => [x[0] - 0.01 * x[0].clamp(-1.0, 1.0)]).point[0].abs() < 1e-6
+  expect solve(start, x => [x[0] + 0.1]) fails Unsettled { reason: :out_of_rounds, .. }
 }
