@@ -171,6 +171,10 @@ fn Solver.is_beyond_safeguard(self, mismatch: F64) -> Bool {
 fn Solver.accept(edit self, take output: List<F64>, mismatch: F64) {
   @record.rounds.push(Round { step: @step, verdict: :accepted(mismatch) })
   accepted = Frozen.of(Evaluation { point: replace(edit @pending, []), output, mismatch })
+  if @step is :shortcut(_) and @last_accepted is some(last) {
+    if accepted.has_overshot(last, @scales) { @reach.narrow() } else { @reach.widen() }
+  }
+
   @last_accepted = accepted
   if @best is not some(best) or mismatch < best.mismatch { @best = accepted }
 
@@ -179,7 +183,6 @@ fn Solver.accept(edit self, take output: List<F64>, mismatch: F64) {
     return
   }
 
-  if @step is :shortcut(_) { @reach.note_accepted() }
   @patience.note_accepted(mismatch)
   @history.add(accepted, @scales)
   if @shortcut_from(accepted) is some(point) {
@@ -208,7 +211,7 @@ fn Solver.retreat(edit self, verdict: Verdict) {
     :damped(fraction) => @propose_damped(fraction / 2.0)
     :shortcut(_) => {
       @history.forget()
-      @reach.note_abandoned()
+      @reach.narrow()
       @propose_damped(@options.damping)
     }
   }

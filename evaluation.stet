@@ -52,6 +52,20 @@ pub fn Evaluation.differs_clearly(self, other: Evaluation) -> Bool {
   }
 }
 
+// Whether the model points back the way that this point came from `earlier`, with little gained.
+pub fn Evaluation.has_overshot(self, earlier: Evaluation, scales: [F64]) -> Bool {
+  require earlier.point.size == @point.size, scales.size == @point.size
+
+  if @mismatch < 0.9 * earlier.mismatch { return false }
+
+  var agreement = 0.0
+  for i, scale in scales {
+    agreement += @residual(i) / scale / @mismatch * ((@point[i] - earlier.point[i]) / scale)
+  }
+
+  agreement < 0.0
+}
+
 // Allows for a model whose output is off in its last few bits.
 fn Evaluation.rounding_error(self, index: Size) -> F64 {
   require index < @point.size

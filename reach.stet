@@ -4,23 +4,34 @@
 //
 // A length is the largest entry of a shortcut's correction, in units of the scales.
 
-pub type Reach { limit: F64, last_length: F64, was_cut: Bool }
+// Where the mismatch is nearly flat, a prediction is very long and the safeguard sees nothing wrong
+// with it. So the limit starts at this many times the mismatch.
+const first_stretch = 1000.0
 
-pub fn Reach.new() -> Reach {
-  Reach { limit: F64.infinity(), last_length: 0.0, was_cut: false }
-}
+// No shortcut is longer than this many times the mismatch. At 1e16 times, the model's step would be
+// lost in rounding, and the point would seem to have settled.
+const max_stretch = 1e9
+
+pub type Reach { limit: F64?, last_length: F64, was_cut: Bool }
+
+pub fn Reach.new() -> Reach { Reach { limit: none, last_length: 0.0, was_cut: false } }
 
 // Returns the share of a correction to take. One that's no longer than the mismatch is always
 // allowed, so that the limit can't shrink to nothing.
 pub fn Reach.allow(edit self, length: F64, mismatch: F64) -> F64 {
-  allowed = max(@limit, mismatch)
+  limit = @limit else (first_stretch * mismatch)
+  allowed = min(max(limit, mismatch), max_stretch * mismatch)
+  @limit = limit
   @was_cut = length > allowed
   @last_length = if @was_cut { allowed } else { length }
   if @was_cut { allowed / length } else { 1.0 }
 }
 
-pub fn Reach.note_accepted(edit self) {
-  if @was_cut { @limit = @last_length * 2.0 }
+// The last shortcut was accepted, and didn't overshoot. The limit grows slowly enough that the way
+// back from an overshoot ends with a shorter step. Doubling would repeat the overshoot forever.
+pub fn Reach.widen(edit self) {
+  if @was_cut { @limit = @last_length * 1.5 }
 }
 
-pub fn Reach.note_abandoned(edit self) { @limit = @last_length / 4.0 }
+// The last shortcut was abandoned, or overshot.
+pub fn Reach.narrow(edit self) { @limit = @last_length / 4.0 }

@@ -144,3 +144,21 @@ test "rounding in a steady drift isn't taken for a trend" {
   expect solve(start, x => [x[0] - 0.01 * x[0].clamp(-1.0, 1.0)]).point[0].abs() < 1e-6
   expect solve(start, x => [x[0] + 0.1]) fails Unsettled { reason: :out_of_rounds, .. }
 }
+
+test "a mismatch that levels off far from the answer doesn't lead the shortcuts away" {
+  start = [each(3.0, 13.0, 31.7), 3.0, -8.0]
+  solution = solve(start, x => x.map(entry => entry - 0.01 * entry.atan()))
+  expect is_within(solution.point, [0.0; 3], 1e-5) and rounds_of(solution) < 500
+}
+
+test "a model with no fixed point isn't followed out to where rounding hides its step" {
+  expect solve([each(1.0, 3.0, 20.0)], x => [x[0] + 1.0 + 1.0 / x[0].abs()]) fails Unsettled {
+    reason: :out_of_rounds,
+    ..,
+  }
+}
+
+test "a model that would take hundreds of millions of rounds" {
+  solution = solve([0.0], x => [x[0] + 1e-7 * (100.0 - x[0])], Options { tolerance: 1e-12 })
+  expect is_within(solution.point, [100.0], 1e-5) and rounds_of(solution) < 30
+}
