@@ -183,7 +183,7 @@ fn Solver.accept(edit self, take output: List<F64>, mismatch: F64) {
     return
   }
 
-  @patience.note_accepted(mismatch)
+  @patience.note_accepted(mismatch, @step is :shortcut(_))
   @history.add(accepted, @scales)
   if @shortcut_from(accepted) is some(point) {
     @propose(point, :shortcut(@history.size()))

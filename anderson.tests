@@ -202,3 +202,14 @@ test "a shortcut back to the last accepted point isn't proposed" {
   solver.submit([4.0, 2.0])
   expect_proposal(solver, [3.0, 2.0])
 }
+
+test "ten shortcuts without progress are followed by a damped step" {
+  var solver = Solver.new([0.0])
+  for round in 0..13 {
+    point = solver.proposal() else panic("it ended")
+    solver.submit([point[0] + 1.0 - 0.001 * F64(round)])
+  }
+
+  expect solver.record.rounds[2..12].all(round => round.is_accepted_shortcut())
+  expect solver.record.rounds[12].step == :damped(0.5) and solver.step is :shortcut(_)
+}

@@ -6,14 +6,14 @@
 // Progress is a mismatch that's at most this share of the one at the last progress.
 const progress_share = 0.9
 
-// A pause starts after this many accepted rounds without progress.
-const max_idle_rounds = 10
+// A pause starts after this many accepted shortcuts without progress.
+const max_idle_shortcuts = 10
 
 pub type Patience {
   goal: F64,
+  idle_shortcuts: Size = 0,
 
   // These count accepted rounds.
-  idle_rounds: Size = 0,
   pause_left: Size = 0,
   next_pause: Size = 1,
 }
@@ -22,16 +22,18 @@ pub fn Patience.new() -> Patience { Patience { goal: F64.infinity() } }
 
 pub fn Patience.is_paused(self) -> Bool { @pause_left > 0 }
 
-pub fn Patience.note_accepted(edit self, mismatch: F64) {
+pub fn Patience.note_accepted(edit self, mismatch: F64, is_shortcut: Bool) {
   if mismatch <= @goal {
     self = Patience { goal: mismatch * progress_share }
   } else if @pause_left > 0 {
     @pause_left -= 1
-  } else if @idle_rounds + 1 < max_idle_rounds {
-    @idle_rounds += 1
-  } else {
-    @idle_rounds = 0
-    @pause_left = @next_pause
-    @next_pause = Size.of(@next_pause * 2) else panic("no record can hold 2^55 rounds")
+  } else if is_shortcut {
+    if @idle_shortcuts + 1 < max_idle_shortcuts { @idle_shortcuts += 1 } else { @start_pause() }
   }
+}
+
+fn Patience.start_pause(edit self) {
+  @idle_shortcuts = 0
+  @pause_left = @next_pause
+  @next_pause = Size.of(@next_pause * 2) else panic("no record can hold 2^55 rounds")
 }
