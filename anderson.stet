@@ -198,8 +198,9 @@ fn Solver.shortcut_from(edit self, from: Evaluation) -> List<F64>? {
 
   correction = @history.correction(from, @scales)
   share = @reach.allow(try largest_scaled(correction, @scales), from.mismatch)
+  is_reversed = @options.forward_only and from.is_backward(@options.mixing, correction, @scales)
   var point = from.damped_step(@options.mixing)
-  add_multiple(edit point, share, correction)
+  add_multiple(edit point, if is_reversed { -share } else { share }, correction)
   if point.all(x => x.is_finite()) and point != from.point { point } else { none }
 }
 

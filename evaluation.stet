@@ -56,11 +56,24 @@ pub fn Evaluation.differs_clearly(self, other: Evaluation) -> Bool {
 pub fn Evaluation.has_overshot(self, earlier: Evaluation, scales: [F64]) -> Bool {
   require earlier.point.size == @point.size, scales.size == @point.size
 
-  if @mismatch < 0.9 * earlier.mismatch { return false }
+  @mismatch >= 0.9 * earlier.mismatch and @is_against(i => @point[i] - earlier.point[i], scales)
+}
+
+// Whether a step of `mixing` and then this correction would go against the model's own movement.
+pub fn Evaluation.is_backward(self, mixing: F64, correction: [F64], scales: [F64]) -> Bool {
+  require correction.size == @point.size, scales.size == @point.size
+
+  @is_against(i => mixing * @residual(i) + correction[i], scales)
+}
+
+// Whether a movement, given entry by entry, is at more than a right angle to the residual.
+inline fn Evaluation.is_against(self, movement: fn(Size) -> F64, scales: [F64]) -> Bool {
+  require scales.size == @point.size
 
   var agreement = 0.0
   for i, scale in scales {
-    agreement += @residual(i) / scale / @mismatch * ((@point[i] - earlier.point[i]) / scale)
+    // Dividing by the mismatch keeps the products from overflowing or vanishing.
+    agreement += @residual(i) / scale / @mismatch * (movement(i) / scale)
   }
 
   agreement < 0.0

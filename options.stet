@@ -33,6 +33,11 @@ pub data Options {
   // A stored change is dropped when newer ones explain all but about this share of it.
   redundancy: Fraction = 1e-6,
 
+  // A prediction may head for a fixed point that plain feedback moves away from. With this, one
+  // that goes against the model's own movement is turned around. It slows down a model that spirals
+  // in.
+  forward_only: Bool = false,
+
   // They cover the whole vector, in order. With none, every entry has a scale of 1.
   blocks: List<Block> = [],
 }

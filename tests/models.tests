@@ -162,3 +162,20 @@ test "a model that would take hundreds of millions of rounds" {
   solution = solve([0.0], x => [x[0] + 1e-7 * (100.0 - x[0])], Options { tolerance: 1e-12 })
   expect is_within(solution.point, [100.0], 1e-5) and rounds_of(solution) < 30
 }
+
+// A population that grows from a few individuals to its capacity of 1. Extinction is a fixed point
+// too.
+fn growth(x: [F64]) -> List<F64> { [x[0] + 0.01 * x[0] * (1.0 - x[0])] }
+
+test "forward_only leaves a fixed point that repels" {
+  expect is_within(solve([0.01], x => growth(x)).point, [0.0], 1e-5)
+  solution = solve([0.01], x => growth(x), Options { forward_only: true })
+  expect is_within(solution.point, [1.0], 1e-5) and rounds_of(solution) < 40
+}
+
+test "forward_only keeps a mixture from collapsing into one part" {
+  start = [each(0.1, 0.5, 0.9), each(0.2, 1.0, 2.0), each(2.1, 5.0)]
+  solution = solve(start, poisson_mixture, Options { forward_only: true })
+  expect (min(solution.point[0], 1.0 - solution.point[0]) - 0.3599).abs() < 1e-4
+  expect rounds_of(solution) < 200
+}
