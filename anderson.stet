@@ -5,12 +5,9 @@
 pub module
 
 import ./evaluation { mismatch_of }
-import ./history { History }
 import ./options as settings
-import ./patience { Patience }
-import ./reach { Reach }
+import ./predictor { Predictor }
 import ./record as records
-import ./vectors { add_multiple, largest_scaled }
 
 pub type Options = settings.Options
 pub type Block = settings.Block
@@ -89,150 +86,119 @@ pub fn solve<E>(
   solver.solution()
 }
 
-type Status = running | settled | gave_up(Reason)
+// A point that's waiting for an answer, and how it was made.
+data Proposal { point: List<F64>, step: Step }
+
+type State = waiting(Proposal) | settled(Frozen<Evaluation>) | gave_up(Reason)
 
 // A run that the caller drives: ask for `proposal`, answer with `submit` or `reject`, and when
 // there are no more proposals, ask for `solution`.
 pub type Solver {
   options: Options,
   scales: List<F64>,
-  status: Status = :running,
-
-  // The point that's waiting for an answer, and how it was made.
-  pending: List<F64>,
-  step: Step = :start,
+  state: State,
 
   // These two are often the same point, which they then share.
   last_accepted: Frozen<Evaluation>? = none,
   best: Frozen<Evaluation>? = none,
-  history: History,
-  reach: Reach = Reach.new(),
-  patience: Patience = Patience.new(),
+  predictor: Predictor,
   pub readonly record: Record = Record {},
 }
 
 pub fn Solver.new(start: [F64], options: Options = Options {}) -> Solver fails Misuse {
   if start.find_where(x => not x.is_finite()) is some(index) { fail :start_not_finite(index) }
   scales = settings.entry_scales(options.blocks, start.size) else fail :blocks_dont_fit
-  Solver { options, scales, pending: copy start, history: History.new(options) }
+  state: State = :waiting(Proposal { point: copy start, step: :start })
+  Solver { options, scales, state, predictor: Predictor.new(options) }
 }
 
 // Returns the point to evaluate next, or none if the run is over.
 pub fn Solver.proposal(self) -> [F64]? {
-  if @status is :running { @pending[..] } else { none }
+  if @state is :waiting(proposal) { proposal.point[..] } else { none }
 }
 
 // Hands over the model's output for the proposal. One that isn't finite is treated as a rejection.
 pub fn Solver.submit(edit self, take output: List<F64>) fails Misuse {
-  if @status is not :running { fail :finished }
-  if output.size != @pending.size { fail :wrong_size(@pending.size, output.size) }
+  :waiting(Proposal { point, step }) = @state else fail :finished
+  if output.size != point.size { fail :wrong_size(point.size, output.size) }
 
-  mismatch = mismatch_of(@pending, output, @scales) else return @retreat(:not_finite)
-  if @is_beyond_safeguard(mismatch) {
-    @retreat(:worsened(mismatch))
+  mismatch = mismatch_of(point, output, @scales) else return @retreat(step, :not_finite)
+  if step is :shortcut(_) and @is_beyond_safeguard(mismatch) {
+    @retreat(step, :worsened(mismatch))
   } else {
-    @accept(output, mismatch)
+    @accept(step, Frozen.of(Evaluation { point, output, mismatch }))
   }
 }
 
 // Says that the proposal is invalid, and has no output.
 pub fn Solver.reject(edit self) fails Misuse {
-  if @status is not :running { fail :finished }
-  @retreat(:rejected)
+  :waiting(Proposal { step, .. }) = @state else fail :finished
+  @retreat(step, :rejected)
 }
 
 pub fn Solver.solution(self) -> Solution fails Unsettled {
-  reason: Reason = match @status {
-    :running => :unfinished
+  reason: Reason = match @state {
+    :waiting(_) => :unfinished
     :gave_up(why) => why
-    :settled => {
-      last = @last_accepted else panic("a settled run has accepted its solution")
-      return Solution {
-        point: last.point,
-        output: last.output,
-        mismatch: last.mismatch,
-        record: @record,
-      }
+    :settled(last) => return Solution {
+      point: last.point,
+      output: last.output,
+      mismatch: last.mismatch,
+      record: @record,
     }
   }
 
   fail Unsettled { reason, best: @best.map(best => best.value), record: @record }
 }
 
-// A damped step is exempt, since a run's mismatch may have to rise before it falls. So is a
-// shortcut that settles, which a safeguard below 1 could otherwise abandon.
+// A mismatch that settles is exempt, since a safeguard below 1 could otherwise abandon the answer.
 fn Solver.is_beyond_safeguard(self, mismatch: F64) -> Bool {
-  @step is :shortcut(_)
-    and mismatch > @options.tolerance
+  mismatch > @options.tolerance
     and @last_accepted is some(last)
     and mismatch > @options.safeguard * last.mismatch
 }
 
-fn Solver.accept(edit self, take output: List<F64>, mismatch: F64) {
-  @record.rounds.push(Round { step: @step, verdict: :accepted(mismatch) })
-  accepted = Frozen.of(Evaluation { point: replace(edit @pending, []), output, mismatch })
-  if @step is :shortcut(_) and @last_accepted is some(last) {
-    if accepted.has_overshot(last, @scales) { @reach.narrow() } else { @reach.widen() }
-  }
+// Makes the proposal the point that later steps set out from.
+fn Solver.accept(edit self, step: Step, take round: Frozen<Evaluation>) {
+  @record.rounds.push(Round { step, verdict: :accepted(round.mismatch) })
+  previous = replace(edit @last_accepted, round)
+  if @best is not some(best) or round.mismatch < best.mismatch { @best = round }
 
-  @last_accepted = accepted
-  if @best is not some(best) or mismatch < best.mismatch { @best = accepted }
-
-  if mismatch <= @options.tolerance {
-    @status = :settled
-    return
-  }
-
-  @patience.note_accepted(mismatch, @step is :shortcut(_))
-  @history.add(accepted, @scales)
-  if @shortcut_from(accepted) is some(point) {
-    @propose(point, :shortcut(@history.size()))
+  if round.mismatch <= @options.tolerance {
+    @state = :settled(round)
+  } else if @record.rounds.size >= @options.max_rounds {
+    @state = :gave_up(:out_of_rounds)
   } else {
-    @propose_damped(@options.damping)
-  }
-}
-
-// Returns none if there's no prediction that's worth a round.
-fn Solver.shortcut_from(edit self, from: Evaluation) -> List<F64>? {
-  if @history.size() == 0 or @patience.is_paused() { return none }
-
-  correction = @history.correction(from, @scales)
-  share = @reach.allow(try largest_scaled(correction, @scales), from.mismatch)
-  is_reversed = @options.forward_only and from.is_backward(@options.mixing, correction, @scales)
-  var point = from.damped_step(@options.mixing)
-  add_multiple(edit point, if is_reversed { -share } else { share }, correction)
-  if point.all(x => x.is_finite()) and point != from.point { point } else { none }
-}
-
-// Gives up on the proposal, and goes back to the last accepted point.
-fn Solver.retreat(edit self, verdict: Verdict) {
-  @record.rounds.push(Round { step: @step, verdict })
-  match @step {
-    :start => @status = :gave_up(:bad_start)
-    :damped(fraction) => @propose_damped(fraction / 2.0)
-    :shortcut(_) => {
-      @history.forget()
-      @reach.narrow()
-      @propose_damped(@options.damping)
+    @predictor.note_accepted(
+      round,
+      origin: if step is :shortcut(_) { previous } else { none },
+      scales: @scales,
+    )
+    @state = match @predictor.shortcut(round, @scales, @options) {
+      some(point) => :waiting(Proposal { point, step: :shortcut(@predictor.history.size()) })
+      none => propose_damped(round, @options.damping)
     }
   }
 }
 
-fn Solver.propose_damped(edit self, fraction: F64) {
-  from = @last_accepted else panic("only the start comes before the first accepted point")
-  point = from.damped_step(fraction)
-  if point == from.point {
-    @status = :gave_up(:stalled)
-  } else {
-    @propose(point, :damped(fraction))
+// Gives up on the proposal, and goes back to the last accepted point.
+fn Solver.retreat(edit self, step: Step, verdict: Verdict) {
+  @record.rounds.push(Round { step, verdict })
+  if step is :shortcut(_) { @predictor.note_abandoned() }
+
+  fraction = if step is :damped(failed_fraction) { failed_fraction / 2.0 } else { @options.damping }
+  @state = match @last_accepted {
+    none => :gave_up(:bad_start)
+    some(_) if @record.rounds.size >= @options.max_rounds => :gave_up(:out_of_rounds)
+    some(from) => propose_damped(from, fraction)
   }
 }
 
-fn Solver.propose(edit self, take point: List<F64>, step: Step) {
-  if @record.rounds.size >= @options.max_rounds {
-    @status = :gave_up(:out_of_rounds)
+fn propose_damped(from: Evaluation, fraction: F64) -> State {
+  point = from.damped_step(fraction)
+  if point == from.point {
+    :gave_up(:stalled)
   } else {
-    @pending = point
-    @step = step
+    :waiting(Proposal { point, step: :damped(fraction) })
   }
 }

@@ -1,3 +1,7 @@
+fn Solver.next_step(self) -> Step? {
+  if @state is :waiting(proposal) { proposal.step } else { none }
+}
+
 fn expect_proposal(solver: Solver, expected: [F64]) {
   expect solver.proposal() is some(point) and point == expected
 }
@@ -167,7 +171,7 @@ test "a shortcut that goes wrong is followed by a damped step from the last acce
   expect_proposal(solver, [3.5])
   expect solver.record.rounds[2] == Round { step: :shortcut(1), verdict }
   expect solver.record.accepted_shortcuts() == 0 and solver.record.abandoned_shortcuts() == 1
-  expect solver.history.size() == 0
+  expect solver.predictor.history.size() == 0
 }
 
 test "a shortcut that's exactly at the safeguard is accepted" {
@@ -191,7 +195,7 @@ test "a shortcut that overflows isn't proposed" {
   var solver = Solver.new([0.0])
   solver.submit([1e305])
   solver.submit([1.49999e305])
-  expect solver.step == :damped(0.5)
+  expect solver.next_step() == :damped(0.5)
 }
 
 test "a shortcut back to the last accepted point isn't proposed" {
@@ -211,5 +215,5 @@ test "ten shortcuts without progress are followed by a damped step" {
   }
 
   expect solver.record.rounds[2..12].all(round => round.is_accepted_shortcut())
-  expect solver.record.rounds[12].step == :damped(0.5) and solver.step is :shortcut(_)
+  expect solver.record.rounds[12].step == :damped(0.5) and solver.next_step() is some(:shortcut(_))
 }
