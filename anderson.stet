@@ -4,6 +4,8 @@
 
 pub module
 
+must only panic explicitly
+
 import ./evaluation { mismatch_of }
 import ./options as settings
 import ./predictor { Predictor }
@@ -104,12 +106,19 @@ pub type Solver {
   predictor: Predictor,
   pub readonly record: Record = Record {},
 }
+  // The stored history never exceeds the chosen depth.
+  claim @predictor.history.size() <= @predictor.history.depth == @options.depth
+
+  // Every vector has the size of the start.
+  claim @predictor.history.entries == @scales.size
+  claim if @state is :waiting(proposal) { proposal.point.size == @scales.size }
+  claim if @last_accepted is some(last) { last.point.size == @scales.size }
 
 pub fn Solver.new(start: [F64], options: Options = Options {}) -> Solver fails Misuse {
   if start.find_where(x => not x.is_finite()) is some(index) { fail :start_not_finite(index) }
   scales = settings.entry_scales(options.blocks, start.size) else fail :blocks_dont_fit
   state: State = :waiting(Proposal { point: copy start, step: :start })
-  Solver { options, scales, state, predictor: Predictor.new(options) }
+  Solver { options, scales, state, predictor: Predictor.new(start.size, options) }
 }
 
 // Returns the point to evaluate next, or none if the run is over.
@@ -160,6 +169,8 @@ fn Solver.is_beyond_safeguard(self, mismatch: F64) -> Bool {
 
 // Makes the proposal the point that later steps set out from.
 fn Solver.accept(edit self, step: Step, take round: Frozen<Evaluation>) {
+  proved require round.point.size == @scales.size
+
   @record.rounds.push(Round { step, verdict: :accepted(round.mismatch) })
   previous = replace(edit @last_accepted, round)
   if @best is not some(best) or round.mismatch < best.mismatch { @best = round }

@@ -26,6 +26,7 @@ type Change {
 }
 
 pub type History {
+  pub readonly entries: Size,
   pub readonly depth: Size,
   mixing: F64,
   redundancy: F64,
@@ -39,9 +40,18 @@ pub type History {
   // The Cholesky factor of the changes' cosines.
   factor: Triangle = Triangle.new(),
 }
+  claim @changes.size <= @depth
+  claim @factor.size() == @changes.size and is_in_shape(@changes, @entries)
+  claim if @base is some(base) { base.point.size == @entries }
 
-pub fn History.new(options: Options) -> History {
-  History { depth: options.depth, mixing: options.mixing, redundancy: options.redundancy }
+spec fn is_in_shape(changes: [Change], entries: Int) -> Bool {
+  every i, change in changes {
+    change.direction.size == entries and change.target.size == entries and change.cosines.size == i
+  }
+}
+
+pub fn History.new(entries: Size, options: Options) -> History {
+  History { entries, depth: options.depth, mixing: options.mixing, redundancy: options.redundancy }
 }
 
 // Returns the number of changes that are stored.
@@ -55,26 +65,33 @@ pub fn History.forget(edit self) {
 
 // Learns from a round, and drops what that makes too old or redundant.
 pub fn History.add(edit self, take round: Frozen<Evaluation>, scales: [F64]) {
+  require round.point.size == @entries, scales.size == @entries
+
   if @depth == 0 { return }
+
+  base = @base else {
+    @base = round
+    return
+  }
 
   // A change that's lost in rounding would predict anything. The base stays where it is, so that
   // such changes add up until they can be measured.
-  if @base is some(last) and not round.differs_clearly(last) { return }
+  if not round.differs_clearly(base) { return }
 
-  base = replace(edit @base, round) else return
-  var change = change_between(base, round, scales, @mixing) else return
+  measured = change_between(base, round, scales, @mixing)
+  @base = round
+  change = measured else return
 
   @changes.truncate(@depth - 1)
-  for edit older in @changes {
-    older.cosines.insert(0, math.dot(older.direction, change.direction))
-  }
-
-  @changes.insert(0, change)
-  @factor = drop_redundant(edit @changes, @redundancy)
+  add_newest(edit @changes, change, @entries)
+  @factor = drop_redundant(edit @changes, @entries, @redundancy)
 }
 
 // Returns what to add to a round's target, to reach the predicted fixed point.
 pub fn History.correction(self, round: Evaluation, scales: [F64]) -> List<F64> {
+  require round.point.size == @entries, scales.size == @entries
+  claim result.size == @entries
+
   residual = List.filled_by(scales.size, i => round.residual(i) / scales[i])
   overlaps = @changes.map(change => math.dot(change.direction, residual))
   weights = @factor.solve_transposed(@factor.solve(overlaps))
@@ -89,6 +106,9 @@ pub fn History.correction(self, round: Evaluation, scales: [F64]) -> List<F64> {
 
 // Returns none if the residual didn't change, or its change overflows.
 fn change_between(from: Evaluation, to: Evaluation, scales: [F64], mixing: F64) -> Change? {
+  require from.point.size == scales.size, to.point.size == scales.size
+  claim if result is some(change) { is_in_shape([change], scales.size) }
+
   var direction = List.filled_by(scales.size, i => (to.residual(i) - from.residual(i)) / scales[i])
   length = length_of(direction)
   if length == 0.0 or not length.is_finite() { return none }
@@ -101,9 +121,15 @@ fn change_between(from: Evaluation, to: Evaluation, scales: [F64], mixing: F64) 
 
 // Drops each change that's nearly a blend of newer ones, since a newer one says more about where
 // the run is now. Returns the Cholesky factor for those that are left.
-fn drop_redundant(edit changes: List<Change>, redundancy: F64) -> Triangle {
+fn drop_redundant(edit changes: List<Change>, entries: Size, redundancy: F64) -> Triangle {
+  proved require is_in_shape(changes, entries)
+  claim is_in_shape(changes, entries) and result.size() == changes.size <= old changes.size
+
   var factor = Triangle.new()
   while factor.size() < changes.size {
+    invariant is_in_shape(changes, entries) and factor.size() <= changes.size <= old changes.size
+    decreases changes.size - factor.size()
+
     at = factor.size()
     row = factor.solve(changes[at].cosines)
 
@@ -114,10 +140,28 @@ fn drop_redundant(edit changes: List<Change>, redundancy: F64) -> Triangle {
     if novelty > redundancy * redundancy * (1.0 + math.dot(blend, blend)) {
       factor.add_row(row, novelty.sqrt())
     } else {
-      _ = changes.remove(at)
-      for edit older in changes[at..] { _ = older.cosines.remove(at) }
+      remove_change(edit changes, at, entries)
     }
   }
 
   factor
+}
+
+fn add_newest(edit changes: List<Change>, take newest: Change, entries: Size) {
+  proved require is_in_shape(changes, entries) and is_in_shape([newest], entries)
+  claim is_in_shape(changes, entries) and changes.size == old changes.size + 1
+
+  for edit older in changes {
+    older.cosines.insert(0, math.dot(older.direction, newest.direction))
+  }
+
+  changes.insert(0, newest)
+}
+
+fn remove_change(edit changes: List<Change>, at: Size, entries: Size) {
+  proved require is_in_shape(changes, entries) and at < changes.size
+  claim is_in_shape(changes, entries) and changes.size == old changes.size - 1
+
+  for i in at + 1..changes.size { _ = changes[i].cosines.remove(at) }
+  _ = changes.remove(at)
 }

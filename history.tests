@@ -8,7 +8,7 @@ fn round_at(point: [F64], residual: [F64]) -> Frozen<Evaluation> {
 
 // Returns a history whose residuals changed by each of these in turn.
 fn history_of(changes: [[F64; 3]], options: Options = Options {}) -> History {
-  var history = History.new(options), residual = [0.0; 3]
+  var history = History.new(3, options), residual = [0.0; 3]
   history.add(round_at([0.0; 3], residual), [1.0; 3])
   for change in changes {
     add_multiple(edit residual, 1.0, change)
@@ -22,7 +22,7 @@ fn History.lengths(self) -> List<F64> { @changes.map(change => change.length) }
 
 test "two rounds of a straight line predict its fixed point" {
   // The model is x / 2 + 4. The target of the second round is 5, and the fixed point is 8.
-  var history = History.new(Options {})
+  var history = History.new(1, Options {})
   history.add(round_at([0.0], [4.0]), [1.0])
   history.add(round_at([2.0], [3.0]), [1.0])
   expect history.correction(round_at([2.0], [3.0]), [1.0]) == [3.0]
@@ -61,8 +61,9 @@ test "a correction leaves nothing that a stored change could cancel" (
   depth: u8,
   size: u8,
 ) {
-  var rng = random.new(seed), history = History.new(Options { depth: depth % 8 })
+  var rng = random.new(seed)
   scales = List.filled_by(1 + size % 12, _ => 10.0.powi(rng.between(-6, 6)))
+  var history = History.new(scales.size, Options { depth: depth % 8 })
   origin = List.filled(scales.size, 0.0)
   for count in 0..15 {
     round = round_at(origin, scales.map(scale => scale * rng.normal()))
@@ -76,7 +77,7 @@ test "a correction leaves nothing that a stored change could cancel" (
 }
 
 test "changes that are lost in rounding add up until they can be measured" {
-  var history = History.new(Options {})
+  var history = History.new(1, Options {})
   for bits in 0..=20 {
     history.add(round_at([1.0], [F64(bits) * F64.epsilon()]), [1.0])
     expect history.size() == if bits <= 16 { 0 } else { 1 }

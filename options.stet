@@ -44,6 +44,8 @@ pub data Options {
 
 // Returns the scale of each entry, or none if the blocks don't add up to `size`.
 pub fn entry_scales(blocks: [Block], size: Size) -> List<F64>? {
+  claim if result is some(scales) { scales.size == size }
+
   if blocks.is_empty() { return List.filled(size, 1.0) }
 
   var scales = List<F64>()

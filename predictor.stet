@@ -14,7 +14,9 @@ pub type Predictor {
   patience: Patience = Patience.new(),
 }
 
-pub fn Predictor.new(options: Options) -> Predictor { Predictor { history: History.new(options) } }
+pub fn Predictor.new(entries: Size, options: Options) -> Predictor {
+  Predictor { history: History.new(entries, options) }
+}
 
 // Learns from an accepted round. If that was a shortcut, `origin` is the point that it set out
 // from.
@@ -24,6 +26,9 @@ pub fn Predictor.note_accepted(
   origin: Frozen<Evaluation>?,
   scales: [F64],
 ) {
+  require round.point.size == @history.entries, scales.size == @history.entries
+  require origin is not some(from) or from.point.size == @history.entries
+
   if origin is some(from) {
     if round.has_overshot(from, scales) { @reach.narrow() } else { @reach.widen() }
   }
@@ -44,6 +49,9 @@ pub fn Predictor.shortcut(
   scales: [F64],
   options: Options,
 ) -> List<F64>? {
+  require from.point.size == @history.entries, scales.size == @history.entries
+  claim if result is some(point) { point.size == scales.size and point.all(x => x.is_finite()) }
+
   if @history.size() == 0 or @patience.is_paused() { return none }
 
   correction = @history.correction(from, scales)
