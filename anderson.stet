@@ -6,7 +6,7 @@ pub module
 
 must only panic explicitly
 
-import ./evaluation { mismatch_of }
+import ./evaluation { is_mismatch, is_within, mismatch_of }
 import ./options as settings
 import ./predictor { Predictor }
 import ./record as records
@@ -114,7 +114,45 @@ pub type Solver {
   claim if @state is :waiting(proposal) { proposal.point.size == @scales.size }
   claim if @last_accepted is some(last) { last.point.size == @scales.size }
 
+  // A shortcut that's abandoned is followed by a damped step, both in the record and now.
+  claim every i in 1..@record.rounds.size {
+    if @record.rounds[i - 1].is_abandoned_shortcut() {
+      @record.rounds[i].step == :damped(@options.damping)
+    }
+  }
+
+  claim if @state is :waiting(proposal)
+      and @record.rounds.last() is some(round)
+      and round.is_abandoned_shortcut() {
+        proposal.step == :damped(@options.damping)
+      }
+
+  // A damped step sets out from the last accepted point, and only the start comes before that.
+  claim if @state is :waiting(proposal) and proposal.step is :damped(fraction) {
+    @last_accepted is some(last) and last.is_damped_step(proposal.point, fraction)
+  }
+
+  claim if @state is :waiting(proposal) { (proposal.step is :start) == (@last_accepted is none) }
+
+  // No proposal holds a NaN or an infinity.
+  claim if @state is :waiting(proposal) { is_finite(proposal.point) }
+  claim if @last_accepted is some(last) { is_finite(last.point) and is_finite(last.output) }
+
+  // There's no proposal beyond the limit on rounds.
+  claim @record.rounds.size + Int(@state is :waiting(_)) <= @options.max_rounds
+
+spec fn is_finite(xs: [F64]) -> Bool {
+  every x in xs { x.is_finite() }
+}
+
 pub fn Solver.new(start: [F64], options: Options = Options {}) -> Solver fails Misuse {
+  claim if succeeds {
+    result.state is :waiting(first)
+      and identical(first.point[..], start)
+      and identical(result.options, options)
+      and result.record.rounds.is_empty()
+  }
+
   if start.find_where(x => not x.is_finite()) is some(index) { fail :start_not_finite(index) }
   scales = settings.entry_scales(options.blocks, start.size) else fail :blocks_dont_fit
   state: State = :waiting(Proposal { point: copy start, step: :start })
@@ -128,6 +166,21 @@ pub fn Solver.proposal(self) -> [F64]? {
 
 // Hands over the model's output for the proposal. One that isn't finite is treated as a rejection.
 pub fn Solver.submit(edit self, take output: List<F64>) fails Misuse {
+  claim succeeds == (old @state is :waiting(asked) and asked.point.size == old output.size)
+  claim if fails { identical(self, old self) }
+  claim if succeeds and old @state is :waiting(asked) {
+    @has_recorded(old self, asked.step) and @has_judged(old self, asked, old output)
+  }
+
+  // The run settles exactly when this output is within the tolerance, and then at this point.
+  claim if succeeds and old @state is :waiting(asked) {
+    (@state is :settled(_)) == is_within(asked.point, old output, @scales, @options.tolerance)
+  }
+
+  claim if succeeds and old @state is :waiting(asked) and @state is :settled(found) {
+    identical(found.point, asked.point) and identical(found.output, old output)
+  }
+
   :waiting(Proposal { point, step }) = @state else fail :finished
   if output.size != point.size { fail :wrong_size(point.size, output.size) }
 
@@ -141,11 +194,27 @@ pub fn Solver.submit(edit self, take output: List<F64>) fails Misuse {
 
 // Says that the proposal is invalid, and has no output.
 pub fn Solver.reject(edit self) fails Misuse {
+  claim succeeds == (old @state is :waiting(_))
+  claim if fails { identical(self, old self) }
+  claim if succeeds and old @state is :waiting(asked) {
+    @has_recorded(old self, asked.step)
+      and @last_verdict() is some(:rejected)
+      and identical(@last_accepted, old @last_accepted)
+      and @state is not :settled(_)
+  }
+
   :waiting(Proposal { step, .. }) = @state else fail :finished
   @retreat(step, :rejected)
 }
 
 pub fn Solver.solution(self) -> Solution fails Unsettled {
+  claim succeeds == (@state is :settled(_))
+  claim if succeeds and @state is :settled(found) {
+    identical(result.point, found.point)
+      and identical(result.output, found.output)
+      and identical(result.record, @record)
+  }
+
   reason: Reason = match @state {
     :waiting(_) => :unfinished
     :gave_up(why) => why
@@ -169,7 +238,10 @@ fn Solver.is_beyond_safeguard(self, mismatch: F64) -> Bool {
 
 // Makes the proposal the point that later steps set out from.
 fn Solver.accept(edit self, step: Step, take round: Frozen<Evaluation>) {
+  proved require @state is :waiting(proposal) and identical(proposal.step, step)
   proved require round.point.size == @scales.size
+    and is_finite(round.point)
+    and is_finite(round.output)
 
   @record.rounds.push(Round { step, verdict: :accepted(round.mismatch) })
   previous = replace(edit @last_accepted, round)
@@ -194,6 +266,8 @@ fn Solver.accept(edit self, step: Step, take round: Frozen<Evaluation>) {
 
 // Gives up on the proposal, and goes back to the last accepted point.
 fn Solver.retreat(edit self, step: Step, verdict: Verdict) {
+  proved require @state is :waiting(proposal) and identical(proposal.step, step)
+
   @record.rounds.push(Round { step, verdict })
   if step is :shortcut(_) { @predictor.note_abandoned() }
 
@@ -212,4 +286,43 @@ fn propose_damped(from: Evaluation, fraction: F64) -> State {
   } else {
     :waiting(Proposal { point, step: :damped(fraction) })
   }
+}
+
+// The claims are written in terms of these definitions.
+
+spec fn Solver.last_verdict(self) -> Verdict? { @record.rounds.last()?.verdict }
+
+// The record has gained one round, for this step, and the settings are as they were.
+spec fn Solver.has_recorded(self, before: Solver, step: Step) -> Bool {
+  count = before.record.rounds.size
+  @record.rounds.size == count + 1
+    and identical(@record.rounds[..count], before.record.rounds[..])
+    and identical(@record.rounds[count].step, step)
+    and identical(@options, before.options)
+    and identical(@scales, before.scales)
+}
+
+// The newest verdict is the right one for this output, and only an accepted point is kept.
+spec fn Solver.has_judged(self, before: Solver, asked: Proposal, output: [F64]) -> Bool {
+  match @last_verdict() {
+    some(:accepted(mismatch)) => is_mismatch(mismatch, asked.point, output, @scales)
+      and not before.must_abandon(asked.step, mismatch)
+      and @last_accepted is some(last)
+      and identical(last.point, asked.point)
+      and identical(last.output[..], output)
+      and identical(last.mismatch, mismatch)
+    some(:worsened(mismatch)) => is_mismatch(mismatch, asked.point, output, @scales)
+      and before.must_abandon(asked.step, mismatch)
+      and identical(@last_accepted, before.last_accepted)
+    some(:not_finite) => not is_within(asked.point, output, @scales, F64.max_value())
+      and identical(@last_accepted, before.last_accepted)
+    some(:rejected) | none => false
+  }
+}
+
+spec fn Solver.must_abandon(self, step: Step, mismatch: F64) -> Bool {
+  step is :shortcut(_)
+    and @last_accepted is some(last)
+    and mismatch > @options.safeguard * last.mismatch
+    and mismatch > @options.tolerance
 }

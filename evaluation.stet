@@ -13,9 +13,16 @@ pub data Evaluation {
 // Returns none if any entry's change isn't a finite number.
 pub fn mismatch_of(point: [F64], output: [F64], scales: [F64]) -> F64? {
   require output.size == point.size, scales.size == point.size
+  claim (result is not none) == is_within(point, output, scales, F64.max_value())
+  claim if result is some(mismatch) { is_mismatch(mismatch, point, output, scales) }
 
   var largest = 0.0
   for i in 0..point.size {
+    invariant 0.0 <= largest <= F64.max_value()
+    invariant every j in 0..i { scaled_change(point[j], output[j], scales[j]) <= largest }
+    invariant largest == 0.0
+      or any j in 0..i { scaled_change(point[j], output[j], scales[j]) == largest }
+
     change = ((output[i] - point[i]) / scales[i]).abs()
     if not change.is_finite() { return none }
     if change > largest { largest = change }
@@ -26,6 +33,8 @@ pub fn mismatch_of(point: [F64], output: [F64], scales: [F64]) -> F64? {
 
 // Returns the point that's a fraction of the way from this one to its output.
 pub fn Evaluation.damped_step(self, fraction: F64) -> List<F64> {
+  claim @is_damped_step(result, fraction)
+
   List.filled_by(@point.size, i => @toward_output(i, fraction))
 }
 
@@ -87,9 +96,40 @@ fn Evaluation.rounding_error(self, index: Size) -> F64 {
 }
 
 fn part_way(from: F64, to: F64, fraction: F64) -> F64 {
+  claim is_part_way(result, from, to, fraction)
+
   moved = from + fraction * (to - from)
 
   // Rounding can carry a whole step past its end, which may be the edge of what the model accepts.
-  is_past = if from <= to { moved > to } else { moved < to }
-  if is_past { to } else { moved }
+  if from <= moved <= to or to <= moved <= from { moved } else { to }
+}
+
+// The claims are written in terms of these definitions.
+
+spec fn scaled_change(from: F64, to: F64, scale: F64) -> F64 { ((to - from) / scale).abs() }
+
+// The model moved no entry by more than `bound` times its scale. A NaN isn't within any bound.
+pub spec fn is_within(point: [F64], output: [F64], scales: [F64], bound: F64) -> Bool {
+  point.size == scales.size
+    and output.size == scales.size
+    and every i in 0..scales.size { scaled_change(point[i], output[i], scales[i]) <= bound }
+}
+
+// It's the least bound that the changes are within.
+pub spec fn is_mismatch(mismatch: F64, point: [F64], output: [F64], scales: [F64]) -> Bool {
+  0.0 <= mismatch <= F64.max_value()
+    and is_within(point, output, scales, mismatch)
+    and (mismatch == 0.0
+      or any i in 0..scales.size { scaled_change(point[i], output[i], scales[i]) == mismatch })
+}
+
+pub spec fn Evaluation.is_damped_step(self, next: [F64], fraction: F64) -> Bool {
+  next.size == @point.size
+    and every i in 0..next.size { is_part_way(next[i], @point[i], @output[i], fraction) }
+}
+
+// It's the usual formula's answer if that lies between the two ends, and otherwise the far end.
+spec fn is_part_way(found: F64, from: F64, to: F64, fraction: F64) -> Bool {
+  usual = from + fraction * (to - from)
+  identical(found, if from <= usual <= to or from >= usual >= to { usual } else { to })
 }
