@@ -82,6 +82,9 @@ pub fn solve<E>(
 ) -> Solution fails Unsettled | Misuse | E {
   var solver = Solver.new(start, options)
   while solver.proposal() is some(point) {
+    invariant identical(solver.options, options) and solver.scales.size == start.size
+    decreases options.max_rounds - solver.record.rounds.size
+
     if model(point) is some(output) { solver.submit(output) } else { solver.reject() }
   }
 
@@ -161,6 +164,9 @@ pub fn Solver.new(start: [F64], options: Options = Options {}) -> Solver fails M
 
 // Returns the point to evaluate next, or none if the run is over.
 pub fn Solver.proposal(self) -> [F64]? {
+  claim (result is not none) == (@state is :waiting(_))
+  claim if result is some(point) and @state is :waiting(asked) { identical(point, asked.point[..]) }
+
   if @state is :waiting(proposal) { proposal.point[..] } else { none }
 }
 

@@ -45,14 +45,31 @@ pub data Options {
 // Returns the scale of each entry, or none if the blocks don't add up to `size`.
 pub fn entry_scales(blocks: [Block], size: Size) -> List<F64>? {
   claim if result is some(scales) { scales.size == size }
+  claim (result is not none) == (blocks.is_empty() or blocks.sum(block => block.size) == size)
+  claim if result is some(scales) and blocks.is_empty() {
+    every scale in scales { scale == 1.0 }
+  }
+
+  claim if result is some(scales) and not blocks.is_empty() {
+    identical(scales[..], spread(blocks))
+  }
 
   if blocks.is_empty() { return List.filled(size, 1.0) }
 
   var scales = List<F64>()
-  for block in blocks {
+  for at, block in blocks {
+    invariant scales.size == blocks[..at].sum(done => done.size) and scales.size <= size
+    invariant identical(scales[..], spread(blocks[..at]))
+
     if block.size > size - scales.size { return none }
     scales.grow_by(block.size, block.scale)
   }
 
   if scales.size == size { scales } else { none }
+}
+
+// Each block's scale, once for each of its entries.
+spec fn spread(blocks: [Block]) -> [F64] {
+  last = blocks.last() else return []
+  spread(blocks[..blocks.size - 1]) + range_list(0, last.size).map(_ => F64(last.scale))
 }
