@@ -12,3 +12,14 @@
 4. I'm never asked to evaluate a NaN or an infinity.
 5. The record has every round that I answered, in order, and says truly what became of it.
 6. It ends within my limit on rounds, and if it hasn't settled then it fails and says why.
+
+## Other rules
+- The first proposal is the start, and the second is a damped step. If the start is rejected, the run fails with `bad_start`.
+- An output whose mismatch isn't finite is treated as a rejection, and recorded as `not_finite`.
+- A damped step with a finite mismatch is always accepted, even if the mismatch rose.
+- A damped step that fails is tried again at half its length. When a damped step is too short to change any entry, the run fails with `stalled`, as it may if the tolerance is finer than rounding.
+- Abandoning a shortcut clears the history.
+- A change between rounds that rounding could explain isn't stored, until such changes add up to more.
+- A shortcut's predicted part is limited in length. The limit starts at 1,000 times the mismatch, and grows by half with each accepted shortcut that it cut. It falls to a quarter of a shortcut that's abandoned, or that overshoots and gains under 10%. It always stays between 1 and 1e9 times the mismatch.
+- After ten accepted shortcuts in which the mismatch hasn't fallen by 10%, damped steps take their place: one at first, and twice as many each time, until it has.
+- A prediction that isn't finite, or is the last accepted point itself, is replaced by a damped step, and isn't recorded.
