@@ -32,28 +32,28 @@ pub fn mismatch_of(point: [F64], output: [F64], scales: [F64]) -> F64? {
 }
 
 // Returns the point that's a fraction of the way from this one to its output.
-pub fn Evaluation.damped_step(self, fraction: F64) -> List<F64> {
+internal fn Evaluation.damped_step(self, fraction: F64) -> List<F64> {
   claim @is_damped_step(result, fraction)
 
   List.filled_by(@point.size, i => @toward_output(i, fraction))
 }
 
 // Returns one entry of a damped step.
-pub fn Evaluation.toward_output(self, index: Size, fraction: F64) -> F64 {
+internal fn Evaluation.toward_output(self, index: Size, fraction: F64) -> F64 {
   require index < @point.size
 
   part_way(@point[index], @output[index], fraction)
 }
 
 // Returns how far the model moved one entry.
-pub fn Evaluation.residual(self, index: Size) -> F64 {
+internal fn Evaluation.residual(self, index: Size) -> F64 {
   require index < @point.size
 
   @output[index] - @point[index]
 }
 
 // Whether some entry's residual differs from the other's by more than rounding could explain.
-pub fn Evaluation.differs_clearly(self, other: Evaluation) -> Bool {
+internal fn Evaluation.differs_clearly(self, other: Evaluation) -> Bool {
   require other.point.size == @point.size
 
   any i in 0..@point.size {
@@ -62,14 +62,14 @@ pub fn Evaluation.differs_clearly(self, other: Evaluation) -> Bool {
 }
 
 // Whether the model points back the way that this point came from `earlier`, with little gained.
-pub fn Evaluation.has_overshot(self, earlier: Evaluation, scales: [F64]) -> Bool {
+internal fn Evaluation.has_overshot(self, earlier: Evaluation, scales: [F64]) -> Bool {
   require earlier.point.size == @point.size, scales.size == @point.size
 
   @mismatch >= 0.9 * earlier.mismatch and @is_against(i => @point[i] - earlier.point[i], scales)
 }
 
 // Whether a step of `mixing` and then this correction would go against the model's own movement.
-pub fn Evaluation.is_backward(self, mixing: F64, correction: [F64], scales: [F64]) -> Bool {
+internal fn Evaluation.is_backward(self, mixing: F64, correction: [F64], scales: [F64]) -> Bool {
   require correction.size == @point.size, scales.size == @point.size
 
   @is_against(i => mixing * @residual(i) + correction[i], scales)
@@ -123,7 +123,7 @@ pub spec fn is_mismatch(mismatch: F64, point: [F64], output: [F64], scales: [F64
       or any i in 0..scales.size { scaled_change(point[i], output[i], scales[i]) == mismatch })
 }
 
-pub spec fn Evaluation.is_damped_step(self, next: [F64], fraction: F64) -> Bool {
+internal spec fn Evaluation.is_damped_step(self, next: [F64], fraction: F64) -> Bool {
   next.size == @point.size
     and every i in 0..next.size { is_part_way(next[i], @point[i], @output[i], fraction) }
 }
