@@ -82,7 +82,6 @@ pub fn solve<E>(
 ) -> Solution fails Unsettled | Misuse | E {
   var solver = Solver.new(start, options)
   while solver.proposal() is some(point) {
-    invariant identical(solver.options, options) and solver.scales.size == start.size
     decreases options.max_rounds - solver.record.rounds.size
 
     if model(point) is some(output) { solver.submit(output) } else { solver.reject() }

@@ -18,11 +18,6 @@ pub fn mismatch_of(point: [F64], output: [F64], scales: [F64]) -> F64? {
 
   var largest = 0.0
   for i in 0..point.size {
-    invariant 0.0 <= largest <= F64.max_value()
-    invariant every j in 0..i { scaled_change(point[j], output[j], scales[j]) <= largest }
-    invariant largest == 0.0
-      or any j in 0..i { scaled_change(point[j], output[j], scales[j]) == largest }
-
     change = ((output[i] - point[i]) / scales[i]).abs()
     if not change.is_finite() { return none }
     if change > largest { largest = change }

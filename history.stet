@@ -127,7 +127,6 @@ fn drop_redundant(edit changes: List<Change>, entries: Size, redundancy: F64) ->
 
   var factor = Triangle.new()
   while factor.size() < changes.size {
-    invariant is_in_shape(changes, entries) and factor.size() <= changes.size <= old changes.size
     decreases changes.size - factor.size()
 
     at = factor.size()

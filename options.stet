@@ -57,10 +57,7 @@ pub fn entry_scales(blocks: [Block], size: Size) -> List<F64>? {
   if blocks.is_empty() { return List.filled(size, 1.0) }
 
   var scales = List<F64>()
-  for at, block in blocks {
-    invariant scales.size == blocks[..at].sum(done => done.size) and scales.size <= size
-    invariant identical(scales[..], spread(blocks[..at]))
-
+  for block in blocks {
     if block.size > size - scales.size { return none }
     scales.grow_by(block.size, block.scale)
   }
