@@ -27,7 +27,10 @@ pub fn solve_any_model(start: [F64], options: Options) -> Solution {
     point.size == start.size and every x in point { x.is_finite() }
   }
 
-  claim if succeeds { Model.evaluate.calls.size == result.record.rounds.size <= options.max_rounds }
+  claim if succeeds {
+    Model.evaluate.calls.size == result.record.rounds.size <= options.max_rounds
+  }
+
   claim if fails { Model.evaluate.calls.size <= options.max_rounds }
   claim terminates
 
