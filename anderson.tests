@@ -217,3 +217,10 @@ test "ten shortcuts without progress are followed by a damped step" {
   expect solver.record.rounds[2..12].all(round => round.is_accepted_shortcut())
   expect solver.record.rounds[12].step == :damped(0.5) and solver.next_step() is some(:shortcut(_))
 }
+
+test "each failure says what went wrong" {
+  failure = Unsettled { reason: :bad_start, best: none, record: Record {} }
+  expect "{failure}".ends_with(": the start was rejected, or its output wasn't finite")
+  expect "{Unsettled { ..failure, reason: :stalled }}".ends_with("too short to change any entry")
+  expect "{Misuse.wrong_size(2, 1)}" == "the output has size 1, but the start has 2"
+}

@@ -83,3 +83,12 @@ test "changes that are lost in rounding add up until they can be measured" {
     expect history.size() == if bits <= 16 { 0 } else { 1 }
   }
 }
+
+test "a change that overflows isn't stored, and later ones are" {
+  var history = History.new(1, Options {})
+  history.add(round_at([0.0], [-1e308]), [1.0])
+  history.add(round_at([0.0], [1e308]), [1.0])
+  expect history.size() == 0
+  history.add(round_at([0.0], [0.0]), [1.0])
+  expect history.lengths() == [1e308]
+}
