@@ -1,0 +1,144 @@
+// Recent rounds, and the prediction of where they're heading (Anderson mixing, type II).
+//
+// A point's residual is its output less the point, in units of each entry's scale. Its target is
+// where a step of `mixing` toward its output would land. The history holds how both changed from
+// one round to the next. It finds the blend of those changes that best cancels the newest residual,
+// by least squares, and applies the same blend to the newest target.
+//
+// The least squares go by the normal equations, since keeping them up to date only reads the stored
+// vectors, where a QR update would rewrite them all. They lose twice as many digits, which is
+// harmless once the redundant changes are dropped.
+
+import math
+import ./evaluation { Evaluation }
+import /options { Options }
+import ./vectors { Triangle, add_multiple, length_of }
+
+// The difference between two rounds.
+type Change {
+  // The change in the residual is `length` times this unit vector.
+  direction: List<F64>,
+  length: F64,
+  target: List<F64>,
+
+  // The dot product of `direction` with that of each newer change, the newest first.
+  cosines: List<F64> = [],
+}
+
+pub type History {
+  pub readonly entries: Size,
+  pub readonly depth: Size,
+  mixing: F64,
+  redundancy: F64,
+
+  // The round that the next change will be measured from.
+  base: Frozen<Evaluation>? = none,
+
+  // The newest is first.
+  changes: List<Change> = [],
+
+  // The Cholesky factor of the changes' cosines.
+  factor: Triangle = Triangle.new(),
+}
+
+pub fn History.new(entries: Size, options: Options) -> History {
+  History { entries, depth: options.depth, mixing: options.mixing, redundancy: options.redundancy }
+}
+
+// Returns the number of changes that are stored.
+pub fn History.size(self) -> Size { @changes.size }
+
+// Drops every change. The next one is still measured from the newest round.
+pub fn History.forget(edit self) {
+  @changes.clear()
+  @factor = Triangle.new()
+}
+
+// Learns from a round, and drops what that makes too old or redundant.
+pub fn History.add(edit self, take round: Frozen<Evaluation>, scales: [F64]) {
+  require round.point.size == @entries, scales.size == @entries
+
+  if @depth == 0 { return }
+
+  base = @base else {
+    @base = round
+    return
+  }
+
+  // A change that's lost in rounding would predict anything. The base stays where it is, so that
+  // such changes add up until they can be measured.
+  if not round.differs_clearly(base) { return }
+
+  measured = change_between(base, round, scales, @mixing)
+  @base = round
+  change = measured else return
+
+  @changes.truncate(@depth - 1)
+  add_newest(edit @changes, change, @entries)
+  @factor = drop_redundant(edit @changes, @entries, @redundancy)
+}
+
+// Returns what to add to a round's target, to reach the predicted fixed point.
+pub fn History.correction(self, round: Evaluation, scales: [F64]) -> List<F64> {
+  require round.point.size == @entries, scales.size == @entries
+
+  residual = List.filled_by(scales.size, i => round.residual(i) / scales[i])
+  overlaps = @changes.map(change => math.dot(change.direction, residual))
+  weights = @factor.solve_transposed(@factor.solve(overlaps))
+
+  var correction = List.filled(scales.size, 0.0)
+  for i, change in @changes {
+    add_multiple(edit correction, -weights[i] / change.length, change.target)
+  }
+
+  correction
+}
+
+// Returns none if the residual didn't change, or its change overflows.
+fn change_between(from: Evaluation, to: Evaluation, scales: [F64], mixing: F64) -> Change? {
+  require from.point.size == scales.size, to.point.size == scales.size
+
+  var direction = List.filled_by(scales.size, i => (to.residual(i) - from.residual(i)) / scales[i])
+  length = length_of(direction)
+  if length == 0.0 or not length.is_finite() { return none }
+
+  for edit entry in direction { entry /= length }
+  target =
+    List.filled_by(scales.size, i => to.toward_output(i, mixing) - from.toward_output(i, mixing))
+  Change { direction, length, target }
+}
+
+// Drops each change that's nearly a blend of newer ones, since a newer one says more about where
+// the run is now. Returns the Cholesky factor for those that are left.
+fn drop_redundant(edit changes: List<Change>, entries: Size, redundancy: F64) -> Triangle {
+  var factor = Triangle.new()
+  while factor.size() < changes.size {
+    at = factor.size()
+    row = factor.solve(changes[at].cosines)
+
+    // This is the squared length of the part that the newer changes leave unexplained. Its rounding
+    // error grows with the weights of the blend that explains the rest, so the threshold does too.
+    novelty = 1.0 - math.dot(row, row)
+    blend = factor.solve_transposed(row)
+    if novelty > redundancy * redundancy * (1.0 + math.dot(blend, blend)) {
+      factor.add_row(row, novelty.sqrt())
+    } else {
+      remove_change(edit changes, at, entries)
+    }
+  }
+
+  factor
+}
+
+fn add_newest(edit changes: List<Change>, take newest: Change, entries: Size) {
+  for edit older in changes {
+    older.cosines.insert(0, math.dot(older.direction, newest.direction))
+  }
+
+  changes.insert(0, newest)
+}
+
+fn remove_change(edit changes: List<Change>, at: Size, entries: Size) {
+  for i in at + 1..changes.size { _ = changes[i].cosines.remove(at) }
+  _ = changes.remove(at)
+}

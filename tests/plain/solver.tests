@@ -1,0 +1,137 @@
+// This folder holds the solver as it was before it was tuned. The package has to give the same
+// answers, to the last bit. To change what the package does, change this version first.
+
+import anderson {
+  Block, Misuse, Options, Reason, Record, Round, Solution, Step, Unsettled, Verdict,
+}
+import ./evaluation { Evaluation, mismatch_of }
+import ./predictor { Predictor }
+
+// A point that's waiting for an answer, and how it was made.
+data Proposal { point: List<F64>, step: Step }
+
+type State = waiting(Proposal) | settled(Frozen<Evaluation>) | gave_up(Reason)
+
+// A run that the caller drives: ask for `proposal`, answer with `submit` or `reject`, and when
+// there are no more proposals, ask for `solution`.
+pub type Solver {
+  options: Options,
+  scales: List<F64>,
+  state: State,
+
+  // These two are often the same point, which they then share.
+  last_accepted: Frozen<Evaluation>? = none,
+  best: Frozen<Evaluation>? = none,
+  predictor: Predictor,
+  pub readonly record: Record = Record {},
+}
+
+pub fn Solver.new(start: [F64], options: Options = Options {}) -> Solver fails Misuse {
+  if start.find_where(x => not x.is_finite()) is some(index) { fail :start_not_finite(index) }
+  scales = entry_scales(options.blocks, start.size)
+  if scales.size != start.size { fail :blocks_dont_fit }
+  state: State = :waiting(Proposal { point: copy start, step: :start })
+  Solver { options, scales, state, predictor: Predictor.new(start.size, options) }
+}
+
+// Returns the point to evaluate next, or none if the run is over.
+pub fn Solver.proposal(self) -> [F64]? {
+  if @state is :waiting(proposal) { proposal.point[..] } else { none }
+}
+
+// Hands over the model's output for the proposal. One that isn't finite is treated as a rejection.
+pub fn Solver.submit(edit self, take output: List<F64>) fails Misuse {
+  :waiting(Proposal { point, step }) = @state else fail :finished
+  if output.size != point.size { fail :wrong_size(point.size, output.size) }
+
+  mismatch = mismatch_of(point, output, @scales) else return @retreat(step, :not_finite)
+  if step is :shortcut(_) and @is_beyond_safeguard(mismatch) {
+    @retreat(step, :worsened(mismatch))
+  } else {
+    @accept(step, Frozen.of(Evaluation { point, output, mismatch }))
+  }
+}
+
+// Says that the proposal is invalid, and has no output.
+pub fn Solver.reject(edit self) fails Misuse {
+  :waiting(Proposal { step, .. }) = @state else fail :finished
+  @retreat(step, :rejected)
+}
+
+pub fn Solver.solution(self) -> Solution fails Unsettled {
+  reason: Reason = match @state {
+    :waiting(_) => :unfinished
+    :gave_up(why) => why
+    :settled(last) => return Solution {
+      point: last.point,
+      output: last.output,
+      mismatch: last.mismatch,
+      record: @record,
+    }
+  }
+
+  best = @best.map(seen => anderson.Evaluation {
+    point: seen.point,
+    output: seen.output,
+    mismatch: seen.mismatch,
+  })
+
+  fail Unsettled { reason, best, record: @record }
+}
+
+// A mismatch that settles is exempt, since a safeguard below 1 could otherwise abandon the answer.
+fn Solver.is_beyond_safeguard(self, mismatch: F64) -> Bool {
+  mismatch > @options.tolerance
+    and @last_accepted is some(last)
+    and mismatch > @options.safeguard * last.mismatch
+}
+
+// Makes the proposal the point that later steps set out from.
+fn Solver.accept(edit self, step: Step, take round: Frozen<Evaluation>) {
+  @record.rounds.push(Round { step, verdict: :accepted(round.mismatch) })
+  previous = replace(edit @last_accepted, round)
+  if @best is not some(best) or round.mismatch < best.mismatch { @best = round }
+
+  if round.mismatch <= @options.tolerance {
+    @state = :settled(round)
+  } else if @record.rounds.size >= @options.max_rounds {
+    @state = :gave_up(:out_of_rounds)
+  } else {
+    @predictor.note_accepted(
+      round,
+      origin: if step is :shortcut(_) { previous } else { none },
+      scales: @scales,
+    )
+    @state = match @predictor.shortcut(round, @scales, @options) {
+      some(point) => :waiting(Proposal { point, step: :shortcut(@predictor.history.size()) })
+      none => propose_damped(round, @options.damping)
+    }
+  }
+}
+
+// Gives up on the proposal, and goes back to the last accepted point.
+fn Solver.retreat(edit self, step: Step, verdict: Verdict) {
+  @record.rounds.push(Round { step, verdict })
+  if step is :shortcut(_) { @predictor.note_abandoned() }
+
+  fraction = if step is :damped(failed_fraction) { failed_fraction / 2.0 } else { @options.damping }
+  @state = match @last_accepted {
+    none => :gave_up(:bad_start)
+    some(_) if @record.rounds.size >= @options.max_rounds => :gave_up(:out_of_rounds)
+    some(from) => propose_damped(from, fraction)
+  }
+}
+
+fn propose_damped(from: Evaluation, fraction: F64) -> State {
+  point = from.damped_step(fraction)
+  if point == from.point {
+    :gave_up(:stalled)
+  } else {
+    :waiting(Proposal { point, step: :damped(fraction) })
+  }
+}
+
+fn entry_scales(blocks: [Block], size: Size) -> List<F64> {
+  if blocks.is_empty() { return List.filled(size, 1.0) }
+  blocks.flat_map(block => List.filled(block.size, F64(block.scale)))
+}
