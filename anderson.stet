@@ -10,6 +10,7 @@ import ./evaluation { is_mismatch, is_within, mismatch_of }
 import ./options as settings
 import ./predictor { Predictor }
 import ./record as records
+import ./scales { Scales }
 
 pub type Options = settings.Options
 pub type Block = settings.Block
@@ -99,7 +100,7 @@ type State = waiting(Proposal) | settled(Frozen<Evaluation>) | gave_up(Reason)
 // there are no more proposals, ask for `solution`.
 pub type Solver {
   options: Options,
-  scales: List<F64>,
+  scales: Scales,
   state: State,
 
   // These two are often the same point, which they then share.
@@ -156,7 +157,7 @@ pub fn Solver.new(start: [F64], options: Options = Options {}) -> Solver fails M
   }
 
   if start.find_where(x => not x.is_finite()) is some(index) { fail :start_not_finite(index) }
-  scales = settings.entry_scales(options.blocks, start.size) else fail :blocks_dont_fit
+  scales = Scales.of(settings.entry_scales(options.blocks, start.size) else fail :blocks_dont_fit)
   state: State = :waiting(Proposal { point: copy start, step: :start })
   Solver { options, scales, state, predictor: Predictor.new(start.size, options) }
 }
@@ -179,7 +180,8 @@ pub fn Solver.submit(edit self, take output: List<F64>) fails Misuse {
 
   // The run settles exactly when this output is within the tolerance, and then at this point.
   claim if succeeds and old @state is :waiting(asked) {
-    (@state is :settled(_)) == is_within(asked.point, old output, @scales, @options.tolerance)
+    (@state is :settled(_))
+      == is_within(asked.point, old output, @scales.each(), @options.tolerance)
   }
 
   claim if succeeds and old @state is :waiting(asked) and @state is :settled(found) {
@@ -193,7 +195,7 @@ pub fn Solver.submit(edit self, take output: List<F64>) fails Misuse {
   if step is :shortcut(_) and @is_beyond_safeguard(mismatch) {
     @retreat(step, :worsened(mismatch))
   } else {
-    @accept(step, Frozen.of(Evaluation { point, output, mismatch }))
+    @accept(output, mismatch)
   }
 }
 
@@ -242,12 +244,12 @@ fn Solver.is_beyond_safeguard(self, mismatch: F64) -> Bool {
 }
 
 // Makes the proposal the point that later steps set out from.
-fn Solver.accept(edit self, step: Step, take round: Frozen<Evaluation>) {
-  proved require @state is :waiting(proposal) and identical(proposal.step, step)
-  proved require round.point.size == @scales.size
-    and is_finite(round.point)
-    and is_finite(round.output)
+fn Solver.accept(edit self, take output: List<F64>, mismatch: F64) {
+  proved require @state is :waiting(_) and output.size == @scales.size and is_finite(output)
 
+  // The point is moved out of the state, which every path below sets again.
+  :waiting(Proposal { point, step }) = replace(edit @state, :gave_up(:unfinished)) else never
+  round = Frozen.of(Evaluation { point, output, mismatch })
   @record.rounds.push(Round { step, verdict: :accepted(round.mismatch) })
   previous = replace(edit @last_accepted, round)
   if @best is not some(best) or round.mismatch < best.mismatch { @best = round }
@@ -263,7 +265,7 @@ fn Solver.accept(edit self, step: Step, take round: Frozen<Evaluation>) {
       scales: @scales,
     )
     @state = match @predictor.shortcut(round, @scales, @options) {
-      some(point) => :waiting(Proposal { point, step: :shortcut(@predictor.history.size()) })
+      some(next) => :waiting(Proposal { point: next, step: :shortcut(@predictor.history.size()) })
       none => propose_damped(round, @options.damping)
     }
   }
@@ -310,16 +312,16 @@ spec fn Solver.has_recorded(self, before: Solver, step: Step) -> Bool {
 // The newest verdict is the right one for this output, and only an accepted point is kept.
 spec fn Solver.has_judged(self, before: Solver, asked: Proposal, output: [F64]) -> Bool {
   match @last_verdict() {
-    some(:accepted(mismatch)) => is_mismatch(mismatch, asked.point, output, @scales)
+    some(:accepted(mismatch)) => is_mismatch(mismatch, asked.point, output, @scales.each())
       and not before.must_abandon(asked.step, mismatch)
       and @last_accepted is some(last)
       and identical(last.point, asked.point)
       and identical(last.output[..], output)
       and identical(last.mismatch, mismatch)
-    some(:worsened(mismatch)) => is_mismatch(mismatch, asked.point, output, @scales)
+    some(:worsened(mismatch)) => is_mismatch(mismatch, asked.point, output, @scales.each())
       and before.must_abandon(asked.step, mismatch)
       and identical(@last_accepted, before.last_accepted)
-    some(:not_finite) => not is_within(asked.point, output, @scales, F64.max_value())
+    some(:not_finite) => not is_within(asked.point, output, @scales.each(), F64.max_value())
       and identical(@last_accepted, before.last_accepted)
     some(:rejected) | none => false
   }

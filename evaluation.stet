@@ -1,5 +1,8 @@
 // A point that the caller evaluated, and the arithmetic on one such point.
 
+import cpu/simd512
+import ./scales { Piece, Scales }
+
 pub data Evaluation {
   point: List<F64>,
 
@@ -11,19 +14,20 @@ pub data Evaluation {
 } where point.size == output.size
 
 // Returns none if any entry's change isn't a finite number.
-pub fn mismatch_of(point: [F64], output: [F64], scales: [F64]) -> F64? {
+pub fn mismatch_of(point: [F64], output: [F64], scales: Scales) -> F64? {
   require output.size == point.size, scales.size == point.size
-  claim (result is not none) == is_within(point, output, scales, F64.max_value())
-  claim if result is some(mismatch) { is_mismatch(mismatch, point, output, scales) }
+  tested claim (result is not none) == is_within(point, output, scales.each(), F64.max_value())
+  tested claim if result is some(mismatch) { is_mismatch(mismatch, point, output, scales.each()) }
 
-  var largest = 0.0
-  for i in 0..point.size {
-    change = ((output[i] - point[i]) / scales[i]).abs()
-    if not change.is_finite() { return none }
-    if change > largest { largest = change }
-  }
+  largest = scales.fold(0.0, piece => largest_change(piece.of(point), piece.of(output), piece), max)
+  if largest.is_finite() { largest } else { none }
+}
 
-  largest
+simd fn largest_change(point: [F64], output: [F64], piece: Piece) -> F64 {
+  require point.size == piece.size, output.size == piece.size
+
+  simd512.enable()
+  piece.largest_scaled(i => output[i] - point[i])
 }
 
 // Returns the point that's a fraction of the way from this one to its output.
@@ -56,33 +60,6 @@ internal fn Evaluation.differs_clearly(self, other: Evaluation) -> Bool {
   }
 }
 
-// Whether the model points back the way that this point came from `earlier`, with little gained.
-internal fn Evaluation.has_overshot(self, earlier: Evaluation, scales: [F64]) -> Bool {
-  require earlier.point.size == @point.size, scales.size == @point.size
-
-  @mismatch >= 0.9 * earlier.mismatch and @is_against(i => @point[i] - earlier.point[i], scales)
-}
-
-// Whether a step of `mixing` and then this correction would go against the model's own movement.
-internal fn Evaluation.is_backward(self, mixing: F64, correction: [F64], scales: [F64]) -> Bool {
-  require correction.size == @point.size, scales.size == @point.size
-
-  @is_against(i => mixing * @residual(i) + correction[i], scales)
-}
-
-// Whether a movement, given entry by entry, is at more than a right angle to the residual.
-inline fn Evaluation.is_against(self, movement: fn(Size) -> F64, scales: [F64]) -> Bool {
-  require scales.size == @point.size
-
-  var agreement = 0.0
-  for i, scale in scales {
-    // Dividing by the mismatch keeps the products from overflowing or vanishing.
-    agreement += @residual(i) / scale / @mismatch * (movement(i) / scale)
-  }
-
-  agreement < 0.0
-}
-
 // Allows for a model whose output is off in its last few bits.
 fn Evaluation.rounding_error(self, index: Size) -> F64 {
   require index < @point.size
@@ -90,7 +67,7 @@ fn Evaluation.rounding_error(self, index: Size) -> F64 {
   8.0 * F64.epsilon() * max(@point[index].abs(), @output[index].abs())
 }
 
-fn part_way(from: F64, to: F64, fraction: F64) -> F64 {
+pub inline fn part_way(from: F64, to: F64, fraction: F64) -> F64 {
   claim is_part_way(result, from, to, fraction)
 
   moved = from + fraction * (to - from)

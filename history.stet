@@ -12,6 +12,7 @@
 import math
 import ./evaluation { Evaluation }
 import ./options { Options }
+import ./scales { Scales }
 import ./vectors { Triangle, add_multiple, length_of }
 
 // The difference between two rounds.
@@ -64,7 +65,7 @@ pub fn History.forget(edit self) {
 }
 
 // Learns from a round, and drops what that makes too old or redundant.
-pub fn History.add(edit self, take round: Frozen<Evaluation>, scales: [F64]) {
+pub fn History.add(edit self, take round: Frozen<Evaluation>, scales: Scales) {
   require round.point.size == @entries, scales.size == @entries
 
   if @depth == 0 { return }
@@ -88,11 +89,11 @@ pub fn History.add(edit self, take round: Frozen<Evaluation>, scales: [F64]) {
 }
 
 // Returns what to add to a round's target, to reach the predicted fixed point.
-pub fn History.correction(self, round: Evaluation, scales: [F64]) -> List<F64> {
+pub fn History.correction(self, round: Evaluation, scales: Scales) -> List<F64> {
   require round.point.size == @entries, scales.size == @entries
   claim result.size == @entries
 
-  residual = List.filled_by(scales.size, i => round.residual(i) / scales[i])
+  residual = scales.divide(i => round.residual(i))
   overlaps = @changes.map(change => math.dot(change.direction, residual))
   weights = @factor.solve_transposed(@factor.solve(overlaps))
 
@@ -105,11 +106,11 @@ pub fn History.correction(self, round: Evaluation, scales: [F64]) -> List<F64> {
 }
 
 // Returns none if the residual didn't change, or its change overflows.
-fn change_between(from: Evaluation, to: Evaluation, scales: [F64], mixing: F64) -> Change? {
+fn change_between(from: Evaluation, to: Evaluation, scales: Scales, mixing: F64) -> Change? {
   require from.point.size == scales.size, to.point.size == scales.size
   claim if result is some(change) { is_in_shape([change], scales.size) }
 
-  var direction = List.filled_by(scales.size, i => (to.residual(i) - from.residual(i)) / scales[i])
+  var direction = scales.divide(i => to.residual(i) - from.residual(i))
   length = length_of(direction)
   if length == 0.0 or not length.is_finite() { return none }
 

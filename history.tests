@@ -9,10 +9,10 @@ fn round_at(point: [F64], residual: [F64]) -> Frozen<Evaluation> {
 // Returns a history whose residuals changed by each of these in turn.
 fn history_of(changes: [[F64; 3]], options: Options = Options {}) -> History {
   var history = History.new(3, options), residual = [0.0; 3]
-  history.add(round_at([0.0; 3], residual), [1.0; 3])
+  history.add(round_at([0.0; 3], residual), Scales.of([1.0; 3]))
   for change in changes {
     add_multiple(edit residual, 1.0, change)
-    history.add(round_at([0.0; 3], residual), [1.0; 3])
+    history.add(round_at([0.0; 3], residual), Scales.of([1.0; 3]))
   }
 
   history
@@ -23,9 +23,9 @@ fn History.lengths(self) -> List<F64> { @changes.map(change => change.length) }
 test "two rounds of a straight line predict its fixed point" {
   // The model is x / 2 + 4. The target of the second round is 5, and the fixed point is 8.
   var history = History.new(1, Options {})
-  history.add(round_at([0.0], [4.0]), [1.0])
-  history.add(round_at([2.0], [3.0]), [1.0])
-  expect history.correction(round_at([2.0], [3.0]), [1.0]) == [3.0]
+  history.add(round_at([0.0], [4.0]), Scales.of([1.0]))
+  history.add(round_at([2.0], [3.0]), Scales.of([1.0]))
+  expect history.correction(round_at([2.0], [3.0]), Scales.of([1.0])) == [3.0]
 }
 
 test "the oldest change makes room for a new one" {
@@ -67,10 +67,10 @@ test "a correction leaves nothing that a stored change could cancel" (
   origin = List.filled(scales.size, 0.0)
   for count in 0..15 {
     round = round_at(origin, scales.map(scale => scale * rng.normal()))
-    history.add(round, scales)
+    history.add(round, Scales.of(scales))
     expect history.size() == min(count, min(history.depth, scales.size))
 
-    correction = history.correction(round, scales)
+    correction = history.correction(round, Scales.of(scales))
     left = List.filled_by(scales.size, i => (round.output[i] + correction[i]) / scales[i])
     for change in history.changes { expect math.dot(change.direction, left).abs() < 1e-9 }
   }
@@ -79,16 +79,16 @@ test "a correction leaves nothing that a stored change could cancel" (
 test "changes that are lost in rounding add up until they can be measured" {
   var history = History.new(1, Options {})
   for bits in 0..=20 {
-    history.add(round_at([1.0], [F64(bits) * F64.epsilon()]), [1.0])
+    history.add(round_at([1.0], [F64(bits) * F64.epsilon()]), Scales.of([1.0]))
     expect history.size() == if bits <= 16 { 0 } else { 1 }
   }
 }
 
 test "a change that overflows isn't stored, and later ones are" {
   var history = History.new(1, Options {})
-  history.add(round_at([0.0], [-1e308]), [1.0])
-  history.add(round_at([0.0], [1e308]), [1.0])
+  history.add(round_at([0.0], [-1e308]), Scales.of([1.0]))
+  history.add(round_at([0.0], [1e308]), Scales.of([1.0]))
   expect history.size() == 0
-  history.add(round_at([0.0], [0.0]), [1.0])
+  history.add(round_at([0.0], [0.0]), Scales.of([1.0]))
   expect history.lengths() == [1e308]
 }

@@ -1,12 +1,14 @@
 // Decides whether to try a shortcut, and where to. Nothing here is trusted: the solver judges each
 // shortcut by what the caller makes of it.
 
-import ./evaluation { Evaluation }
+import cpu/simd512
+import ./evaluation { Evaluation, part_way }
+import ./heading { has_overshot, is_backward }
 import ./history { History }
 import ./options { Options }
 import ./patience { Patience }
 import ./reach { Reach }
-import ./vectors { add_multiple, largest_scaled }
+import ./scales { Scales }
 
 pub type Predictor {
   pub readonly history: History,
@@ -24,13 +26,13 @@ pub fn Predictor.note_accepted(
   edit self,
   round: Frozen<Evaluation>,
   origin: Frozen<Evaluation>?,
-  scales: [F64],
+  scales: Scales,
 ) {
   require round.point.size == @history.entries, scales.size == @history.entries
   require origin is not some(from) or from.point.size == @history.entries
 
   if origin is some(from) {
-    if round.has_overshot(from, scales) { @reach.narrow() } else { @reach.widen() }
+    if has_overshot(round, from, scales) { @reach.narrow() } else { @reach.widen() }
   }
 
   @patience.note_accepted(round.mismatch, is_shortcut: origin is not none)
@@ -46,18 +48,48 @@ pub fn Predictor.note_abandoned(edit self) {
 pub fn Predictor.shortcut(
   edit self,
   from: Evaluation,
-  scales: [F64],
+  scales: Scales,
   options: Options,
 ) -> List<F64>? {
   require from.point.size == @history.entries, scales.size == @history.entries
-  claim if result is some(point) { point.size == scales.size and point.all(x => x.is_finite()) }
+  tested claim if result is some(point) {
+    point.size == scales.size and point.all(x => x.is_finite())
+  }
 
   if @history.size() == 0 or @patience.is_paused() { return none }
 
-  correction = @history.correction(from, scales)
-  share = @reach.allow(try largest_scaled(correction, scales), from.mismatch)
-  is_reversed = options.forward_only and from.is_backward(options.mixing, correction, scales)
-  var point = from.damped_step(options.mixing)
-  add_multiple(edit point, if is_reversed { -share } else { share }, correction)
-  if point.all(x => x.is_finite()) and point != from.point { point } else { none }
+  var point = @history.correction(from, scales)
+  length = scales.fold(0.0, piece => piece.largest_scaled(i => piece.of(point)[i]), max)
+  if not length.is_finite() { return none }
+
+  allowed = @reach.allow(length, from.mismatch)
+  is_reversed = options.forward_only and is_backward(from, options.mixing, point, scales)
+  share = if is_reversed { -allowed } else { allowed }
+  largest = scales.edit_pieces(edit point, (piece, edit part) => {
+    add_to_target(edit part, share, piece.of(from.point), piece.of(from.output), options.mixing)
+  })
+
+  if largest.is_finite() and point != from.point { point } else { none }
+}
+
+// Turns a correction into the point that a share of it leads to. Returns that point's largest
+// magnitude, or a NaN.
+simd fn add_to_target(
+  edit correction: [F64],
+  share: F64,
+  point: [F64],
+  output: [F64],
+  mixing: F64,
+) -> F64 {
+  require point.size == correction.size, output.size == correction.size
+
+  simd512.enable()
+  var largest = 0.0
+  for i in 0..correction.size {
+    entry = part_way(point[i], output[i], mixing) + share * correction[i]
+    correction[i] = entry
+    largest = max(largest, entry.abs())
+  }
+
+  largest
 }

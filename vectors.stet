@@ -13,20 +13,6 @@ pub fn length_of(xs: [F64]) -> F64 {
   largest * math.sum_of(xs, x => (x / largest) * (x / largest)).sqrt()
 }
 
-// Returns the largest magnitude of an entry divided by its scale, or none if one isn't finite.
-pub fn largest_scaled(xs: [F64], scales: [F64]) -> F64? {
-  require scales.size == xs.size
-
-  var largest = 0.0
-  for i in 0..xs.size {
-    magnitude = (xs[i] / scales[i]).abs()
-    if not magnitude.is_finite() { return none }
-    if magnitude > largest { largest = magnitude }
-  }
-
-  largest
-}
-
 // Adds `factor` times `xs` to `total`.
 pub simd fn add_multiple(edit total: [F64], factor: F64, xs: [F64]) {
   require xs.size == total.size

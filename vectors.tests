@@ -7,9 +7,6 @@ expect length_of([]) == 0.0
 expect length_of([0.0, 0.0]) == 0.0
 expect not length_of([1.0, F64.infinity()]).is_finite()
 
-expect largest_scaled([8.0, -3.0], [4.0, 1.0]) == 3.0
-expect largest_scaled([F64.nan(), 1.0], [1.0, 1.0]) is none
-
 test "a triangular system is solved, and so is its transpose" {
   var triangle = Triangle.new()
   triangle.add_row([], 2.0)

@@ -1,0 +1,156 @@
+// The scale of each entry, and the pieces that a long vector is worked on in. Each piece can go to
+// its own core. Most lie inside one block, so they store one scale and not a list of them.
+
+import parallel
+import ./options { Scale }
+
+pub const piece_size = 4096
+
+// With fewer pieces than this, waking the other cores costs more than it saves.
+const min_parallel_pieces = 4
+
+type PieceScales = ones | same(Scale) | varied(List<F64>)
+
+pub type Piece { pub readonly start: Size, pub readonly size: Size, scales: PieceScales }
+  where scales is not :varied(each) or each.size == size
+
+pub type Scales { pub readonly size: Size, pub readonly pieces: List<Piece> }
+  claim @pieces.size == @size.ceil_div(piece_size)
+  claim every number, piece in @pieces {
+    piece.start == number * piece_size and piece.size == min(piece_size, @size - piece.start)
+  }
+
+pub fn Scales.of(each: [F64]) -> Scales {
+  pieces = List.filled_by(
+    each.size.ceil_div(piece_size),
+    number => Piece.new(number * piece_size, each.chunk_up_to(number, piece_size)),
+  )
+  Scales { size: each.size, pieces }
+}
+
+// Returns the scale of one entry.
+pub fn Scales.at(self, index: Size) -> F64 {
+  require index < @size
+
+  @pieces[index / piece_size].scale_at(index % piece_size)
+}
+
+// Returns a vector, given entry by entry, in units of the scales.
+pub inline fn Scales.divide(self, entry: fn(Size) -> F64) -> List<F64> {
+  var scaled = List.filled(@size, 0.0)
+  for piece in @pieces {
+    piece.each_scale((i, scale) => { scaled[piece.start + i] = entry(piece.start + i) / scale })
+  }
+
+  scaled
+}
+
+pub fn Scales.is_parallel(self) -> Bool { @pieces.size >= min_parallel_pieces }
+
+// Joins what `measure` gives for each piece. The result doesn't depend on the number of cores.
+pub inline fn Scales.fold<T: Plain>(
+  self,
+  initial: T,
+  measure: pure fn(Piece) -> T,
+  join: fn(T, T) -> T,
+) -> T {
+  var total = initial
+  if @is_parallel() {
+    for part in parallel.map(@pieces, measure) { total = join(total, part) }
+  } else {
+    for piece in @pieces { total = join(total, measure(piece)) }
+  }
+
+  total
+}
+
+// Has `change` edit each piece of a vector, and returns the largest number that it gave, or a NaN.
+pub inline fn Scales.edit_pieces(
+  self,
+  edit vector: [F64],
+  change: pure fn(Piece, edit [F64]) -> F64,
+) -> F64 {
+  require vector.size == @size
+
+  var largest = 0.0
+  if @is_parallel() {
+    var parts = List.filled(@pieces.size, 0.0)
+    parallel.each_index(parts.size, number => {
+      parts[number] = change(@pieces[number], edit vector.chunk_up_to(number, piece_size))
+    })
+
+    for part in parts { largest = max(largest, part) }
+  } else {
+    for piece in @pieces {
+      largest = max(largest, change(piece, edit vector[piece.start..piece.end()]))
+    }
+  }
+
+  largest
+}
+
+fn Piece.new(start: Size, each: [F64]) -> Piece {
+  require each.size > 0
+
+  is_uniform = each.all(scale => scale == each[0])
+  scales: PieceScales = match Scale.of(each[0]) {
+    some(scale) if is_uniform => if scale == 1.0 { :ones } else { :same(scale) }
+    else => :varied(copy each)
+  }
+
+  Piece { start, size: each.size, scales }
+}
+
+pub fn Piece.end(self) -> Int { @start + @size }
+
+// Returns the scale, if every entry has the same one.
+pub fn Piece.common_scale(self) -> F64? {
+  match @scales {
+    :ones => 1.0
+    :same(scale) => scale
+    :varied(_) => none
+  }
+}
+
+// Returns this piece's entries of a whole vector.
+pub inline fn Piece.of(self, vector: [F64]) -> [F64] {
+  require @start + @size <= vector.size
+
+  vector[@start..@start + @size]
+}
+
+fn Piece.scale_at(self, index: Size) -> F64 {
+  require index < @size
+
+  match @scales {
+    :ones => 1.0
+    :same(scale) => scale
+    :varied(each) => each[index]
+  }
+}
+
+// Calls `visit` with each index in the piece, and its scale. Each kind of piece gets a loop of its
+// own, so that all three are vectorized, and the first has nothing to divide by.
+pub inline fn Piece.each_scale(self, visit: fn(Size, F64)) {
+  match @scales {
+    :ones => for i in 0..@size { visit(i, 1.0) }
+    :same(scale) => for i in 0..@size { visit(i, scale) }
+    :varied(each) => for i in 0..@size { visit(i, each[i]) }
+  }
+}
+
+// Returns the largest magnitude of an entry divided by its scale, or a NaN if there is one.
+pub inline fn Piece.largest_scaled(self, entry: fn(Size) -> F64) -> F64 {
+  var largest = 0.0
+  if @scales is :varied(each) {
+    for i in 0..@size { largest = max(largest, (entry(i) / each[i]).abs()) }
+    return largest
+  }
+
+  // Rounding keeps quotients in order, so the largest entry is the only one to divide.
+  for i in 0..@size { largest = max(largest, entry(i).abs()) }
+  if @scales is :same(scale) { largest / scale } else { largest }
+}
+
+// The scale of each entry, for the claims.
+pub spec fn Scales.each(self) -> [F64] { range_list(0, @size).map(i => @at(i)) }
