@@ -159,7 +159,8 @@ pub fn Solver.new(start: [F64], options: Options = Options {}) -> Solver fails M
   if start.find_where(x => not x.is_finite()) is some(index) { fail :start_not_finite(index) }
   scales = Scales.of(settings.entry_scales(options.blocks, start.size) else fail :blocks_dont_fit)
   state: State = :waiting(Proposal { point: copy start, step: :start })
-  Solver { options, scales, state, predictor: Predictor.new(start.size, options) }
+  predictor = Predictor.new(scales, options)
+  Solver { options, scales, state, predictor }
 }
 
 // Returns the point to evaluate next, or none if the run is over.

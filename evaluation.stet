@@ -51,13 +51,16 @@ internal fn Evaluation.residual(self, index: Size) -> F64 {
   @output[index] - @point[index]
 }
 
-// Whether some entry's residual differs from the other's by more than rounding could explain.
-internal fn Evaluation.differs_clearly(self, other: Evaluation) -> Bool {
+// Returns the first difference between the two residuals that's more than rounding could explain.
+internal fn Evaluation.first_clear_change(self, other: Evaluation) -> F64? {
   require other.point.size == @point.size
 
-  any i in 0..@point.size {
-    (@residual(i) - other.residual(i)).abs() > @rounding_error(i) + other.rounding_error(i)
+  for i in 0..@point.size {
+    change = @residual(i) - other.residual(i)
+    if change.abs() > @rounding_error(i) + other.rounding_error(i) { return change }
   }
+
+  none
 }
 
 // Allows for a model whose output is off in its last few bits.

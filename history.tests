@@ -1,4 +1,6 @@
+import math
 import random
+import ./vectors { add_multiple }
 
 // Returns a round with this residual, at this point.
 fn round_at(point: [F64], residual: [F64]) -> Frozen<Evaluation> {
@@ -8,7 +10,7 @@ fn round_at(point: [F64], residual: [F64]) -> Frozen<Evaluation> {
 
 // Returns a history whose residuals changed by each of these in turn.
 fn history_of(changes: [[F64; 3]], options: Options = Options {}) -> History {
-  var history = History.new(3, options), residual = [0.0; 3]
+  var history = History.new(Scales.of([1.0; 3]), options), residual = [0.0; 3]
   history.add(round_at([0.0; 3], residual), Scales.of([1.0; 3]))
   for change in changes {
     add_multiple(edit residual, 1.0, change)
@@ -18,14 +20,14 @@ fn history_of(changes: [[F64; 3]], options: Options = Options {}) -> History {
   history
 }
 
-fn History.lengths(self) -> List<F64> { @changes.map(change => change.length) }
+fn History.lengths(self) -> List<F64> { @slots.in_use().map(slot => @changes[slot].length) }
 
 test "two rounds of a straight line predict its fixed point" {
   // The model is x / 2 + 4. The target of the second round is 5, and the fixed point is 8.
-  var history = History.new(1, Options {})
+  var history = History.new(Scales.of([1.0]), Options {})
   history.add(round_at([0.0], [4.0]), Scales.of([1.0]))
   history.add(round_at([2.0], [3.0]), Scales.of([1.0]))
-  expect history.correction(round_at([2.0], [3.0]), Scales.of([1.0])) == [3.0]
+  expect history.correction(Scales.of([1.0])).entries == [3.0]
 }
 
 test "the oldest change makes room for a new one" {
@@ -63,21 +65,25 @@ test "a correction leaves nothing that a stored change could cancel" (
 ) {
   var rng = random.new(seed)
   scales = List.filled_by(1 + size % 12, _ => 10.0.powi(rng.between(-6, 6)))
-  var history = History.new(scales.size, Options { depth: depth % 8 })
+  var history = History.new(Scales.of(scales), Options { depth: depth % 8 })
   origin = List.filled(scales.size, 0.0)
   for count in 0..15 {
     round = round_at(origin, scales.map(scale => scale * rng.normal()))
     history.add(round, Scales.of(scales))
     expect history.size() == min(count, min(history.depth, scales.size))
 
-    correction = history.correction(round, Scales.of(scales))
+    correction = history.correction(Scales.of(scales)).entries
     left = List.filled_by(scales.size, i => (round.output[i] + correction[i]) / scales[i])
-    for change in history.changes { expect math.dot(change.direction, left).abs() < 1e-9 }
+    for slot in history.slots.in_use() {
+      change = history.changes[slot]
+      direction = List.filled_by(scales.size, i => change.target[i] / scales[i] / change.length)
+      expect math.dot(direction, left).abs() < 1e-9
+    }
   }
 }
 
 test "changes that are lost in rounding add up until they can be measured" {
-  var history = History.new(1, Options {})
+  var history = History.new(Scales.of([1.0]), Options {})
   for bits in 0..=20 {
     history.add(round_at([1.0], [F64(bits) * F64.epsilon()]), Scales.of([1.0]))
     expect history.size() == if bits <= 16 { 0 } else { 1 }
@@ -85,7 +91,7 @@ test "changes that are lost in rounding add up until they can be measured" {
 }
 
 test "a change that overflows isn't stored, and later ones are" {
-  var history = History.new(1, Options {})
+  var history = History.new(Scales.of([1.0]), Options {})
   history.add(round_at([0.0], [-1e308]), Scales.of([1.0]))
   history.add(round_at([0.0], [1e308]), Scales.of([1.0]))
   expect history.size() == 0

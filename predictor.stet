@@ -4,7 +4,7 @@
 import cpu/simd512
 import ./evaluation { Evaluation, part_way }
 import ./heading { has_overshot, is_backward }
-import ./history { History }
+import ./history { Correction, History }
 import ./options { Options }
 import ./patience { Patience }
 import ./reach { Reach }
@@ -16,8 +16,8 @@ pub type Predictor {
   patience: Patience = Patience.new(),
 }
 
-pub fn Predictor.new(entries: Size, options: Options) -> Predictor {
-  Predictor { history: History.new(entries, options) }
+pub fn Predictor.new(scales: Scales, options: Options) -> Predictor {
+  Predictor { history: History.new(scales, options) }
 }
 
 // Learns from an accepted round. If that was a shortcut, `origin` is the point that it set out
@@ -25,17 +25,19 @@ pub fn Predictor.new(entries: Size, options: Options) -> Predictor {
 pub fn Predictor.note_accepted(
   edit self,
   round: Frozen<Evaluation>,
-  origin: Frozen<Evaluation>?,
+  take origin: Frozen<Evaluation>?,
   scales: Scales,
 ) {
   require round.point.size == @history.entries, scales.size == @history.entries
   require origin is not some(from) or from.point.size == @history.entries
 
-  if origin is some(from) {
+  @patience.note_accepted(round.mismatch, is_shortcut: origin is not none)
+
+  // The origin is let go of here, so that the history can reuse its vectors without a copy.
+  if take origin is some(from) {
     if has_overshot(round, from, scales) { @reach.narrow() } else { @reach.widen() }
   }
 
-  @patience.note_accepted(round.mismatch, is_shortcut: origin is not none)
   @history.add(round, scales)
 }
 
@@ -58,13 +60,13 @@ pub fn Predictor.shortcut(
 
   if @history.size() == 0 or @patience.is_paused() { return none }
 
-  var point = @history.correction(from, scales)
-  length = scales.fold(0.0, piece => piece.largest_scaled(i => piece.of(point)[i]), max)
+  Correction { entries, length } = @history.correction(scales)
   if not length.is_finite() { return none }
 
   allowed = @reach.allow(length, from.mismatch)
-  is_reversed = options.forward_only and is_backward(from, options.mixing, point, scales)
+  is_reversed = options.forward_only and is_backward(from, options.mixing, entries, scales)
   share = if is_reversed { -allowed } else { allowed }
+  var point = entries
   largest = scales.edit_pieces(edit point, (piece, edit part) => {
     add_to_target(edit part, share, piece.of(from.point), piece.of(from.output), options.mixing)
   })

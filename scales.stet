@@ -14,7 +14,11 @@ type PieceScales = ones | same(Scale) | varied(List<F64>)
 pub type Piece { pub readonly start: Size, pub readonly size: Size, scales: PieceScales }
   where scales is not :varied(each) or each.size == size
 
-pub type Scales { pub readonly size: Size, pub readonly pieces: List<Piece> }
+pub type Scales {
+  pub readonly size: Size,
+  pub readonly largest: F64,
+  pub readonly pieces: List<Piece>,
+}
   claim @pieces.size == @size.ceil_div(piece_size)
   claim every number, piece in @pieces {
     piece.start == number * piece_size and piece.size == min(piece_size, @size - piece.start)
@@ -25,7 +29,7 @@ pub fn Scales.of(each: [F64]) -> Scales {
     each.size.ceil_div(piece_size),
     number => Piece.new(number * piece_size, each.chunk_up_to(number, piece_size)),
   )
-  Scales { size: each.size, pieces }
+  Scales { size: each.size, largest: each.max() else 1.0, pieces }
 }
 
 // Returns the scale of one entry.

@@ -3,8 +3,10 @@
 import math
 
 // Returns the Euclidean length, even if the squares of the entries overflow or underflow.
-pub fn length_of(xs: [F64]) -> F64 {
-  squares = math.dot(xs, xs)
+pub fn length_of(xs: [F64]) -> F64 { length_from_squares(xs, math.dot(xs, xs)) }
+
+// The same, given the sum of the squares.
+pub fn length_from_squares(xs: [F64], squares: F64) -> F64 {
   if 1e-200 <= squares <= 1e200 { return squares.sqrt() }
 
   var largest = 0.0

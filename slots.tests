@@ -1,0 +1,8 @@
+test "a new change takes a free slot, or else the oldest one's" {
+  var slots = Slots.new()
+  expect List.filled_by(4, _ => slots.add(3)) == [0, 1, 2, 0]
+  expect slots.in_use() == [0, 2, 1]
+  slots.remove(1)
+  expect slots.in_use() == [0, 1]
+  expect slots.add(3) == 2 and slots.in_use() == [2, 0, 1] and slots.limit() == 3
+}
