@@ -5,10 +5,9 @@
 // the redundant changes are dropped.
 
 import math
+import ./lane_factor { LaneFactor, lanes }
 import ./slots { Slots }
 import ./vectors { Triangle }
-
-const first_width = 12
 
 // The dot products of a stored direction with the newest direction, and with the newest residual.
 pub data Products { cosine: F64, overlap: F64 }
@@ -18,8 +17,9 @@ pub type Equations {
 
   // A square table with a row for each slot. The row has its direction's cosine with each slot's,
   // and in the last place its overlap.
-  table: List<F64> = List.filled(first_width * first_width, 0.0),
-  width: Size = first_width,
+  table: List<F64> = List.filled(lanes * lanes, 0.0),
+  width: Size = lanes,
+  lane_factor: Box<LaneFactor> = Box.of(LaneFactor.new()),
 
   // The blend that was last found, from the newest change to the oldest.
   pub readonly weights: List<F64> = [],
@@ -56,7 +56,13 @@ fn Equations.widen(edit self, width: Size) {
 
 // Drops each change that's nearly a blend of newer ones, since a newer one says more about where
 // the run is now, and finds the weights of those that are left.
-pub fn Equations.solve(edit self, edit slots: Slots) { @solve_by_rows(edit slots) }
+pub fn Equations.solve(edit self, edit slots: Slots) {
+  if @width == lanes and @lane_factor.build(@table, edit slots, @redundancy) {
+    @lane_factor.find_weights(slots.in_use(), edit @weights)
+  } else {
+    @solve_by_rows(edit slots)
+  }
+}
 
 // Builds the Cholesky factor of the cosines, a row at a time.
 simd fn Equations.solve_by_rows(edit self, edit slots: Slots) {
