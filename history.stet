@@ -9,6 +9,8 @@ import parallel
 import cpu/simd512
 import ./equations { Equations }
 import ./evaluation { Evaluation, part_way }
+import ./interleaved { Interleaved }
+import ./lane_factor
 import ./options { Options }
 import ./scales { Piece, Scales, piece_size }
 import ./slots { Slots }
@@ -23,6 +25,8 @@ data Change { length: F64, target: List<F64> }
 // entry, in units of the scales.
 pub data Correction { entries: List<F64>, length: F64 }
 
+type Directions = interleaved(Interleaved) | striped(Striped)
+
 pub type History {
   pub readonly entries: Size,
   pub readonly depth: Size,
@@ -34,7 +38,7 @@ pub type History {
 
   // These two have a place for each slot.
   changes: List<Change> = [],
-  directions: Striped,
+  directions: Directions,
   equations: Equations,
 
   // A vector that's finished with, and saves allocating the next correction.
@@ -44,11 +48,18 @@ pub type History {
   claim if @base is some(base) { base.point.size == @entries }
 
 pub fn History.new(scales: Scales, options: Options) -> History {
+  is_small = scales.size <= interleaved.max_entries and options.depth <= lane_factor.lanes
+  directions: Directions = if is_small {
+    :interleaved(Interleaved.new(scales.size))
+  } else {
+    :striped(Striped.new(scales.is_parallel()))
+  }
+
   History {
     entries: scales.size,
     depth: options.depth,
     mixing: options.mixing,
-    directions: Striped.new(scales.is_parallel()),
+    directions,
     equations: Equations.new(options.redundancy),
   }
 }
@@ -121,8 +132,17 @@ fn History.store(edit self, take from: Evaluation, to: Evaluation, scales: Scale
   Evaluation { point, output, .. } = take from
   var change = point, residual = output
   measure(edit change, edit residual, edit @changes[slot].target, to, scales, @mixing)
-  @changes[slot].length = @directions.add(@slots.in_use(), change, residual)
-  @equations.update(@slots, other => @directions.products(other, slot, residual))
+  match edit @directions {
+    :interleaved(directions) => {
+      @changes[slot].length = directions.add(slot, edit change, residual)
+      @equations.update(@slots, other => directions.products(other))
+    }
+    :striped(directions) => {
+      @changes[slot].length = directions.add(@slots.in_use(), change, residual)
+      @equations.update(@slots, other => directions.products(other, slot, residual))
+    }
+  }
+
   @spare = change
 }
 
@@ -130,8 +150,16 @@ fn History.store(edit self, take from: Evaluation, to: Evaluation, scales: Scale
 fn History.compare(edit self, round: Evaluation, scales: Scales) {
   newest = @slots.in_use().first() else return
   residual = scales.divide(i => round.residual(i))
-  @directions.compare(@slots.in_use(), residual)
-  @equations.update(@slots, slot => @directions.products(slot, newest, residual))
+  match edit @directions {
+    :interleaved(directions) => {
+      directions.compare(newest, residual)
+      @equations.update(@slots, slot => directions.products(slot))
+    }
+    :striped(directions) => {
+      directions.compare(@slots.in_use(), residual)
+      @equations.update(@slots, slot => directions.products(slot, newest, residual))
+    }
+  }
 }
 
 // Turns an earlier round's point into the change in the residual, and its output into the new

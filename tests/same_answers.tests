@@ -111,12 +111,20 @@ test "a larger model gets the plain version's answers" (seed: u64, size: u16) {
   expect_same_random_run(seed, 60 + size % 400, 30)
 }
 
-// The order in which a dot product is added up depends on the size.
-test "every size up to 130 gets the plain version's answers" {
-  size = each(0..=130)
+fn expect_same_ordinary_run(size: Size, options: Options) {
   sources = List.filled_by(size, i => F64(1 + i * 7 % 11) / 11.0)
   chain = Chain { sources, units: List.filled(size, 1.0), left: 0.495, right: 0.495 }
-  expect_same_run(List.filled(size, 0.0), Options {}, point => chain.round(point))
+  expect_same_run(List.filled(size, 0.0), options, point => chain.round(point))
+}
+
+// The order in which a dot product is added up depends on the size.
+test "every size up to 130 gets the plain version's answers" {
+  expect_same_ordinary_run(each(0..=130), Options {})
+}
+
+test "every depth up to 20 gets the plain version's answers" {
+  options = Options { depth: each(0..=20), redundancy: each(1e-6, 0.01, 0.2) }
+  expect_same_ordinary_run(each(7, 40), options)
 }
 
 test "a model that's large enough for several cores gets the plain version's answers" {
