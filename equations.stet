@@ -5,63 +5,65 @@
 // the redundant changes are dropped.
 
 import math
-import ./lane_factor { LaneFactor, lanes }
+import ./unrolled { max_changes }
 import ./slots { Slots }
 import ./vectors { Triangle }
-
-// The dot products of a stored direction with the newest direction, and with the newest residual.
-pub data Products { cosine: F64, overlap: F64 }
 
 pub type Equations {
   redundancy: F64,
 
-  // A square table with a row for each slot. The row has its direction's cosine with each slot's,
-  // and in the last place its overlap.
-  table: List<F64> = List.filled(lanes * lanes, 0.0),
-  width: Size = lanes,
-  lane_factor: Box<LaneFactor> = Box.of(LaneFactor.new()),
+  // There's room for this many slots.
+  width: Size = max_changes,
 
-  // The blend that was last found, from the newest change to the oldest.
-  pub readonly weights: List<F64> = [],
+  // Each slot has a row, with the dot product of its direction and that of each older slot.
+  cosines: List<F64> = List.filled(max_changes * max_changes, 0.0),
+
+  // The dot product of each slot's direction and the newest residual.
+  overlaps: List<F64> = List.filled(max_changes, 0.0),
+
+  // It begins with the blend that was last found, from the newest change to the oldest.
+  pub readonly weights: List<F64> = List.filled(max_changes, 0.0),
 }
 
 pub fn Equations.new(redundancy: F64) -> Equations { Equations { redundancy } }
 
-// Takes in the products of each slot that's in use.
-pub inline fn Equations.update(edit self, slots: Slots, products_of: fn(Size) -> Products) {
-  require slots.size > 0
+// Takes in each slot's dot products with the newest direction and the newest residual.
+pub inline fn Equations.update(edit self, newest_slot: Size, cosines: [F64], overlaps: [F64]) {
+  require newest_slot < cosines.size, overlaps.size == cosines.size
 
-  if slots.limit() >= @width { @widen(2 * slots.limit()) }
-
-  newest = slots.in_use()[0]
-  for slot in slots.in_use() {
-    Products { cosine, overlap } = products_of(slot)
-    @table[newest * @width + slot] = cosine
-    @table[slot * @width + newest] = cosine
-    @table[slot * @width + @width - 1] = overlap
-  }
+  if cosines.size > @width { @widen(2 * cosines.size) }
+  @cosines.chunk(newest_slot, @width)[..cosines.size].copy_from(cosines)
+  @overlaps[..overlaps.size].copy_from(overlaps)
 }
 
 fn Equations.widen(edit self, width: Size) {
   require width >= @width
 
-  var table = List.filled(width * width, 0.0)
+  var cosines = List.filled(width * width, 0.0)
   for row in 0..@width {
-    table.chunk(row, width)[..@width].copy_from(@table.chunk(row, @width))
+    cosines.chunk(row, width)[..@width].copy_from(@cosines.chunk(row, @width))
   }
 
-  @table = table
+  @cosines = cosines
+  @overlaps.grow_to(width, 0.0)
+  @weights.grow_to(width, 0.0)
   @width = width
 }
 
 // Drops each change that's nearly a blend of newer ones, since a newer one says more about where
 // the run is now, and finds the weights of those that are left.
 pub fn Equations.solve(edit self, edit slots: Slots) {
-  if @width == lanes and @lane_factor.build(@table, edit slots, @redundancy) {
-    @lane_factor.find_weights(slots.in_use(), edit @weights)
-  } else {
-    @solve_by_rows(edit slots)
+  while @width == max_changes {
+    decreases slots.size
+
+    match unrolled.solve(@cosines, @overlaps, slots.in_use(), @redundancy, edit @weights) {
+      :solved => return
+      :redundant(age) => slots.remove(age)
+      :too_close_to_call => break
+    }
   }
+
+  @solve_by_rows(edit slots)
 }
 
 // Builds the Cholesky factor of the cosines, a row at a time.
@@ -71,8 +73,8 @@ simd fn Equations.solve_by_rows(edit self, edit slots: Slots) {
     decreases slots.size - factor.size()
 
     age = factor.size()
-    cosines = @table.chunk(slots.in_use()[age], @width)
-    row = factor.solve(slots.in_use()[..age].map(newer => cosines[newer]))
+    slot = slots.in_use()[age]
+    row = factor.solve(slots.in_use()[..age].map(newer => @cosines[newer * @width + slot]))
 
     // This is the squared length of the part that the newer changes leave unexplained. Its rounding
     // error grows with the weights of the blend that explains the rest, so the threshold does too.
@@ -85,6 +87,6 @@ simd fn Equations.solve_by_rows(edit self, edit slots: Slots) {
     }
   }
 
-  overlaps = slots.in_use().map(slot => @table[slot * @width + @width - 1])
-  @weights = factor.solve_transposed(factor.solve(overlaps))
+  overlaps = slots.in_use().map(slot => @overlaps[slot])
+  @weights[..slots.size].copy_from(factor.solve_transposed(factor.solve(overlaps)))
 }

@@ -10,7 +10,6 @@ import cpu/simd512
 import ./equations { Equations }
 import ./evaluation { Evaluation, part_way }
 import ./interleaved { Interleaved }
-import ./lane_factor
 import ./options { Options }
 import ./scales { Piece, Scales, piece_size }
 import ./slots { Slots }
@@ -48,7 +47,7 @@ pub type History {
   claim if @base is some(base) { base.point.size == @entries }
 
 pub fn History.new(scales: Scales, options: Options) -> History {
-  is_small = scales.size <= interleaved.max_entries and options.depth <= lane_factor.lanes
+  is_small = scales.size <= interleaved.max_entries and options.depth <= interleaved.lanes
   directions: Directions = if is_small {
     :interleaved(Interleaved.new(scales.size))
   } else {
@@ -135,11 +134,11 @@ fn History.store(edit self, take from: Evaluation, to: Evaluation, scales: Scale
   match edit @directions {
     :interleaved(directions) => {
       @changes[slot].length = directions.add(slot, edit change, residual)
-      @equations.update(@slots, other => directions.products(other))
+      @equations.update(slot, directions.sums.cosines, directions.sums.overlaps)
     }
     :striped(directions) => {
       @changes[slot].length = directions.add(@slots.in_use(), change, residual)
-      @equations.update(@slots, other => directions.products(other, slot, residual))
+      directions.report(@slots.in_use(), residual, edit @equations)
     }
   }
 
@@ -153,11 +152,11 @@ fn History.compare(edit self, round: Evaluation, scales: Scales) {
   match edit @directions {
     :interleaved(directions) => {
       directions.compare(newest, residual)
-      @equations.update(@slots, slot => directions.products(slot))
+      @equations.update(newest, directions.sums.cosines, directions.sums.overlaps)
     }
     :striped(directions) => {
       directions.compare(@slots.in_use(), residual)
-      @equations.update(@slots, slot => directions.products(slot, newest, residual))
+      directions.report(@slots.in_use(), residual, edit @equations)
     }
   }
 }

@@ -3,24 +3,24 @@
 
 import math
 import cpu/simd512
-import ./equations { Products }
-import ./lane_factor { lanes }
 import ./vectors { length_from_squares }
 
 // With more, `math.dot`'s 32 running sums would each have several entries.
 pub const max_entries = 63
 
-type Row = [F64; lanes]
-data Sums { cosines: Row = [0.0; lanes], overlaps: Row = [0.0; lanes] }
+pub const lanes = 12
 
-pub type Interleaved { rows: List<Row>, sums: Sums = Sums {} }
+type Row = [F64; lanes]
+pub data Sums { cosines: Row = [0.0; lanes], overlaps: Row = [0.0; lanes] }
+
+pub type Interleaved { rows: List<Row>, pub readonly sums: Sums = Sums {} }
 
 pub fn Interleaved.new(entries: Size) -> Interleaved {
   Interleaved { rows: List.filled(entries, [0.0; lanes]) }
 }
 
 // Turns a change into its direction, stores that in a slot, and returns the change's length. It
-// also works out what `products` needs.
+// also works out `sums`.
 pub simd fn Interleaved.add(edit self, slot: Size, edit change: [F64], residual: [F64]) -> F64 {
   require slot < lanes, change.size == @rows.size, residual.size == @rows.size
 
@@ -32,18 +32,12 @@ pub simd fn Interleaved.add(edit self, slot: Size, edit change: [F64], residual:
   length
 }
 
-// Works out what `products` needs, for a residual that brought no new direction.
+// Works out `sums`, for a residual that brought no new direction.
 pub fn Interleaved.compare(edit self, newest_slot: Size, residual: [F64]) {
   require newest_slot < lanes, residual.size == @rows.size
 
   newest = @rows.map(row => row[newest_slot])
   @sums = multiply(Terms { rows: @rows, newest, residual })
-}
-
-pub fn Interleaved.products(self, slot: Size) -> Products {
-  require slot < lanes
-
-  Products { cosine: @sums.cosines[slot], overlap: @sums.overlaps[slot] }
 }
 
 data Terms { rows: [Row], newest: [F64], residual: [F64] }

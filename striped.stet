@@ -6,7 +6,7 @@
 
 import math
 import cpu/simd512
-import ./equations { Products }
+import ./equations { Equations }
 import ./vectors { length_from_squares }
 
 const lanes = 8
@@ -37,7 +37,7 @@ pub type Striped {
 pub fn Striped.new(is_parallel: Bool) -> Striped { Striped { is_parallel } }
 
 // Stores the direction of a change in `slots[0]`, and returns its length. It also works out what
-// `products` needs, for each of the slots.
+// `report` needs, for each of the slots.
 pub fn Striped.add(edit self, slots: [Size], change: [F64], residual: [F64]) -> F64 {
   require slots.size > 0, residual.size == change.size
 
@@ -53,29 +53,24 @@ pub fn Striped.add(edit self, slots: [Size], change: [F64], residual: [F64]) -> 
   length
 }
 
-// Works out what `products` needs, for a residual that brought no new direction.
+// Works out what `report` needs, for a residual that brought no new direction.
 pub fn Striped.compare(edit self, slots: [Size], residual: [F64]) {
   require slots.size > 0
 
   @each_stripe((number, edit stripe) => stripe.multiply(number, slots, 1.0, residual))
 }
 
-pub simd fn Striped.products(self, slot: Size, newest: Size, residual: [F64]) -> Products {
-  tail = @tails[slot]
-  Products {
-    cosine: @finish_dot(
-      residual.size,
-      stripe => stripe.parts[slot].sums.cosine,
-      tail,
-      @tails[newest],
-    ),
-    overlap: @finish_dot(
-      residual.size,
-      stripe => stripe.parts[slot].sums.overlap,
-      tail,
-      tail_of(residual),
-    ),
+pub simd fn Striped.report(self, slots: [Size], residual: [F64], edit equations: Equations) {
+  var cosines = List.filled(@tails.size, 0.0), overlaps = List.filled(@tails.size, 0.0)
+  for slot in slots {
+    tail = @tails[slot]
+    cosines[slot] =
+      @finish_dot(residual.size, stripe => stripe.parts[slot].sums.cosine, tail, @tails[slots[0]])
+    overlaps[slot] =
+      @finish_dot(residual.size, stripe => stripe.parts[slot].sums.overlap, tail, tail_of(residual))
   }
+
+  equations.update(slots[0], cosines, overlaps)
 }
 
 inline fn Striped.each_stripe(edit self, work: pure fn(Int, edit Stripe)) {
