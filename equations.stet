@@ -21,7 +21,10 @@ pub type Equations {
   // The dot product of each slot's direction and the newest residual.
   overlaps: List<F64> = List.filled(max_changes, 0.0),
 
-  // It begins with the blend that was last found, from the newest change to the oldest.
+  // The length of each slot's change.
+  pub readonly lengths: List<F64> = List.filled(max_changes, 0.0),
+
+  // It begins with the multiple of each change, from the newest, that was last found.
   pub readonly weights: List<F64> = List.filled(max_changes, 0.0),
 }
 
@@ -36,6 +39,12 @@ pub inline fn Equations.update(edit self, newest_slot: Size, cosines: [F64], ove
   @overlaps[..overlaps.size].copy_from(overlaps)
 }
 
+pub fn Equations.set_length(edit self, slot: Size, length: F64) {
+  require slot < @lengths.size
+
+  @lengths[slot] = length
+}
+
 fn Equations.widen(edit self, width: Size) {
   require width >= @width
 
@@ -46,6 +55,7 @@ fn Equations.widen(edit self, width: Size) {
 
   @cosines = cosines
   @overlaps.grow_to(width, 0.0)
+  @lengths.grow_to(width, 0.0)
   @weights.grow_to(width, 0.0)
   @width = width
 }
@@ -56,7 +66,14 @@ pub fn Equations.solve(edit self, edit slots: Slots) {
   while @width == max_changes {
     decreases slots.size
 
-    match unrolled.solve(@cosines, @overlaps, slots.in_use(), @redundancy, edit @weights) {
+    match unrolled.solve(
+      @cosines,
+      @overlaps,
+      @lengths,
+      slots.in_use(),
+      @redundancy,
+      edit @weights,
+    ) {
       :solved => return
       :redundant(age) => slots.remove(age)
       :too_close_to_call => break
@@ -88,5 +105,6 @@ simd fn Equations.solve_by_rows(edit self, edit slots: Slots) {
   }
 
   overlaps = slots.in_use().map(slot => @overlaps[slot])
-  @weights[..slots.size].copy_from(factor.solve_transposed(factor.solve(overlaps)))
+  shares = factor.solve_transposed(factor.solve(overlaps))
+  for age, slot in slots.in_use() { @weights[age] = -shares[age] / @lengths[slot] }
 }

@@ -3,62 +3,45 @@
 // A point's residual is its output less the point, in units of each entry's scale. Its target is
 // where a step of `mixing` toward its output would land. The history holds how both changed from
 // one round to the next. It finds the blend of those changes that best cancels the newest residual,
-// by least squares, and applies the same blend to the newest target.
+// by least squares, and applies the same blend to the newest target. A change in the residual is
+// kept as a length and a unit vector, which is its direction.
 
-import parallel
-import cpu/simd512
 import ./equations { Equations }
-import ./evaluation { Evaluation, part_way }
-import ./interleaved { Interleaved }
+import ./evaluation { Evaluation }
+import ./large { Large }
 import ./options { Options }
-import ./scales { Piece, Scales, piece_size }
+import ./scales { Scales }
 import ./slots { Slots }
-import ./striped { Striped }
+import ./small { Small }
 import ./vectors { length_of }
 
-// The difference between two rounds. The residual changed by `length` times a unit vector, which is
-// the change's direction.
-data Change { length: F64, target: List<F64> }
-
-// What to add to a round's target, to reach the predicted fixed point. The length is its largest
-// entry, in units of the scales.
-pub data Correction { entries: List<F64>, length: F64 }
-
-type Directions = interleaved(Interleaved) | striped(Striped)
+// The two give the same answers, and differ only in how they lay out the changes.
+type Store = small(Box<Small>) | large(Large)
 
 pub type History {
   pub readonly entries: Size,
   pub readonly depth: Size,
-  mixing: F64,
 
   // The round that the next change will be measured from.
   base: Frozen<Evaluation>? = none,
   slots: Slots = Slots.new(),
-
-  // These two have a place for each slot.
-  changes: List<Change> = [],
-  directions: Directions,
+  store: Store,
   equations: Equations,
-
-  // A vector that's finished with, and saves allocating the next correction.
-  spare: List<F64> = [],
 }
   claim @slots.size <= @depth
   claim if @base is some(base) { base.point.size == @entries }
 
 pub fn History.new(scales: Scales, options: Options) -> History {
-  is_small = scales.size <= interleaved.max_entries and options.depth <= interleaved.lanes
-  directions: Directions = if is_small {
-    :interleaved(Interleaved.new(scales.size))
+  store: Store = if small.fits(scales.size, options.depth) {
+    :small(Small.new(scales, options.mixing))
   } else {
-    :striped(Striped.new(scales.is_parallel()))
+    :large(Large.new(scales, options.mixing))
   }
 
   History {
     entries: scales.size,
     depth: options.depth,
-    mixing: options.mixing,
-    directions,
+    store,
     equations: Equations.new(options.redundancy),
   }
 }
@@ -77,8 +60,7 @@ pub fn History.add(edit self, take round: Frozen<Evaluation>, scales: Scales) {
 
   base = replace(edit @base, round) else return
   match round.first_clear_change(base) {
-    some(sample) if has_length(base, round, sample, scales) =>
-      @store(base.into_owned(), round, scales)
+    some(sample) if has_length(base, round, sample, scales) => @add_change(base, round, scales)
     some(_) => @compare(round, scales)
     // A change that's lost in rounding would predict anything. The base stays where it was, so that
     // such changes add up until they can be measured.
@@ -91,21 +73,32 @@ pub fn History.add(edit self, take round: Frozen<Evaluation>, scales: Scales) {
   @equations.solve(edit @slots)
 }
 
-// Returns the correction for the round that was added last.
-pub fn History.correction(edit self, scales: Scales) -> Correction {
+// Works out the correction for the round that was added last. That's what to add to its target, to
+// reach the predicted fixed point. Returns its largest entry in units of the scales, or a NaN.
+pub fn History.correct(edit self, scales: Scales) -> F64 {
   require scales.size == @entries
-  tested claim result.entries.size == @entries
 
-  var entries = @spare.take()
-  entries.grow_to(@entries, 0.0)
-  slots = @slots.in_use()
-  factors =
-    List.filled_by(slots.size, age => -@equations.weights[age] / @changes[slots[age]].length)
-  length = scales.edit_pieces(
-    edit entries,
-    (piece, edit part) => blend(edit part, piece, @changes, slots, factors),
-  )
-  Correction { entries, length }
+  weights = @equations.weights[..@slots.size]
+  match edit @store {
+    :small(store) => store.correct(@slots.in_use(), weights)
+    :large(store) => store.correct(scales, @slots.in_use(), weights)
+  }
+}
+
+// Returns what `correct` worked out.
+pub fn History.correction(self) -> [F64] {
+  match @store {
+    :small(store) => store.correction[..@entries]
+    :large(store) => store.correction[..]
+  }
+}
+
+// Uses up the correction, and returns the point that a share of it leads to, if that's finite.
+pub fn History.shortcut(edit self, share: F64, round: Evaluation, scales: Scales) -> List<F64>? {
+  match edit @store {
+    :small(store) => store.shortcut(share)
+    :large(store) => store.shortcut(share, round, scales)
+  }
 }
 
 // Whether the length of the residual's change is finite and above 0. `sample` is one entry's
@@ -121,146 +114,21 @@ fn has_length(from: Evaluation, to: Evaluation, sample: F64, scales: Scales) -> 
   length > 0.0 and length.is_finite()
 }
 
-// Stores the change between two rounds. The earlier one's vectors are used as working space.
-fn History.store(edit self, take from: Evaluation, to: Evaluation, scales: Scales) {
+fn History.add_change(edit self, take base: Frozen<Evaluation>, round: Evaluation, scales: Scales) {
   slot = @slots.add(@depth)
-  if slot == @changes.size {
-    @changes.push(Change { length: 0.0, target: List.filled(@entries, 0.0) })
+  length = match edit @store {
+    :small(store) => store.add(base, round, slot, edit @equations)
+    :large(store) => store.add(base.into_owned(), round, scales, @slots.in_use(), edit @equations)
   }
 
-  Evaluation { point, output, .. } = take from
-  var change = point, residual = output
-  measure(edit change, edit residual, edit @changes[slot].target, to, scales, @mixing)
-  match edit @directions {
-    :interleaved(directions) => {
-      @changes[slot].length = directions.add(slot, edit change, residual)
-      @equations.update(slot, directions.sums.cosines, directions.sums.overlaps)
-    }
-    :striped(directions) => {
-      @changes[slot].length = directions.add(@slots.in_use(), change, residual)
-      directions.report(@slots.in_use(), residual, edit @equations)
-    }
-  }
-
-  @spare = change
+  @equations.set_length(slot, length)
 }
 
 // Measures the stored changes against a round that brought no change of its own.
 fn History.compare(edit self, round: Evaluation, scales: Scales) {
-  newest = @slots.in_use().first() else return
-  residual = scales.divide(i => round.residual(i))
-  match edit @directions {
-    :interleaved(directions) => {
-      directions.compare(newest, residual)
-      @equations.update(newest, directions.sums.cosines, directions.sums.overlaps)
-    }
-    :striped(directions) => {
-      directions.compare(@slots.in_use(), residual)
-      directions.report(@slots.in_use(), residual, edit @equations)
-    }
-  }
-}
-
-// Turns an earlier round's point into the change in the residual, and its output into the new
-// residual, and writes the change in the target.
-fn measure(
-  edit point: [F64],
-  edit output: [F64],
-  edit target: [F64],
-  to: Evaluation,
-  scales: Scales,
-  mixing: F64,
-) {
-  require point.size == scales.size, output.size == scales.size, target.size == scales.size
-  require to.point.size == scales.size
-
-  if scales.is_parallel() {
-    parallel.each_index(
-      scales.pieces.size,
-      k => measure_piece(
-        edit point.chunk_up_to(k, piece_size),
-        edit output.chunk_up_to(k, piece_size),
-        edit target.chunk_up_to(k, piece_size),
-        to,
-        scales.pieces[k],
-        mixing,
-      ),
-    )
-  } else {
-    for piece in scales.pieces {
-      (start, end) = (piece.start, piece.end())
-      measure_piece(
-        edit point[start..end],
-        edit output[start..end],
-        edit target[start..end],
-        to,
-        piece,
-        mixing,
-      )
-    }
-  }
-}
-
-simd fn measure_piece(
-  edit point: [F64],
-  edit output: [F64],
-  edit target: [F64],
-  to: Evaluation,
-  piece: Piece,
-  mixing: F64,
-) {
-  require point.size == piece.size, output.size == piece.size, target.size == piece.size
-  require piece.end() <= to.point.size
-
-  simd512.enable()
-  (new_point, new_output) = (piece.of(to.point), piece.of(to.output))
-  piece.each_scale((i, scale) => {
-    residual = new_output[i] - new_point[i]
-    target[i] =
-      part_way(new_point[i], new_output[i], mixing) - part_way(point[i], output[i], mixing)
-    point[i] = (residual - (output[i] - point[i])) / scale
-    output[i] = residual / scale
-  })
-}
-
-// Writes one piece of the blend of the targets' changes, and returns that piece's length.
-simd fn blend(
-  edit part: [F64],
-  piece: Piece,
-  changes: [Change],
-  slots: [Size],
-  factors: [F64],
-) -> F64 {
-  require part.size == piece.size, factors.size == slots.size
-
-  simd512.enable()
-  if part.size >= 32 {
-    blend_by<32>(edit part, piece.start, changes, slots, factors)
-  } else if part.size >= 8 {
-    blend_by<8>(edit part, piece.start, changes, slots, factors)
-  } else {
-    blend_by<1>(edit part, piece.start, changes, slots, factors)
-  }
-
-  piece.largest_scaled(i => part[i])
-}
-
-// Works on `width` entries at a time. The last of those groups may overlap the one before.
-inline fn blend_by<width>(
-  edit part: [F64],
-  start: Size,
-  changes: [Change],
-  slots: [Size],
-  factors: [F64],
-) {
-  for group in 0..part.size.ceil_div(width) {
-    at = min(group * width, part.size - width)
-    var sums = [0.0; width]
-    for age, slot in slots {
-      target = changes[slot].target[start + at..start + at + width]
-      for i in 0..width { sums[i] += factors[age] * target[i] }
-    }
-
-    for i in 0..width { part[at + i] = sums[i] }
+  newest_slot = @slots.in_use().first() else return
+  match edit @store {
+    :small(store) => store.compare(round, newest_slot, edit @equations)
+    :large(store) => store.compare(round, scales, @slots.in_use(), edit @equations)
   }
 }

@@ -20,14 +20,14 @@ fn history_of(changes: [[F64; 3]], options: Options = Options {}) -> History {
   history
 }
 
-fn History.lengths(self) -> List<F64> { @slots.in_use().map(slot => @changes[slot].length) }
+fn History.lengths(self) -> List<F64> { @slots.in_use().map(slot => @equations.lengths[slot]) }
 
 test "two rounds of a straight line predict its fixed point" {
   // The model is x / 2 + 4. The target of the second round is 5, and the fixed point is 8.
   var history = History.new(Scales.of([1.0]), Options {})
   history.add(round_at([0.0], [4.0]), Scales.of([1.0]))
   history.add(round_at([2.0], [3.0]), Scales.of([1.0]))
-  expect history.correction(Scales.of([1.0])).entries == [3.0]
+  expect history.correct(Scales.of([1.0])) == 3.0 and history.correction() == [3.0]
 }
 
 test "the oldest change makes room for a new one" {
@@ -67,17 +67,19 @@ test "a correction leaves nothing that a stored change could cancel" (
   scales = List.filled_by(1 + size % 12, _ => 10.0.powi(rng.between(-6, 6)))
   var history = History.new(Scales.of(scales), Options { depth: depth % 8 })
   origin = List.filled(scales.size, 0.0)
+  var outputs = List<List<F64>>()
   for count in 0..15 {
     round = round_at(origin, scales.map(scale => scale * rng.normal()))
     history.add(round, Scales.of(scales))
     expect history.size() == min(count, min(history.depth, scales.size))
 
-    correction = history.correction(Scales.of(scales)).entries
+    _ = history.correct(Scales.of(scales))
+    correction = history.correction()
     left = List.filled_by(scales.size, i => (round.output[i] + correction[i]) / scales[i])
-    for slot in history.slots.in_use() {
-      change = history.changes[slot]
-      direction = List.filled_by(scales.size, i => change.target[i] / scales[i] / change.length)
-      expect math.dot(direction, left).abs() < 1e-9
+    outputs.insert(0, round.output)
+    for age in 0..history.size() {
+      change = List.filled_by(scales.size, i => (outputs[age][i] - outputs[age + 1][i]) / scales[i])
+      expect (math.dot(change, left) / length_of(change)).abs() < 1e-9
     }
   }
 }

@@ -1,50 +1,23 @@
 // The stored directions of a small model. Each entry has a row with a vector lane for each slot, so
 // all the dot products are added up side by side, each in `math.dot`'s order.
 
-import math
-import cpu/simd512
-import ./vectors { length_from_squares }
-
 // With more, `math.dot`'s 32 running sums would each have several entries.
 pub const max_entries = 63
 
 pub const lanes = 12
 
-type Row = [F64; lanes]
+pub type Row = [F64; lanes]
 pub data Sums { cosines: Row = [0.0; lanes], overlaps: Row = [0.0; lanes] }
-
-pub type Interleaved { rows: List<Row>, pub readonly sums: Sums = Sums {} }
-
-pub fn Interleaved.new(entries: Size) -> Interleaved {
-  Interleaved { rows: List.filled(entries, [0.0; lanes]) }
-}
-
-// Turns a change into its direction, stores that in a slot, and returns the change's length. It
-// also works out `sums`.
-pub simd fn Interleaved.add(edit self, slot: Size, edit change: [F64], residual: [F64]) -> F64 {
-  require slot < lanes, change.size == @rows.size, residual.size == @rows.size
-
-  simd512.enable()
-  length = length_from_squares(change, math.dot(change, change))
-  for edit entry in change { entry /= length }
-  for i, entry in change { @rows[i][slot] = entry }
-  @sums = multiply(Terms { rows: @rows, newest: change, residual })
-  length
-}
-
-// Works out `sums`, for a residual that brought no new direction.
-pub fn Interleaved.compare(edit self, newest_slot: Size, residual: [F64]) {
-  require newest_slot < lanes, residual.size == @rows.size
-
-  newest = @rows.map(row => row[newest_slot])
-  @sums = multiply(Terms { rows: @rows, newest, residual })
-}
 
 data Terms { rows: [Row], newest: [F64], residual: [F64] }
   where newest.size == rows.size and residual.size == rows.size
 
-inline fn multiply(terms: Terms) -> Sums {
-  size = terms.rows.size
+// Returns each slot's dot products with the newest direction and with the residual.
+pub inline fn multiply(rows: [Row], newest: [F64], residual: [F64]) -> Sums {
+  require rows.size <= max_entries, newest.size == rows.size, residual.size == rows.size
+
+  terms = Terms { rows, newest, residual }
+  size = rows.size
   grouped = if size < 16 { 0 } else { size - size % 4 }
   var total = Sums {}
   if grouped > 0 {

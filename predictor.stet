@@ -1,10 +1,9 @@
 // Decides whether to try a shortcut, and where to. Nothing here is trusted: the solver judges each
 // shortcut by what the caller makes of it.
 
-import cpu/simd512
-import ./evaluation { Evaluation, part_way }
+import ./evaluation { Evaluation }
 import ./heading { has_overshot, is_backward }
-import ./history { Correction, History }
+import ./history { History }
 import ./options { Options }
 import ./patience { Patience }
 import ./reach { Reach }
@@ -60,38 +59,12 @@ pub fn Predictor.shortcut(
 
   if @history.size() == 0 or @patience.is_paused() { return none }
 
-  Correction { entries, length } = @history.correction(scales)
+  length = @history.correct(scales)
   if not length.is_finite() { return none }
 
-  allowed = @reach.allow(length, from.mismatch)
-  is_reversed = options.forward_only and is_backward(from, options.mixing, entries, scales)
-  share = if is_reversed { -allowed } else { allowed }
-  var point = entries
-  largest = scales.edit_pieces(edit point, (piece, edit part) => {
-    add_to_target(edit part, share, piece.of(from.point), piece.of(from.output), options.mixing)
-  })
-
-  if largest.is_finite() and point != from.point { point } else { none }
-}
-
-// Turns a correction into the point that a share of it leads to. Returns that point's largest
-// magnitude, or a NaN.
-simd fn add_to_target(
-  edit correction: [F64],
-  share: F64,
-  point: [F64],
-  output: [F64],
-  mixing: F64,
-) -> F64 {
-  require point.size == correction.size, output.size == correction.size
-
-  simd512.enable()
-  var largest = 0.0
-  for i in 0..correction.size {
-    entry = part_way(point[i], output[i], mixing) + share * correction[i]
-    correction[i] = entry
-    largest = max(largest, entry.abs())
-  }
-
-  largest
+  share = @reach.allow(length, from.mismatch)
+  is_reversed =
+    options.forward_only and is_backward(from, options.mixing, @history.correction(), scales)
+  point = try @history.shortcut(if is_reversed { -share } else { share }, from, scales)
+  if point != from.point { point } else { none }
 }

@@ -13,27 +13,28 @@ pub type Outcome = solved | redundant(Size) | too_close_to_call
 pub simd fn solve(
   cosines: [F64],
   overlaps: [F64],
+  lengths: [F64],
   slots: [Size],
   redundancy: F64,
   edit weights: [F64],
 ) -> Outcome {
   require cosines.size == max_changes * max_changes, overlaps.size == max_changes
-  require slots.size <= max_changes, weights.size == max_changes
+  require slots.size <= max_changes, lengths.size == max_changes, weights.size == max_changes
 
   simd512.enable()
   match slots.size {
-    1 => solve_for<1>(cosines, overlaps, slots, redundancy, edit weights)
-    2 => solve_for<2>(cosines, overlaps, slots, redundancy, edit weights)
-    3 => solve_for<3>(cosines, overlaps, slots, redundancy, edit weights)
-    4 => solve_for<4>(cosines, overlaps, slots, redundancy, edit weights)
-    5 => solve_for<5>(cosines, overlaps, slots, redundancy, edit weights)
-    6 => solve_for<6>(cosines, overlaps, slots, redundancy, edit weights)
-    7 => solve_for<7>(cosines, overlaps, slots, redundancy, edit weights)
-    8 => solve_for<8>(cosines, overlaps, slots, redundancy, edit weights)
-    9 => solve_for<9>(cosines, overlaps, slots, redundancy, edit weights)
-    10 => solve_for<10>(cosines, overlaps, slots, redundancy, edit weights)
-    11 => solve_for<11>(cosines, overlaps, slots, redundancy, edit weights)
-    12 => solve_for<12>(cosines, overlaps, slots, redundancy, edit weights)
+    1 => solve_for<1>(cosines, overlaps, lengths, slots, redundancy, edit weights)
+    2 => solve_for<2>(cosines, overlaps, lengths, slots, redundancy, edit weights)
+    3 => solve_for<3>(cosines, overlaps, lengths, slots, redundancy, edit weights)
+    4 => solve_for<4>(cosines, overlaps, lengths, slots, redundancy, edit weights)
+    5 => solve_for<5>(cosines, overlaps, lengths, slots, redundancy, edit weights)
+    6 => solve_for<6>(cosines, overlaps, lengths, slots, redundancy, edit weights)
+    7 => solve_for<7>(cosines, overlaps, lengths, slots, redundancy, edit weights)
+    8 => solve_for<8>(cosines, overlaps, lengths, slots, redundancy, edit weights)
+    9 => solve_for<9>(cosines, overlaps, lengths, slots, redundancy, edit weights)
+    10 => solve_for<10>(cosines, overlaps, lengths, slots, redundancy, edit weights)
+    11 => solve_for<11>(cosines, overlaps, lengths, slots, redundancy, edit weights)
+    12 => solve_for<12>(cosines, overlaps, lengths, slots, redundancy, edit weights)
     else => :solved
   }
 }
@@ -41,6 +42,7 @@ pub simd fn solve(
 inline fn solve_for<size>(
   cosines: [F64],
   overlaps: [F64],
+  lengths: [F64],
   slots: [Size],
   redundancy: F64,
   edit weights: [F64],
@@ -85,7 +87,7 @@ inline fn solve_for<size>(
 
   for age in reverse 0..size {
     weight = rests[age] / factor[age][age]
-    weights[age] = weight
+    weights[age] = -weight / lengths[slots[age]]
     for newer in reverse 0..size {
       if newer < age { rests[newer] -= weight * factor[age][newer] }
     }

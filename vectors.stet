@@ -6,9 +6,11 @@ import math
 pub fn length_of(xs: [F64]) -> F64 { length_from_squares(xs, math.dot(xs, xs)) }
 
 // The same, given the sum of the squares.
-pub fn length_from_squares(xs: [F64], squares: F64) -> F64 {
-  if 1e-200 <= squares <= 1e200 { return squares.sqrt() }
+pub inline fn length_from_squares(xs: [F64], squares: F64) -> F64 {
+  if 1e-200 <= squares <= 1e200 { squares.sqrt() } else { extreme_length(xs) }
+}
 
+fn extreme_length(xs: [F64]) -> F64 {
   var largest = 0.0
   for x in xs { largest = max(largest, x.abs()) }
   if largest == 0.0 { return 0.0 }

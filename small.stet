@@ -1,0 +1,207 @@
+// The vectors of a small, shallow history. What limits it is how long each step waits for the one
+// before, so every vector is padded to whole groups, and no loop ends by going one entry at a time.
+
+import math
+import cpu/simd512
+import ./equations { Equations }
+import ./evaluation { Evaluation, part_way }
+import ./interleaved { Row, lanes }
+import ./scales { Scales }
+import ./vectors { length_from_squares }
+
+const group_size = 4
+
+// A blend takes this many entries at a time.
+const blend_size = 16
+const capacity = 64
+
+type Group = [F64; group_size]
+type Padded = [F64; capacity]
+
+pub type Small {
+  mixing: F64,
+  entries: Size,
+  has_scales: Bool = false,
+  scales: Padded = [1.0; capacity],
+  directions: List<Row>,
+
+  // Each slot's change in the target, for `blend_size` entries at a time.
+  targets: List<[[F64; blend_size]; lanes]>,
+
+  // These are the newest round's.
+  target: Padded = [0.0; capacity],
+  residual: Padded = [0.0; capacity],
+  direction: Padded = [0.0; capacity],
+  pub readonly correction: Padded = [0.0; capacity],
+}
+  where entries < capacity
+    and directions.size == entries
+    and targets.size * blend_size >= entries
+    and targets.size * blend_size <= capacity
+
+pub fn fits(entries: Size, depth: Size) -> Bool {
+  entries <= interleaved.max_entries and depth <= lanes
+}
+
+pub fn Small.new(scales: Scales, mixing: F64) -> Box<Small> {
+  require scales.size < capacity
+
+  var small = Box.of(Small {
+    mixing,
+    entries: scales.size,
+    directions: List.filled(scales.size, [0.0; lanes]),
+    targets: List.filled(scales.size.ceil_div(blend_size), [[0.0; blend_size]; lanes]),
+  })
+
+  if scales.pieces.any(piece => piece.common_scale() != 1.0) {
+    small.has_scales = true
+    for i in 0..scales.size.round_up(group_size) {
+      small.scales[i] = scales.at(min(i, scales.size - 1))
+    }
+  }
+
+  small
+}
+
+// Stores the change between two rounds in a slot, and returns its length.
+pub simd fn Small.add(
+  edit self,
+  base: Evaluation,
+  round: Evaluation,
+  slot: Size,
+  edit equations: Equations,
+) -> F64 {
+  require base.point.size == @entries, round.point.size == @entries, slot < lanes
+
+  simd512.enable()
+  var at: Size = 0
+  while at + group_size <= @entries {
+    @measure(at, base, round, slot, lane => at + lane)
+    at += group_size
+  }
+
+  if at < @entries {
+    @measure(at, base, round, slot, lane => min(at + lane, round.point.size - 1))
+  }
+
+  change = @direction[..@entries]
+  length = length_from_squares(change, math.dot(change, change))
+  for start in 0..@entries by group_size {
+    for lane in 0..group_size { @direction[start + lane] /= length }
+  }
+
+  for i in 0..@entries { @directions[i][slot] = @direction[i] }
+  @report(slot, edit equations)
+  length
+}
+
+// Measures one group. Lanes past the last entry repeat it, which changes no largest magnitude.
+inline fn Small.measure(
+  edit self,
+  at: Size,
+  base: Evaluation,
+  round: Evaluation,
+  slot: Size,
+  index_of: fn(Int) -> Int,
+) {
+  old_point = load(base.point, index_of)
+  old_output = load(base.output, index_of)
+  point = load(round.point, index_of)
+  output = load(round.output, index_of)
+
+  var residual = [0.0; group_size]
+  var change = [0.0; group_size]
+  var target = [0.0; group_size]
+  var step = [0.0; group_size]
+  for lane in 0..group_size {
+    residual[lane] = output[lane] - point[lane]
+    change[lane] = residual[lane] - (old_output[lane] - old_point[lane])
+    target[lane] = part_way(point[lane], output[lane], @mixing)
+    step[lane] = target[lane] - part_way(old_point[lane], old_output[lane], @mixing)
+  }
+
+  if @has_scales {
+    for lane in 0..group_size {
+      change[lane] /= @scales[at + lane]
+      residual[lane] /= @scales[at + lane]
+    }
+  }
+
+  store(edit @direction, at, change)
+  store(edit @residual, at, residual)
+  store(edit @target, at, target)
+  store(edit @targets[at / blend_size][slot], at % blend_size, step)
+}
+
+inline fn load(vector: [F64], index_of: fn(Int) -> Int) -> Group {
+  var group = [0.0; group_size]
+  for lane in 0..group_size { group[lane] = vector[index_of(lane)] }
+  group
+}
+
+inline fn store(edit vector: [F64], at: Size, group: Group) {
+  for lane in 0..group_size { vector[at + lane] = group[lane] }
+}
+
+// Measures the stored changes against a round that brought no change of its own.
+pub fn Small.compare(edit self, round: Evaluation, newest_slot: Size, edit equations: Equations) {
+  require round.point.size == @entries, newest_slot < lanes
+
+  for i in 0..@entries.round_up(group_size) {
+    entry = min(i, @entries - 1)
+    @residual[i] = round.residual(entry) / @scales[i]
+    @target[i] = round.toward_output(entry, @mixing)
+  }
+
+  @report(newest_slot, edit equations)
+}
+
+inline fn Small.report(self, newest_slot: Size, edit equations: Equations) {
+  sums = interleaved.multiply(@directions, @direction[..@entries], @residual[..@entries])
+  equations.update(newest_slot, sums.cosines, sums.overlaps)
+}
+
+// Blends the changes into a correction, and returns its length.
+pub simd fn Small.correct(edit self, slots: [Size], weights: [F64]) -> F64 {
+  require weights.size == slots.size
+
+  simd512.enable()
+  var largest = [0.0; blend_size]
+  for number, changes in @targets {
+    at = number * blend_size
+    var sums = [0.0; blend_size]
+    for age, slot in slots {
+      for lane in 0..blend_size { sums[lane] += weights[age] * changes[slot][lane] }
+    }
+
+    for lane in 0..blend_size { @correction[at + lane] = sums[lane] }
+    if @has_scales {
+      for lane in 0..blend_size { sums[lane] /= @scales[at + lane] }
+    }
+
+    for lane in 0..blend_size { largest[lane] = max(largest[lane], sums[lane].abs()) }
+  }
+
+  var length = 0.0
+  for lane in 0..blend_size { length = max(length, largest[lane]) }
+  length
+}
+
+// Returns the point that a share of the correction leads to, if it's finite.
+pub simd fn Small.shortcut(self, share: F64) -> List<F64>? {
+  simd512.enable()
+  var point = List<F64>(), largest = [0.0; group_size]
+  point.reserve_exact(@entries.round_up(group_size))
+  for at in 0..@entries by group_size {
+    var group = [0.0; group_size]
+    for lane in 0..group_size {
+      group[lane] = @target[at + lane] + share * @correction[at + lane]
+      largest[lane] = max(largest[lane], group[lane].abs())
+    }
+
+    point.extend(group)
+  }
+
+  point.truncate(@entries)
+  if largest.all(x => x.is_finite()) { point } else { none }
+}
