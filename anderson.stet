@@ -269,6 +269,10 @@ fn Solver.accept(edit self, take output: List<F64>, mismatch: F64) {
       some(next) => :waiting(Proposal { point: next, step: :shortcut(@predictor.history.size()) })
       none => propose_damped(round, @options.damping)
     }
+
+    if take previous is some(spent) and @best is some(best) and spent.mismatch > best.mismatch {
+      @predictor.recycle(spent)
+    }
   }
 }
 

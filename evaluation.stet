@@ -1,7 +1,7 @@
 // A point that the caller evaluated, and the arithmetic on one such point.
 
 import cpu/simd512
-import ./scales { Piece, Scales }
+import ./scales { Piece, Scales, vector_of }
 
 pub data Evaluation {
   point: List<F64>,
@@ -31,10 +31,11 @@ simd fn largest_change(point: [F64], output: [F64], piece: Piece) -> F64 {
 }
 
 // Returns the point that's a fraction of the way from this one to its output.
-internal fn Evaluation.damped_step(self, fraction: F64) -> List<F64> {
+internal simd fn Evaluation.damped_step(self, fraction: F64) -> List<F64> {
   claim @is_damped_step(result, fraction)
 
-  List.filled_by(@point.size, i => @toward_output(i, fraction))
+  (point, output) = (@point[..], @output[..])
+  vector_of(point.size, i => part_way(point[i], output[i], fraction))
 }
 
 // Returns one entry of a damped step.

@@ -35,7 +35,7 @@ pub fn History.new(scales: Scales, options: Options) -> History {
   store: Store = if small.fits(scales.size, options.depth) {
     :small(Small.new(scales, options.mixing))
   } else {
-    :large(Large.new(scales, options.mixing))
+    :large(Large.new(options.mixing))
   }
 
   History {
@@ -89,7 +89,7 @@ pub fn History.correct(edit self, scales: Scales) -> F64 {
 pub fn History.correction(self) -> [F64] {
   match @store {
     :small(store) => store.correction[..@entries]
-    :large(store) => store.correction[..]
+    :large(store) => store.scratch[..]
   }
 }
 
@@ -99,6 +99,11 @@ pub fn History.shortcut(edit self, share: F64, round: Evaluation, scales: Scales
     :small(store) => store.shortcut(share)
     :large(store) => store.shortcut(share, round, scales)
   }
+}
+
+// Offers the memory of a round that nothing else needs.
+pub fn History.recycle(edit self, take round: Frozen<Evaluation>) {
+  if edit @store is :large(store) { store.recycle(round) }
 }
 
 // Whether the length of the residual's change is finite and above 0. `sample` is one entry's
@@ -114,11 +119,11 @@ fn has_length(from: Evaluation, to: Evaluation, sample: F64, scales: Scales) -> 
   length > 0.0 and length.is_finite()
 }
 
-fn History.add_change(edit self, take base: Frozen<Evaluation>, round: Evaluation, scales: Scales) {
+fn History.add_change(edit self, base: Evaluation, round: Evaluation, scales: Scales) {
   slot = @slots.add(@depth)
   length = match edit @store {
     :small(store) => store.add(base, round, slot, edit @equations)
-    :large(store) => store.add(base.into_owned(), round, scales, @slots.in_use(), edit @equations)
+    :large(store) => store.add(base, round, scales, @slots.in_use(), edit @equations)
   }
 
   @equations.set_length(slot, length)

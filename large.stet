@@ -5,43 +5,49 @@ import parallel
 import cpu/simd512
 import ./equations { Equations }
 import ./evaluation { Evaluation, part_way }
-import ./scales { Piece, Scales, piece_size }
-import ./striped { Striped }
+import ./scales { Piece, Scales, is_worth_sharing, piece_size }
+import ./striped { Direction, Row, Tile, lanes, running_sums, tile_rows, tile_span }
+import ./vectors { extreme_length, is_ordinary_square }
 
 pub type Large {
   mixing: F64,
-  directions: Striped,
 
-  // Each slot's change in the target.
+  // Each slot's direction, and its change in the target.
+  directions: List<Direction> = [],
   targets: List<List<F64>> = [],
 
-  // This one list is the base's point, then the change in the residual, then the correction, and
-  // then the shortcut.
-  pub readonly correction: List<F64> = [],
+  // It holds the newest residual, until `correct` puts the correction in its place.
+  pub readonly scratch: List<F64> = [],
 }
 
-pub fn Large.new(scales: Scales, mixing: F64) -> Large {
-  Large { mixing, directions: Striped.new(scales.is_parallel()) }
-}
+pub fn Large.new(mixing: F64) -> Large { Large { mixing } }
 
 // Stores the change between two rounds in `slots[0]`, and returns its length.
 pub fn Large.add(
   edit self,
-  take base: Evaluation,
+  base: Evaluation,
   round: Evaluation,
   scales: Scales,
   slots: [Size],
   edit equations: Equations,
 ) -> F64 {
   slot = slots[0]
-  if slot == @targets.size { @targets.push(List.filled(scales.size, 0.0)) }
+  if slot == @targets.size {
+    @directions.push(Direction.new(scales.size))
+    @targets.push(List.filled(scales.size, 0.0))
+  }
 
-  Evaluation { point, output, .. } = take base
-  var change = point, residual = output
-  measure(edit change, edit residual, edit @targets[slot], round, scales, @mixing)
-  length = @directions.add(slots, change, residual)
-  @directions.report(slots, residual, edit equations)
-  @correction = change
+  @scratch.grow_to(scales.size, 0.0)
+  pair = Pair { base, round, mixing: @mixing }
+  pair.measure(scales, edit @targets[slot], edit @scratch, edit @directions[slot])
+  squares = @directions[slot].sum_of_squares(scales.size)
+  length = if is_ordinary_square(squares) {
+    squares.sqrt()
+  } else {
+    extreme_length(scales.divide(i => pair.residual_change(i)))
+  }
+
+  striped.multiply(edit @directions, slots, length, @scratch, edit equations)
   length
 }
 
@@ -53,25 +59,22 @@ pub fn Large.compare(
   slots: [Size],
   edit equations: Equations,
 ) {
-  residual = scales.divide(i => round.residual(i))
-  @directions.compare(slots, residual)
-  @directions.report(slots, residual, edit equations)
-  @correction = residual
+  @scratch = scales.divide(i => round.residual(i))
+  striped.multiply(edit @directions, slots, 1.0, @scratch, edit equations)
 }
 
 // Blends the changes into a correction, and returns its length.
 pub fn Large.correct(edit self, scales: Scales, slots: [Size], weights: [F64]) -> F64 {
-  @correction.grow_to(scales.size, 0.0)
   targets = @targets[..]
   scales.edit_pieces(
-    edit @correction,
+    edit @scratch,
     (piece, edit part) => blend(edit part, piece, targets, slots, weights),
   )
 }
 
 // Returns the point that a share of the correction leads to, if it's finite.
 pub fn Large.shortcut(edit self, share: F64, round: Evaluation, scales: Scales) -> List<F64>? {
-  var point = @correction.take()
+  var point = replace(edit @scratch, [])
   largest = scales.edit_pieces(edit point, (piece, edit part) => {
     add_to_target(edit part, share, piece.of(round.point), piece.of(round.output), @mixing)
   })
@@ -79,66 +82,129 @@ pub fn Large.shortcut(edit self, share: F64, round: Evaluation, scales: Scales) 
   if largest.is_finite() { point } else { none }
 }
 
-// Turns an earlier round's point into the change in the residual, and its output into the new
-// residual, and writes the change in the target.
-fn measure(
-  edit point: [F64],
-  edit output: [F64],
-  edit target: [F64],
-  to: Evaluation,
-  scales: Scales,
-  mixing: F64,
-) {
-  require point.size == scales.size, output.size == scales.size, target.size == scales.size
-  require to.point.size == scales.size
+// Takes a round's point in place of the list that became a shortcut, to save clearing a new one.
+pub fn Large.recycle(edit self, take round: Frozen<Evaluation>) {
+  if @scratch.is_empty() { @scratch = round.into_owned().point }
+}
 
-  if scales.is_parallel() {
+// The two rounds that a change is between.
+data Pair { base: read Evaluation, round: read Evaluation, mixing: F64 }
+
+inline fn Pair.residual_change(self, index: Size) -> F64 {
+  @round.residual(index) - @base.residual(index)
+}
+
+inline fn Pair.target_change(self, index: Size) -> F64 {
+  @round.toward_output(index, @mixing) - @base.toward_output(index, @mixing)
+}
+
+// Writes the change in the target, the new residual, and the change in the residual.
+fn Pair.measure(
+  self,
+  scales: Scales,
+  edit target: [F64],
+  edit residual: [F64],
+  edit change: Direction,
+) {
+  tail_start = scales.size - change.tail.size
+  for i in tail_start..scales.size {
+    target[i] = @target_change(i)
+    residual[i] = @round.residual(i) / scales.at(i)
+    change.tail[i - tail_start] = @residual_change(i) / scales.at(i)
+  }
+
+  edit stripes = change.stripes
+  @measure_stripes(
+    scales,
+    edit target,
+    edit residual,
+    edit stripes[0],
+    edit stripes[1],
+    edit stripes[2],
+    edit stripes[3],
+  )
+}
+
+// The stripes are separate parameters, since a parallel pass can only edit a chunk of a named list.
+fn Pair.measure_stripes(
+  self,
+  scales: Scales,
+  edit target: [F64],
+  edit residual: [F64],
+  edit first: [Tile],
+  edit second: [Tile],
+  edit third: [Tile],
+  edit fourth: [Tile],
+) {
+  tiles = piece_size / tile_span
+  if is_worth_sharing(scales.size) {
     parallel.each_index(
       scales.pieces.size,
-      k => measure_piece(
-        edit point.chunk_up_to(k, piece_size),
-        edit output.chunk_up_to(k, piece_size),
-        edit target.chunk_up_to(k, piece_size),
-        to,
+      k => @measure_piece(
         scales.pieces[k],
-        mixing,
+        edit target.chunk_up_to(k, piece_size),
+        edit residual.chunk_up_to(k, piece_size),
+        edit first.chunk_up_to(k, tiles),
+        edit second.chunk_up_to(k, tiles),
+        edit third.chunk_up_to(k, tiles),
+        edit fourth.chunk_up_to(k, tiles),
       ),
     )
   } else {
-    for piece in scales.pieces {
-      (start, end) = (piece.start, piece.end())
-      measure_piece(
-        edit point[start..end],
-        edit output[start..end],
-        edit target[start..end],
-        to,
-        piece,
-        mixing,
+    for k in 0..scales.pieces.size {
+      @measure_piece(
+        scales.pieces[k],
+        edit target.chunk_up_to(k, piece_size),
+        edit residual.chunk_up_to(k, piece_size),
+        edit first.chunk_up_to(k, tiles),
+        edit second.chunk_up_to(k, tiles),
+        edit third.chunk_up_to(k, tiles),
+        edit fourth.chunk_up_to(k, tiles),
       )
     }
   }
 }
 
-simd fn measure_piece(
-  edit point: [F64],
-  edit output: [F64],
-  edit target: [F64],
-  to: Evaluation,
+simd fn Pair.measure_piece(
+  self,
   piece: Piece,
-  mixing: F64,
+  edit target: [F64],
+  edit residual: [F64],
+  edit first: [Tile],
+  edit second: [Tile],
+  edit third: [Tile],
+  edit fourth: [Tile],
 ) {
-  require point.size == piece.size, output.size == piece.size, target.size == piece.size
-  require piece.end() <= to.point.size
-
   simd512.enable()
-  (new_point, new_output) = (piece.of(to.point), piece.of(to.output))
-  piece.each_scale((i, scale) => {
-    residual = new_output[i] - new_point[i]
-    target[i] =
-      part_way(new_point[i], new_output[i], mixing) - part_way(point[i], output[i], mixing)
-    point[i] = (residual - (output[i] - point[i])) / scale
-    output[i] = residual / scale
-  })
+  for number in 0..piece.size / running_sums {
+    (at, tile, row) = (number * running_sums, number / tile_rows, number % tile_rows)
+    first[tile][row] = @measure_row(piece, at, edit target, edit residual)
+    second[tile][row] = @measure_row(piece, at + lanes, edit target, edit residual)
+    third[tile][row] = @measure_row(piece, at + 2 * lanes, edit target, edit residual)
+    fourth[tile][row] = @measure_row(piece, at + 3 * lanes, edit target, edit residual)
+  }
+}
+
+inline fn Pair.measure_row(
+  self,
+  piece: Piece,
+  at: Size,
+  edit target: [F64],
+  edit residual: [F64],
+) -> Row {
+  var steps = [0.0; lanes], residuals = [0.0; lanes], changes = [0.0; lanes]
+  for lane in 0..lanes {
+    index = piece.start + at + lane
+    steps[lane] = @target_change(index)
+    residuals[lane] = @round.residual(index)
+    changes[lane] = @residual_change(index)
+  }
+
+  piece.divide_row(at, edit residuals)
+  piece.divide_row(at, edit changes)
+  for lane in 0..lanes { target[at + lane] = steps[lane] }
+  for lane in 0..lanes { residual[at + lane] = residuals[lane] }
+  changes
 }
 
 // Writes one piece of the blend of the targets' changes, and returns that piece's length.

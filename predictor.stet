@@ -24,16 +24,14 @@ pub fn Predictor.new(scales: Scales, options: Options) -> Predictor {
 pub fn Predictor.note_accepted(
   edit self,
   round: Frozen<Evaluation>,
-  take origin: Frozen<Evaluation>?,
+  origin: Frozen<Evaluation>?,
   scales: Scales,
 ) {
   require round.point.size == @history.entries, scales.size == @history.entries
   require origin is not some(from) or from.point.size == @history.entries
 
   @patience.note_accepted(round.mismatch, is_shortcut: origin is not none)
-
-  // The origin is let go of here, so that the history can reuse its vectors without a copy.
-  if take origin is some(from) {
+  if origin is some(from) {
     if has_overshot(round, from, scales) { @reach.narrow() } else { @reach.widen() }
   }
 
@@ -44,6 +42,8 @@ pub fn Predictor.note_abandoned(edit self) {
   @history.forget()
   @reach.narrow()
 }
+
+pub fn Predictor.recycle(edit self, take round: Frozen<Evaluation>) { @history.recycle(round) }
 
 // Returns none if there's no prediction that's worth a round.
 pub fn Predictor.shortcut(

@@ -6,8 +6,13 @@ import ./options { Scale }
 
 pub const piece_size = 4096
 
-// With fewer pieces than this, waking the other cores costs more than it saves.
-const min_parallel_pieces = 4
+// For a shorter vector, waking the other cores costs more than it saves.
+pub fn is_worth_sharing(size: Size) -> Bool { size >= 4 * piece_size }
+
+// It's `List.filled_by`, on several cores if that's worth it.
+pub inline fn vector_of(size: Size, entry: pure fn(Int) -> F64) -> List<F64> {
+  if is_worth_sharing(size) { parallel.filled_by(size, entry) } else { List.filled_by(size, entry) }
+}
 
 type PieceScales = ones | same(Scale) | varied(List<F64>)
 
@@ -49,8 +54,6 @@ pub inline fn Scales.divide(self, entry: fn(Size) -> F64) -> List<F64> {
   scaled
 }
 
-pub fn Scales.is_parallel(self) -> Bool { @pieces.size >= min_parallel_pieces }
-
 // Joins what `measure` gives for each piece. The result doesn't depend on the number of cores.
 pub inline fn Scales.fold<T: Plain>(
   self,
@@ -59,7 +62,7 @@ pub inline fn Scales.fold<T: Plain>(
   join: fn(T, T) -> T,
 ) -> T {
   var total = initial
-  if @is_parallel() {
+  if is_worth_sharing(@size) {
     for part in parallel.map(@pieces, measure) { total = join(total, part) }
   } else {
     for piece in @pieces { total = join(total, measure(piece)) }
@@ -77,7 +80,7 @@ pub inline fn Scales.edit_pieces(
   require vector.size == @size
 
   var largest = 0.0
-  if @is_parallel() {
+  if is_worth_sharing(@size) {
     var parts = List.filled(@pieces.size, 0.0)
     parallel.each_index(parts.size, number => {
       parts[number] = change(@pieces[number], edit vector.chunk_up_to(number, piece_size))
@@ -140,6 +143,17 @@ pub inline fn Piece.each_scale(self, visit: fn(Size, F64)) {
     :ones => for i in 0..@size { visit(i, 1.0) }
     :same(scale) => for i in 0..@size { visit(i, scale) }
     :varied(each) => for i in 0..@size { visit(i, each[i]) }
+  }
+}
+
+// Divides the entries from `at` on by their scales.
+pub inline fn Piece.divide_row<lanes>(self, at: Size, edit row: [F64; lanes]) {
+  require at + lanes <= @size
+
+  match @scales {
+    :ones => {}
+    :same(scale) => for lane in 0..lanes { row[lane] /= scale }
+    :varied(each) => for lane in 0..lanes { row[lane] /= each[at + lane] }
   }
 }
 

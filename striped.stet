@@ -4,100 +4,112 @@
 // So a core can't take a stretch of the entries. It takes a stripe instead, which is every entry
 // that goes into 8 of those 32 sums.
 
+import arrays
 import math
+import parallel
 import cpu/simd512
 import ./equations { Equations }
-import ./vectors { length_from_squares }
+import ./scales { is_worth_sharing }
 
-const lanes = 8
+pub const lanes = 8
 const stripe_count = 4
-const running_sums = lanes * stripe_count
+pub const running_sums = lanes * stripe_count
 
 // A tile is what a stripe keeps in registers while it visits every direction.
-const tile_rows = 4
-const tile_span = tile_rows * running_sums
+pub const tile_rows = 4
+pub const tile_span = tile_rows * running_sums
 const tiles_fetched_ahead = 4
 
-type Row = [F64; lanes]
-type Tile = [Row; tile_rows]
+pub type Row = [F64; lanes]
+pub type Tile = [Row; tile_rows]
 data Sums { cosine: Row = [0.0; lanes], overlap: Row = [0.0; lanes] }
 
-// A stripe's part of one direction. The last tile is filled up with zeros.
-data Part { tiles: List<Tile>, sums: Sums = Sums {} }
-data Stripe { parts: List<Part> = [], squares: Row = [0.0; lanes] }
+// A stripe's last tile is filled up with zeros. The tail has the last entries, which are too few to
+// go around the running sums.
+pub data Direction { stripes: [List<Tile>; stripe_count], tail: List<F64> }
 
-pub type Striped {
-  is_parallel: Bool,
-  stripes: List<Stripe> = List.filled(stripe_count, Stripe {}),
-
-  // Each direction's last entries, which are too few to go around the running sums.
-  tails: List<List<F64>> = [],
+pub fn Direction.new(entries: Size) -> Direction {
+  tiles = (entries / running_sums).ceil_div(tile_rows)
+  Direction {
+    stripes: arrays.map(
+      [tiles; stripe_count],
+      count => List.filled(count, [[0.0; lanes]; tile_rows]),
+    ),
+    tail: List.filled(entries % running_sums, 0.0),
+  }
 }
 
-pub fn Striped.new(is_parallel: Bool) -> Striped { Striped { is_parallel } }
+pub fn Direction.sum_of_squares(self, entries: Size) -> F64 {
+  squares = if is_worth_sharing(entries) {
+    parallel.map(@stripes, stripe => sum_squares(stripe))
+  } else {
+    @stripes.map(stripe => sum_squares(stripe))
+  }
 
-// Stores the direction of a change in `slots[0]`, and returns its length. It also works out what
-// `report` needs, for each of the slots.
-pub fn Striped.add(edit self, slots: [Size], change: [F64], residual: [F64]) -> F64 {
-  require slots.size > 0, residual.size == change.size
-
-  slot = slots[0]
-  @each_stripe((number, edit stripe) => stripe.store(number, slot, change))
-
-  tail = tail_of(change)
-  length =
-    length_from_squares(change, @finish_dot(change.size, stripe => stripe.squares, tail, tail))
-  @tails.grow_to(slot + 1, [])
-  @tails[slot] = tail.map(entry => entry / length)
-  @each_stripe((number, edit stripe) => stripe.multiply(number, slots, length, residual))
-  length
+  finish_dot(entries, number => squares[number], @tail, @tail)
 }
 
-// Works out what `report` needs, for a residual that brought no new direction.
-pub fn Striped.compare(edit self, slots: [Size], residual: [F64]) {
+// Divides what's in `slots[0]` by `length`, to make it a unit vector. Then it gives the equations
+// each slot's dot products with that and with the residual.
+pub fn multiply(
+  edit directions: [Direction],
+  slots: [Size],
+  length: F64,
+  residual: [F64],
+  edit equations: Equations,
+) {
   require slots.size > 0
 
-  @each_stripe((number, edit stripe) => stripe.multiply(number, slots, 1.0, residual))
+  for edit entry in directions[slots[0]].tail { entry /= length }
+
+  // The newest stripes are moved out, so that each core can edit its own and read the older ones.
+  var newest = replace(edit directions[slots[0]].stripes, [[], [], [], []])
+  var sums = List.filled(stripe_count, List<Sums>())
+  if is_worth_sharing(residual.size) {
+    parallel.each_index(stripe_count, k => {
+      sums[k] = multiply_stripe(k, edit newest[k], length, directions, slots, residual)
+    })
+  } else {
+    for k in 0..stripe_count {
+      sums[k] = multiply_stripe(k, edit newest[k], length, directions, slots, residual)
+    }
+  }
+
+  directions[slots[0]].stripes = newest
+  report(sums, directions, slots, residual, edit equations)
 }
 
-pub simd fn Striped.report(self, slots: [Size], residual: [F64], edit equations: Equations) {
-  var cosines = List.filled(@tails.size, 0.0), overlaps = List.filled(@tails.size, 0.0)
-  for slot in slots {
-    tail = @tails[slot]
-    cosines[slot] =
-      @finish_dot(residual.size, stripe => stripe.parts[slot].sums.cosine, tail, @tails[slots[0]])
-    overlaps[slot] =
-      @finish_dot(residual.size, stripe => stripe.parts[slot].sums.overlap, tail, tail_of(residual))
+simd fn report(
+  sums: [List<Sums>],
+  directions: [Direction],
+  slots: [Size],
+  residual: [F64],
+  edit equations: Equations,
+) {
+  require slots.size > 0
+
+  var cosines = List.filled(directions.size, 0.0), overlaps = List.filled(directions.size, 0.0)
+  newest_tail = directions[slots[0]].tail
+  for age, slot in slots {
+    tail = directions[slot].tail
+    cosines[slot] = finish_dot(residual.size, k => sums[k][age].cosine, tail, newest_tail)
+    overlaps[slot] = finish_dot(residual.size, k => sums[k][age].overlap, tail, tail_of(residual))
   }
 
   equations.update(slots[0], cosines, overlaps)
 }
 
-inline fn Striped.each_stripe(edit self, work: pure fn(Int, edit Stripe)) {
-  if @is_parallel {
-    @stripes.parallel_each(work)
-  } else {
-    for number in 0..@stripes.size { work(number, edit @stripes[number]) }
-  }
-}
-
 fn tail_of(vector: [F64]) -> [F64] { vector.last_items(vector.size % running_sums) }
 
 // Folds the running sums and adds the tails' products, in `math.dot`'s order.
-inline fn Striped.finish_dot(
-  self,
-  entries: Size,
-  sums_of: fn(Stripe) -> Row,
-  a: [F64],
-  b: [F64],
-) -> F64 {
+inline fn finish_dot(entries: Size, sums_of_stripe: fn(Int) -> Row, a: [F64], b: [F64]) -> F64 {
   require a.size == b.size
 
   if entries < running_sums { return math.dot(a, b) }
 
   var sums = [0.0; running_sums], at: Size = 0
   for number in 0..stripe_count {
-    row = sums_of(@stripes[number])
+    row = sums_of_stripe(number)
     for lane in 0..lanes { sums[number * lanes + lane] = row[lane] }
   }
 
@@ -117,52 +129,48 @@ inline fn fold_to(count: Size, edit sums: [F64; running_sums], a: [F64], b: [F64
   }
 }
 
-// Copies in this stripe's entries of a change, and adds up their squares.
-simd fn Stripe.store(edit self, number: Int, slot: Size, change: [F64]) {
-  require 0 <= number < stripe_count
-
+simd fn sum_squares(tiles: [Tile]) -> Row {
   simd512.enable()
-  if slot == @parts.size {
-    count = (change.size / running_sums).ceil_div(tile_rows)
-    @parts.push(Part { tiles: List.filled(count, [[0.0; lanes]; tile_rows]) })
-  }
-
   var squares = [0.0; lanes]
-  edit tiles = @parts[slot].tiles[..]
-  for index in 0..tiles.size {
-    tile = load_tile(change, index, number)
-    for row in 0..tile_rows {
-      for lane in 0..lanes { squares[lane] += tile[row][lane] * tile[row][lane] }
-    }
-
-    tiles[index] = tile
+  for index, tile in tiles {
+    tiles.prefetch(index + 4 * tiles_fetched_ahead)
+    add_products(edit squares, tile, tile)
   }
 
-  @squares = squares
+  squares
 }
 
-// Divides the newest part by `length`, and adds up each part's products with it and the residual.
-simd fn Stripe.multiply(edit self, number: Int, slots: [Size], length: F64, residual: [F64]) {
+// Does one stripe's share of `multiply`, and returns its sums from the newest change to the oldest.
+simd fn multiply_stripe(
+  number: Int,
+  edit newest: [Tile],
+  length: F64,
+  directions: [Direction],
+  slots: [Size],
+  residual: [F64],
+) -> List<Sums> {
   require 0 <= number < stripe_count, slots.size > 0
 
   simd512.enable()
-  for slot in slots { @parts[slot].sums = Sums {} }
-
-  for index in 0..@parts[slots[0]].tiles.size {
-    var newest = @parts[slots[0]].tiles[index]
+  var sums = List.filled(slots.size, Sums {})
+  for index in 0..newest.size {
+    var unit = newest[index]
     for row in 0..tile_rows {
-      for lane in 0..lanes { newest[row][lane] /= length }
+      for lane in 0..lanes { unit[row][lane] /= length }
     }
 
-    @parts[slots[0]].tiles[index] = newest
+    newest[index] = unit
     remaining = load_tile(residual, index, number)
-    for slot in slots {
-      edit part = @parts[slot]
-      part.tiles.prefetch(index + tiles_fetched_ahead)
-      add_products(edit part.sums.cosine, part.tiles[index], newest)
-      add_products(edit part.sums.overlap, part.tiles[index], remaining)
+    add_products(edit sums[0].overlap, unit, remaining)
+    for age in 1..slots.size {
+      older = directions[slots[age]].stripes[number]
+      older.prefetch(index + tiles_fetched_ahead)
+      add_products(edit sums[age].cosine, older[index], unit)
+      add_products(edit sums[age].overlap, older[index], remaining)
     }
   }
+
+  sums
 }
 
 inline fn add_products(edit sums: Row, a: Tile, b: Tile) {

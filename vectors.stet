@@ -7,10 +7,13 @@ pub fn length_of(xs: [F64]) -> F64 { length_from_squares(xs, math.dot(xs, xs)) }
 
 // The same, given the sum of the squares.
 pub inline fn length_from_squares(xs: [F64], squares: F64) -> F64 {
-  if 1e-200 <= squares <= 1e200 { squares.sqrt() } else { extreme_length(xs) }
+  if is_ordinary_square(squares) { squares.sqrt() } else { extreme_length(xs) }
 }
 
-fn extreme_length(xs: [F64]) -> F64 {
+// Whether a sum of squares is far from overflowing or vanishing.
+pub fn is_ordinary_square(squares: F64) -> Bool { 1e-200 <= squares <= 1e200 }
+
+pub fn extreme_length(xs: [F64]) -> F64 {
   var largest = 0.0
   for x in xs { largest = max(largest, x.abs()) }
   if largest == 0.0 { return 0.0 }
