@@ -5,7 +5,7 @@
 // the redundant changes are dropped.
 
 import math
-import ./unrolled { max_changes }
+import ./unrolled { is_surely_novel, max_changes }
 import ./slots { Slots }
 import ./vectors { Triangle }
 
@@ -85,7 +85,8 @@ pub fn Equations.solve(edit self, edit slots: Slots) {
 
 // Builds the Cholesky factor of the cosines, a row at a time.
 simd fn Equations.solve_by_rows(edit self, edit slots: Slots) {
-  var factor = Triangle.new()
+  var factor = Triangle.new(), growths = List<F64>()
+  threshold = @redundancy * @redundancy
   while factor.size() < slots.size {
     decreases slots.size - factor.size()
 
@@ -93,12 +94,12 @@ simd fn Equations.solve_by_rows(edit self, edit slots: Slots) {
     slot = slots.in_use()[age]
     row = factor.solve(slots.in_use()[..age].map(newer => @cosines[newer * @width + slot]))
 
-    // This is the squared length of the part that the newer changes leave unexplained. Its rounding
-    // error grows with the weights of the blend that explains the rest, so the threshold does too.
     novelty = 1.0 - math.dot(row, row)
-    blend = factor.solve_transposed(row)
-    if novelty > @redundancy * @redundancy * (1.0 + math.dot(blend, blend)) {
+    bound = math.sum_of_pairs(row, growths, (entry, growth) => entry.abs() * growth)
+    if is_surely_novel(novelty, bound, threshold)
+        or is_novel(novelty, factor.solve_transposed(row), threshold) {
       factor.add_row(row, novelty.sqrt())
+      growths.push((1.0 + bound) / novelty.sqrt())
     } else {
       slots.remove(age)
     }
@@ -107,4 +108,10 @@ simd fn Equations.solve_by_rows(edit self, edit slots: Slots) {
   overlaps = slots.in_use().map(slot => @overlaps[slot])
   shares = factor.solve_transposed(factor.solve(overlaps))
   for age, slot in slots.in_use() { @weights[age] = -shares[age] / @lengths[slot] }
+}
+
+// The novelty is the squared length of the part that the newer changes leave unexplained. Its
+// rounding error grows with the blend that explains the rest, so the threshold does too.
+fn is_novel(novelty: F64, blend: [F64], threshold: F64) -> Bool {
+  novelty > threshold * (1.0 + math.dot(blend, blend))
 }

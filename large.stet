@@ -9,6 +9,8 @@ import ./scales { Piece, Scales, is_worth_sharing, piece_size }
 import ./striped { Direction, Row, Tile, lanes, running_sums, tile_rows, tile_span }
 import ./vectors { extreme_length, is_ordinary_square }
 
+const entries_fetched_ahead = 128
+
 pub type Large {
   mixing: F64,
 
@@ -241,6 +243,10 @@ inline fn blend_by<width>(
     at = min(group * width, part.size - width)
     var sums = [0.0; width]
     for age, slot in slots {
+      for line in 0..width / lanes {
+        targets[slot].prefetch(start + at + entries_fetched_ahead + line * lanes)
+      }
+
       target = targets[slot][start + at..start + at + width]
       for i in 0..width { sums[i] += weights[age] * target[i] }
     }

@@ -51,13 +51,10 @@ inline fn solve_for<size>(
 
   // Until its column is reached, a place in these two has the sum that's to be subtracted there.
   var factor = [[0.0; size]; size], rests = [0.0; size]
-
-  // The weights that would blend a change from the newer ones add up to at most its bound. That
-  // settles nearly every test of redundancy without them, and the 1.001 is ample for rounding.
   var bounds = [0.0; size]
   for age in 0..size {
     novelty = 1.0 - factor[age][age]
-    if not novelty > threshold * (1.0 + 1.001 * bounds[age] * bounds[age]) {
+    if not is_surely_novel(novelty, bounds[age], threshold) {
       return if novelty > threshold { :too_close_to_call } else { :redundant(age) }
     }
 
@@ -94,4 +91,11 @@ inline fn solve_for<size>(
   }
 
   :solved
+}
+
+// Whether a change is sure not to be redundant, given a bound on the length of the blend of newer
+// ones that explains it. The bound comes from substituting with every sign at its worst, which is
+// much cheaper than finding the blend. The 1.001 is ample for rounding.
+pub fn is_surely_novel(novelty: F64, bound: F64, threshold: F64) -> Bool {
+  novelty > threshold * (1.0 + 1.001 * bound * bound)
 }
