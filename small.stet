@@ -9,7 +9,7 @@ import ./interleaved { Row, lanes }
 import ./scales { Scales }
 import ./vectors { length_from_squares }
 
-const group_size = 4
+const group_size = 8
 
 // A blend takes this many entries at a time.
 const blend_size = 16

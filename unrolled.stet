@@ -2,8 +2,6 @@
 // unrolled. Each number comes from the same operations as in `Equations.solve_by_rows`. But the
 // Cholesky factor is built a column at a time, so that few divisions have to wait for each other.
 
-import cpu/simd512
-
 pub const max_changes = 12
 
 // A change that's `redundant` is given by its age.
@@ -21,7 +19,6 @@ pub simd fn solve(
   require cosines.size == max_changes * max_changes, overlaps.size == max_changes
   require slots.size <= max_changes, lengths.size == max_changes, weights.size == max_changes
 
-  simd512.enable()
   match slots.size {
     1 => solve_for<1>(cosines, overlaps, lengths, slots, redundancy, edit weights)
     2 => solve_for<2>(cosines, overlaps, lengths, slots, redundancy, edit weights)
@@ -49,12 +46,11 @@ inline fn solve_for<size>(
 ) -> Outcome {
   threshold = redundancy * redundancy
 
-  // Until its column is reached, a place in these two has the sum that's to be subtracted there.
-  var factor = [[0.0; size]; size], rests = [0.0; size]
-  var bounds = [0.0; size]
+  var factor = [[0.0; size]; size], rests = [0.0; size], growths = [0.0; size]
   for age in 0..size {
-    novelty = 1.0 - factor[age][age]
-    if not is_surely_novel(novelty, bounds[age], threshold) {
+    novelty = 1.0 - sum_below<size>(age, k => factor[age][k] * factor[age][k])
+    bound = sum_below<size>(age, k => factor[age][k].abs() * growths[k])
+    if not is_surely_novel(novelty, bound, threshold) {
       return if novelty > threshold { :too_close_to_call } else { :redundant(age) }
     }
 
@@ -62,24 +58,15 @@ inline fn solve_for<size>(
     factor[age][age] = diagonal
     for older in 0..size {
       if older > age {
-        cosine = cosines[slots[age] * max_changes + slots[older]]
-        factor[older][age] = (cosine - factor[older][age]) / diagonal
-        for other in 0..size {
-          if age < other <= older {
-            factor[older][other] += factor[older][age] * factor[other][age]
-          }
-        }
+        explained = sum_below<size>(age, k => factor[older][k] * factor[age][k])
+        factor[older][age] =
+          (cosines[slots[age] * max_changes + slots[older]] - explained) / diagonal
       }
     }
 
-    rests[age] = (overlaps[slots[age]] - rests[age]) / diagonal
-    growth = (1.0 + bounds[age]) / diagonal
-    for older in 0..size {
-      if older > age {
-        rests[older] += factor[older][age] * rests[age]
-        bounds[older] += factor[older][age].abs() * growth
-      }
-    }
+    canceled = sum_below<size>(age, k => factor[age][k] * rests[k])
+    rests[age] = (overlaps[slots[age]] - canceled) / diagonal
+    growths[age] = (1.0 + bound) / diagonal
   }
 
   for age in reverse 0..size {
@@ -91,6 +78,17 @@ inline fn solve_for<size>(
   }
 
   :solved
+}
+
+// Adds up the first `count` terms. The loop has a fixed length so that it's unrolled, and adding to
+// -0.0 changes nothing, so that takes no instruction.
+inline fn sum_below<size>(count: Int, term: fn(Int) -> F64) -> F64 {
+  var total = -0.0
+  for k in 0..size {
+    if k < count { total += term(k) }
+  }
+
+  total
 }
 
 // Whether a change is sure not to be redundant, given a bound on the length of the blend of newer
