@@ -63,6 +63,8 @@ fn Equations.widen(edit self, width: Size) {
 // Drops each change that's nearly a blend of newer ones, since a newer one says more about where
 // the run is now, and finds the weights of those that are left.
 pub fn Equations.solve(edit self, edit slots: Slots) {
+  claim slots.size <= old slots.size
+
   while @width == max_changes {
     decreases slots.size
 
@@ -85,6 +87,8 @@ pub fn Equations.solve(edit self, edit slots: Slots) {
 
 // Builds the Cholesky factor of the cosines, a row at a time.
 simd fn Equations.solve_by_rows(edit self, edit slots: Slots) {
+  claim slots.size <= old slots.size
+
   var factor = Triangle.new(), growths = List<F64>()
   threshold = @redundancy * @redundancy
   while factor.size() < slots.size {

@@ -1,7 +1,9 @@
 // A point that the caller evaluated, and the arithmetic on one such point.
 
+import parallel
 import cpu/simd512
-import ./scales { Piece, Scales, vector_of }
+import ./scales { Piece, Scales, is_worth_sharing, piece_size, vector_of }
+import ./vectors { largest_magnitude }
 
 pub data Evaluation {
   point: List<F64>,
@@ -16,18 +18,51 @@ pub data Evaluation {
 // Returns none if any entry's change isn't a finite number.
 pub fn mismatch_of(point: [F64], output: [F64], scales: Scales) -> F64? {
   require output.size == point.size, scales.size == point.size
-  tested claim (result is not none) == is_within(point, output, scales.each(), F64.max_value())
-  tested claim if result is some(mismatch) { is_mismatch(mismatch, point, output, scales.each()) }
+  claim (result is not none) == is_within(point, output, scales.each(), F64.max_value())
+  claim if result is some(mismatch) { is_mismatch(mismatch, point, output, scales.each()) }
 
-  largest = scales.fold(0.0, piece => largest_change(piece.of(point), piece.of(output), piece), max)
+  largest = if is_worth_sharing(scales.size) {
+    parts = parallel.map(scales.pieces, piece => largest_change(point, output, piece))
+    largest_magnitude(parts.size, number => parts[number])
+  } else {
+    largest_magnitude(
+      scales.pieces.size,
+      number => largest_change(point, output, scales.pieces[number]),
+    )
+  }
+
+  prove every i in 0..scales.size {
+    piece = scales.pieces[i / piece_size]
+    identical(
+      change_in(piece, i % piece_size, point, output),
+      scaled_change(point[i], output[i], scales.each()[i]),
+    )
+  }
+
+  prove every piece in scales.pieces {
+    every i in 0..piece.size {
+      at = piece.start + i
+      identical(
+        change_in(piece, i, point, output),
+        scaled_change(point[at], output[at], scales.each()[at]),
+      )
+    }
+  }
+
   if largest.is_finite() { largest } else { none }
 }
 
 simd fn largest_change(point: [F64], output: [F64], piece: Piece) -> F64 {
-  require point.size == piece.size, output.size == piece.size
+  require piece.end() <= point.size, output.size == point.size
+  claim not result < 0.0
+  claim result.is_nan() or every i in 0..piece.size { change_in(piece, i, point, output) <= result }
+  claim result == 0.0 or any i in 0..piece.size {
+    change = change_in(piece, i, point, output)
+    change == result or (change.is_nan() and result.is_nan())
+  }
 
   simd512.enable()
-  piece.largest_scaled(i => output[i] - point[i])
+  piece.largest_scaled(i => output[piece.start + i] - point[piece.start + i])
 }
 
 // Returns the point that's a fraction of the way from this one to its output.
@@ -83,6 +118,12 @@ pub inline fn part_way(from: F64, to: F64, fraction: F64) -> F64 {
 // The claims are written in terms of these definitions.
 
 spec fn scaled_change(from: F64, to: F64, scale: F64) -> F64 { ((to - from) / scale).abs() }
+
+spec fn change_in(piece: Piece, index: Size, point: [F64], output: [F64]) -> F64 {
+  require index < piece.size, piece.end() <= point.size, output.size == point.size
+
+  scaled_change(point[piece.start + index], output[piece.start + index], piece.scale_at(index))
+}
 
 // The model moved no entry by more than `bound` times its scale. A NaN isn't within any bound.
 pub spec fn is_within(point: [F64], output: [F64], scales: [F64], bound: F64) -> Bool {

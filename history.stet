@@ -29,6 +29,7 @@ pub type History {
   equations: Equations,
 }
   claim @slots.size <= @depth
+  claim if @store is :small(store) { store.entries == @entries }
   claim if @base is some(base) { base.point.size == @entries }
 
 pub fn History.new(scales: Scales, options: Options) -> History {

@@ -4,7 +4,7 @@
 import parallel
 import cpu/simd512
 import ./equations { Equations }
-import ./evaluation { Evaluation, part_way }
+import ./evaluation { Evaluation }
 import ./scales { Piece, Scales, is_worth_sharing, piece_size }
 import ./striped { Direction, Row, Tile, lanes, running_sums, tile_rows, tile_span }
 import ./vectors { extreme_length, is_ordinary_square }
@@ -76,12 +76,25 @@ pub fn Large.correct(edit self, scales: Scales, slots: [Size], weights: [F64]) -
 
 // Returns the point that a share of the correction leads to, if it's finite.
 pub fn Large.shortcut(edit self, share: F64, round: Evaluation, scales: Scales) -> List<F64>? {
+  require @scratch.size == scales.size, round.point.size == scales.size
+  claim if result is some(point) { point.size == scales.size and point.all(x => x.is_finite()) }
+
   var point = replace(edit @scratch, [])
-  largest = scales.edit_pieces(edit point, (piece, edit part) => {
-    add_to_target(edit part, share, piece.of(round.point), piece.of(round.output), @mixing)
+  if not is_worth_sharing(point.size) {
+    return if add_to_target(edit point, 0, share, round, @mixing) { point } else { none }
+  }
+
+  var are_finite = List.filled(scales.pieces.size, false)
+  parallel.each_index(are_finite.size, k => {
+    invariant every i in 0..min(k * piece_size, point.size) {
+      point[i].is_finite() or not are_finite[i / piece_size]
+    }
+
+    are_finite[k] =
+      add_to_target(edit point.chunk_up_to(k, piece_size), k * piece_size, share, round, @mixing)
   })
 
-  if largest.is_finite() { point } else { none }
+  if are_finite.has(false) { none } else { point }
 }
 
 // Takes a round's point in place of the list that became a shortcut, to save clearing a new one.
@@ -255,24 +268,28 @@ inline fn blend_by<width>(
   }
 }
 
-// Turns a correction into the point that a share of it leads to. Returns that point's largest
-// magnitude, or a NaN.
+// Turns a correction's entries from `start` on into those of the point that a share of it leads to.
+// Returns whether they're all finite.
 simd fn add_to_target(
-  edit correction: [F64],
+  edit part: [F64],
+  start: Size,
   share: F64,
-  point: [F64],
-  output: [F64],
+  round: Evaluation,
   mixing: F64,
-) -> F64 {
-  require point.size == correction.size, output.size == correction.size
+) -> Bool {
+  require start + part.size <= round.point.size
+  claim if result { part.all(x => x.is_finite()) }
 
   simd512.enable()
   var largest = 0.0
-  for i in 0..correction.size {
-    entry = part_way(point[i], output[i], mixing) + share * correction[i]
-    correction[i] = entry
+  for i in 0..part.size {
+    invariant not largest < 0.0
+    invariant not largest.is_finite() or every done in 0..i { part[done].is_finite() }
+
+    entry = round.toward_output(start + i, mixing) + share * part[i]
+    part[i] = entry
     largest = max(largest, entry.abs())
   }
 
-  largest
+  largest.is_finite()
 }

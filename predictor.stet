@@ -53,9 +53,7 @@ pub fn Predictor.shortcut(
   options: Options,
 ) -> List<F64>? {
   require from.point.size == @history.entries, scales.size == @history.entries
-  tested claim if result is some(point) {
-    point.size == scales.size and point.all(x => x.is_finite())
-  }
+  claim if result is some(point) { point.size == scales.size and point.all(x => x.is_finite()) }
 
   if @history.size() == 0 or @patience.is_paused() { return none }
 

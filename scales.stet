@@ -3,6 +3,7 @@
 
 import parallel
 import ./options { Scale }
+import ./vectors { largest_magnitude }
 
 pub const piece_size = 4096
 
@@ -30,6 +31,8 @@ pub type Scales {
   }
 
 pub fn Scales.of(each: [F64]) -> Scales {
+  claim result.size == each.size and identical(result.each(), each)
+
   pieces = List.filled_by(
     each.size.ceil_div(piece_size),
     number => Piece.new(number * piece_size, each.chunk_up_to(number, piece_size)),
@@ -98,6 +101,8 @@ pub inline fn Scales.edit_pieces(
 
 fn Piece.new(start: Size, each: [F64]) -> Piece {
   require each.size > 0
+  claim result.start == start and result.size == each.size
+  claim every i in 0..each.size { identical(result.scale_at(i), each[i]) }
 
   is_uniform = each.all(scale => scale == each[0])
   scales: PieceScales = match Scale.of(each[0]) {
@@ -126,7 +131,7 @@ pub inline fn Piece.of(self, vector: [F64]) -> [F64] {
   vector[@start..@start + @size]
 }
 
-fn Piece.scale_at(self, index: Size) -> F64 {
+pub fn Piece.scale_at(self, index: Size) -> F64 {
   require index < @size
 
   match @scales {
@@ -158,17 +163,33 @@ pub inline fn Piece.divide_row<lanes>(self, at: Size, edit row: [F64; lanes]) {
 }
 
 // Returns the largest magnitude of an entry divided by its scale, or a NaN if there is one.
-pub inline fn Piece.largest_scaled(self, entry: fn(Size) -> F64) -> F64 {
-  var largest = 0.0
-  if @scales is :varied(each) {
-    for i in 0..@size { largest = max(largest, (entry(i) / each[i]).abs()) }
-    return largest
-  }
+pub inline fn Piece.largest_scaled(self, entry: pure fn(Int) -> F64) -> F64 {
+  match @scales {
+    :ones => largest_magnitude(@size, entry)
+    :same(scale) => {
+      largest = largest_magnitude(@size, entry)
+      prove every i in 0..@size { keeps_order(entry(i), largest, scale) } by {
+        division_keeps_order(entry(i), largest, scale)
+      }
 
-  // Rounding keeps quotients in order, so the largest entry is the only one to divide.
-  for i in 0..@size { largest = max(largest, entry(i).abs()) }
-  if @scales is :same(scale) { largest / scale } else { largest }
+      largest / scale
+    }
+    :varied(each) => largest_magnitude(@size, i => entry(i) / each[i])
+  }
 }
 
 // The scale of each entry, for the claims.
 pub spec fn Scales.each(self) -> [F64] { range_list(0, @size).map(i => @at(i)) }
+
+spec fn keeps_order(entry: F64, largest: F64, scale: F64) -> Bool {
+  scaled = (entry / scale).abs()
+  (not entry.abs() <= largest or scaled <= largest / scale)
+    and (entry.abs() != largest or scaled == largest / scale)
+    and scaled.is_nan() == entry.is_nan()
+}
+
+// Rounding keeps quotients in order, so only a piece's largest entry has to be divided by its
+// scale.
+proof fn division_keeps_order(entry: F64, largest: F64, scale: Scale) {
+  claim keeps_order(entry, largest, scale)
+}

@@ -7,7 +7,7 @@ import ./equations { Equations }
 import ./evaluation { Evaluation, part_way }
 import ./interleaved { Row, lanes }
 import ./scales { Scales }
-import ./vectors { length_from_squares }
+import ./vectors { largest_magnitude, length_from_squares }
 
 const group_size = 8
 
@@ -20,7 +20,7 @@ type Padded = [F64; capacity]
 
 pub type Small {
   mixing: F64,
-  entries: Size,
+  pub readonly entries: Size,
   has_scales: Bool = false,
   scales: Padded = [1.0; capacity],
   directions: List<Row>,
@@ -189,19 +189,13 @@ pub simd fn Small.correct(edit self, slots: [Size], weights: [F64]) -> F64 {
 
 // Returns the point that a share of the correction leads to, if it's finite.
 pub simd fn Small.shortcut(self, share: F64) -> List<F64>? {
-  simd512.enable()
-  var point = List<F64>(), largest = [0.0; group_size]
-  point.reserve_exact(@entries.round_up(group_size))
-  for at in 0..@entries by group_size {
-    var group = [0.0; group_size]
-    for lane in 0..group_size {
-      group[lane] = @target[at + lane] + share * @correction[at + lane]
-      largest[lane] = max(largest[lane], group[lane].abs())
-    }
+  claim if result is some(point) { point.size == @entries and point.all(x => x.is_finite()) }
 
-    point.extend(group)
-  }
+  simd512.enable()
+  var point =
+    List.filled_by(@entries.round_up(group_size), i => @target[i] + share * @correction[i])
+  if not largest_magnitude(point.size, i => point[i]).is_finite() { return none }
 
   point.truncate(@entries)
-  if largest.all(x => x.is_finite()) { point } else { none }
+  point
 }

@@ -20,6 +20,22 @@ pub fn extreme_length(xs: [F64]) -> F64 {
   largest * math.sum_of(xs, x => (x / largest) * (x / largest)).sqrt()
 }
 
+// Returns the largest magnitude of `count` entries, or a NaN if one of them is.
+pub inline fn largest_magnitude(count: Size, entry: pure fn(Int) -> F64) -> F64 {
+  var largest = 0.0
+  for i in 0..count {
+    invariant not largest < 0.0
+    invariant largest.is_nan() or every done in 0..i { entry(done).abs() <= largest }
+    invariant largest == 0.0 or any done in 0..i {
+      entry(done).abs() == largest or (entry(done).is_nan() and largest.is_nan())
+    }
+
+    largest = max(largest, entry(i).abs())
+  }
+
+  largest
+}
+
 // Adds `factor` times `xs` to `total`.
 pub simd fn add_multiple(edit total: [F64], factor: F64, xs: [F64]) {
   require xs.size == total.size
