@@ -13,7 +13,7 @@ pub type Equations {
   redundancy: F64,
 
   // There's room for this many slots.
-  width: Size = max_changes,
+  pub readonly width: Size = max_changes,
 
   // Each slot has a row, with the dot product of its direction and that of each older slot.
   cosines: List<F64> = List.filled(max_changes * max_changes, 0.0),
@@ -27,12 +27,15 @@ pub type Equations {
   // It begins with the multiple of each change, from the newest, that was last found.
   pub readonly weights: List<F64> = List.filled(max_changes, 0.0),
 }
+  claim @cosines.size == @width * @width and @width >= max_changes
+  claim @overlaps.size == @width and @lengths.size == @width and @weights.size == @width
 
 pub fn Equations.new(redundancy: F64) -> Equations { Equations { redundancy } }
 
 // Takes in each slot's dot products with the newest direction and the newest residual.
 pub inline fn Equations.update(edit self, newest_slot: Size, cosines: [F64], overlaps: [F64]) {
   require newest_slot < cosines.size, overlaps.size == cosines.size
+  claim @width >= cosines.size
 
   if cosines.size > @width { @widen(2 * cosines.size) }
   @cosines.chunk(newest_slot, @width)[..cosines.size].copy_from(cosines)
@@ -47,8 +50,10 @@ pub fn Equations.set_length(edit self, slot: Size, length: F64) {
 
 fn Equations.widen(edit self, width: Size) {
   require width >= @width
+  claim @width == width
 
-  var cosines = List.filled(width * width, 0.0)
+  places = width.checked_mul(width) else panic("no memory holds 2^63 cosines")
+  var cosines = List.filled(places, 0.0)
   for row in 0..@width {
     cosines.chunk(row, width)[..@width].copy_from(@cosines.chunk(row, @width))
   }
@@ -63,6 +68,8 @@ fn Equations.widen(edit self, width: Size) {
 // Drops each change that's nearly a blend of newer ones, since a newer one says more about where
 // the run is now, and finds the weights of those that are left.
 pub fn Equations.solve(edit self, edit slots: Slots) {
+  proved require slots.limit() <= @width
+  claim slots.limit() == (old slots).limit()
   claim slots.size <= old slots.size
 
   while @width == max_changes {
@@ -87,6 +94,8 @@ pub fn Equations.solve(edit self, edit slots: Slots) {
 
 // Builds the Cholesky factor of the cosines, a row at a time.
 simd fn Equations.solve_by_rows(edit self, edit slots: Slots) {
+  proved require slots.limit() <= @width
+  claim slots.limit() == (old slots).limit()
   claim slots.size <= old slots.size
 
   var factor = Triangle.new(), growths = List<F64>()

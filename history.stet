@@ -29,14 +29,20 @@ pub type History {
   equations: Equations,
 }
   claim @slots.size <= @depth
-  claim if @store is :small(store) { store.entries == @entries }
+  claim @slots.limit() <= @equations.width
+  claim match @store {
+    :small(store) =>
+      store.entries == @entries and @slots.limit() <= @depth and small.fits(@entries, @depth)
+    :large(store) => store.entries == @entries and store.targets.size == @slots.limit()
+  }
+
   claim if @base is some(base) { base.point.size == @entries }
 
 pub fn History.new(scales: Scales, options: Options) -> History {
   store: Store = if small.fits(scales.size, options.depth) {
     :small(Small.new(scales, options.mixing))
   } else {
-    :large(Large.new(options.mixing))
+    :large(Large.new(scales.size, options.mixing))
   }
 
   History {
@@ -78,6 +84,7 @@ pub fn History.add(edit self, take round: Frozen<Evaluation>, scales: Scales) {
 // reach the predicted fixed point. Returns its largest entry in units of the scales, or a NaN.
 pub fn History.correct(edit self, scales: Scales) -> F64 {
   require scales.size == @entries
+  claim @correction().size == @entries
 
   weights = @equations.weights[..@slots.size]
   match edit @store {
@@ -96,6 +103,9 @@ pub fn History.correction(self) -> [F64] {
 
 // Uses up the correction, and returns the point that a share of it leads to, if that's finite.
 pub fn History.shortcut(edit self, share: F64, round: Evaluation, scales: Scales) -> List<F64>? {
+  require round.point.size == @entries, scales.size == @entries
+  proved require @correction().size == @entries
+
   match edit @store {
     :small(store) => store.shortcut(share)
     :large(store) => store.shortcut(share, round, scales)
@@ -121,6 +131,9 @@ fn has_length(from: Evaluation, to: Evaluation, sample: F64, scales: Scales) -> 
 }
 
 fn History.add_change(edit self, base: Evaluation, round: Evaluation, scales: Scales) {
+  require base.point.size == @entries, round.point.size == @entries
+  require scales.size == @entries, @depth > 0
+
   slot = @slots.add(@depth)
   length = match edit @store {
     :small(store) => store.add(base, round, slot, edit @equations)
@@ -132,6 +145,8 @@ fn History.add_change(edit self, base: Evaluation, round: Evaluation, scales: Sc
 
 // Measures the stored changes against a round that brought no change of its own.
 fn History.compare(edit self, round: Evaluation, scales: Scales) {
+  require round.point.size == @entries, scales.size == @entries
+
   newest_slot = @slots.in_use().first() else return
   match edit @store {
     :small(store) => store.compare(round, newest_slot, edit @equations)

@@ -6,23 +6,28 @@ import cpu/simd512
 import ./equations { Equations }
 import ./evaluation { Evaluation }
 import ./scales { Piece, Scales, is_worth_sharing, piece_size }
-import ./striped { Direction, Row, Tile, lanes, running_sums, tile_rows, tile_span }
+import ./slots { are_below, are_distinct }
+import ./striped { Direction, Row, Tile, lanes, running_sums, tile_rows, tile_span, tiles_for }
 import ./vectors { extreme_length, is_ordinary_square }
 
 const entries_fetched_ahead = 128
 
 pub type Large {
+  pub readonly entries: Size,
   mixing: F64,
 
   // Each slot's direction, and its change in the target.
   directions: List<Direction> = [],
-  targets: List<List<F64>> = [],
+  pub readonly targets: List<List<F64>> = [],
 
   // It holds the newest residual, until `correct` puts the correction in its place.
   pub readonly scratch: List<F64> = [],
 }
+  claim @directions.size == @targets.size
+  claim every direction in @directions { direction.holds(@entries) }
+  claim every target in @targets { target.size == @entries }
 
-pub fn Large.new(mixing: F64) -> Large { Large { mixing } }
+pub fn Large.new(entries: Size, mixing: F64) -> Large { Large { entries, mixing } }
 
 // Stores the change between two rounds in `slots[0]`, and returns its length.
 pub fn Large.add(
@@ -33,13 +38,18 @@ pub fn Large.add(
   slots: [Size],
   edit equations: Equations,
 ) -> F64 {
+  require base.point.size == @entries, round.point.size == @entries, scales.size == @entries
+  proved require slots.size > 0 and are_distinct(slots) and slots[0] <= @targets.size
+  proved require are_below(slots, max(@targets.size, slots[0] + 1))
+  claim equations.width >= @targets.size == max(old @targets.size, slots[0] + 1)
+
   slot = slots[0]
   if slot == @targets.size {
     @directions.push(Direction.new(scales.size))
     @targets.push(List.filled(scales.size, 0.0))
   }
 
-  @scratch.grow_to(scales.size, 0.0)
+  @restore_scratch()
   pair = Pair { base, round, mixing: @mixing }
   pair.measure(scales, edit @targets[slot], edit @scratch, edit @directions[slot])
   squares = @directions[slot].sum_of_squares(scales.size)
@@ -61,12 +71,21 @@ pub fn Large.compare(
   slots: [Size],
   edit equations: Equations,
 ) {
+  require round.point.size == @entries, scales.size == @entries
+  proved require slots.size > 0 and are_distinct(slots) and are_below(slots, @targets.size)
+  claim equations.width >= @targets.size
+
   @scratch = scales.divide(i => round.residual(i))
   striped.multiply(edit @directions, slots, 1.0, @scratch, edit equations)
 }
 
 // Blends the changes into a correction, and returns its length.
 pub fn Large.correct(edit self, scales: Scales, slots: [Size], weights: [F64]) -> F64 {
+  require scales.size == @entries, weights.size == slots.size
+  proved require are_below(slots, @targets.size)
+  claim @scratch.size == @entries
+
+  @restore_scratch()
   targets = @targets[..]
   scales.edit_pieces(
     edit @scratch,
@@ -102,8 +121,18 @@ pub fn Large.recycle(edit self, take round: Frozen<Evaluation>) {
   if @scratch.is_empty() { @scratch = round.into_owned().point }
 }
 
+fn Large.restore_scratch(edit self) {
+  claim @scratch.size == @entries
+
+  if @scratch.size != @entries { @scratch = List.filled(@entries, 0.0) }
+}
+
 // The two rounds that a change is between.
 data Pair { base: read Evaluation, round: read Evaluation, mixing: F64 }
+
+spec fn Pair.holds(self, entries: Int) -> Bool {
+  @base.point.size == entries and @round.point.size == entries
+}
 
 inline fn Pair.residual_change(self, index: Size) -> F64 {
   @round.residual(index) - @base.residual(index)
@@ -121,6 +150,10 @@ fn Pair.measure(
   edit residual: [F64],
   edit change: Direction,
 ) {
+  require target.size == scales.size, residual.size == scales.size
+  proved require @holds(scales.size) and change.holds(scales.size)
+  claim change.holds(scales.size)
+
   tail_start = scales.size - change.tail.size
   for i in tail_start..scales.size {
     target[i] = @target_change(i)
@@ -151,6 +184,10 @@ fn Pair.measure_stripes(
   edit third: [Tile],
   edit fourth: [Tile],
 ) {
+  require target.size == scales.size, residual.size == scales.size
+  require first.size == second.size == third.size == fourth.size == tiles_for(scales.size)
+  proved require @holds(scales.size)
+
   tiles = piece_size / tile_span
   if is_worth_sharing(scales.size) {
     parallel.each_index(
@@ -190,6 +227,10 @@ simd fn Pair.measure_piece(
   edit third: [Tile],
   edit fourth: [Tile],
 ) {
+  require target.size == piece.size, residual.size == piece.size
+  require first.size == second.size == third.size == fourth.size == tiles_for(piece.size)
+  require piece.end() <= @base.point.size == @round.point.size
+
   simd512.enable()
   for number in 0..piece.size / running_sums {
     (at, tile, row) = (number * running_sums, number / tile_rows, number % tile_rows)
@@ -231,6 +272,8 @@ simd fn blend(
   weights: [F64],
 ) -> F64 {
   require part.size == piece.size, weights.size == slots.size
+  proved require are_below(slots, targets.size)
+  proved require every target in targets { piece.end() <= target.size }
 
   simd512.enable()
   if part.size >= 32 {

@@ -6,6 +6,17 @@ pub type Slots {
   order: List<Size> = [],
   pub readonly size: Size = 0,
 } where size <= order.size
+  claim are_below(@order, @order.size) and are_distinct(@order)
+
+pub spec fn are_distinct(slots: [Size]) -> Bool {
+  every i in 0..slots.size {
+    every j in 0..slots.size { i == j or slots[i] != slots[j] }
+  }
+}
+
+pub spec fn are_below(slots: [Size], limit: Int) -> Bool {
+  every slot in slots { slot < limit }
+}
 
 pub fn Slots.new() -> Slots { Slots {} }
 
@@ -18,23 +29,37 @@ pub fn Slots.limit(self) -> Size { @order.size }
 // Returns a slot for the newest change, which is the oldest one's if `depth` are in use.
 pub fn Slots.add(edit self, depth: Size) -> Size {
   require @size <= depth, depth > 0
+  claim 0 < @size <= depth and result == @in_use()[0]
+  claim @limit() == max((old self).limit(), result + 1) and result <= (old self).limit()
+  claim @limit() <= max((old self).limit(), depth)
 
   if @size < depth {
     if @size == @order.size { @order.push(@size) }
     @size += 1
   }
 
-  slot = @order[@size - 1]
-  var moving = slot
-  for edit place in @order[..@size] { swap(edit place, edit moving) }
-  slot
+  spec chosen = @order[@size - 1]
+  for age in reverse 1..@size {
+    invariant are_below(@order, @order.size) and are_distinct(@order)
+    invariant @order[age - 1] == chosen
+
+    @order.swap(age - 1, age)
+  }
+
+  @order[0]
 }
 
 // Frees the slot of the change that has `age` newer ones.
 pub fn Slots.remove(edit self, age: Size) {
   require age < @size
+  claim @size == old @size - 1 and @limit() == (old self).limit()
 
-  for i in age + 1..@size { @order.swap(i - 1, i) }
+  for i in age + 1..@size {
+    invariant are_below(@order, @order.size) and are_distinct(@order)
+
+    @order.swap(i - 1, i)
+  }
+
   @size -= 1
 }
 

@@ -7,6 +7,7 @@ import ./equations { Equations }
 import ./evaluation { Evaluation, part_way }
 import ./interleaved { Row, lanes }
 import ./scales { Scales }
+import ./slots { are_below }
 import ./vectors { largest_magnitude, length_from_squares }
 
 const group_size = 8
@@ -164,6 +165,7 @@ inline fn Small.report(self, newest_slot: Size, edit equations: Equations) {
 // Blends the changes into a correction, and returns its length.
 pub simd fn Small.correct(edit self, slots: [Size], weights: [F64]) -> F64 {
   require weights.size == slots.size
+  proved require are_below(slots, lanes)
 
   simd512.enable()
   var largest = [0.0; blend_size]

@@ -10,6 +10,7 @@ import parallel
 import cpu/simd512
 import ./equations { Equations }
 import ./scales { is_worth_sharing }
+import ./slots { are_below, are_distinct }
 
 pub const lanes = 8
 const stripe_count = 4
@@ -28,11 +29,19 @@ data Sums { cosine: Row = [0.0; lanes], overlap: Row = [0.0; lanes] }
 // go around the running sums.
 pub data Direction { stripes: [List<Tile>; stripe_count], tail: List<F64> }
 
+pub fn tiles_for(entries: Size) -> Size { (entries / running_sums).ceil_div(tile_rows) }
+
+pub spec fn Direction.holds(self, entries: Size) -> Bool {
+  @tail.size == entries % running_sums
+    and every stripe in @stripes { stripe.size == tiles_for(entries) }
+}
+
 pub fn Direction.new(entries: Size) -> Direction {
-  tiles = (entries / running_sums).ceil_div(tile_rows)
+  claim result.holds(entries)
+
   Direction {
     stripes: arrays.map(
-      [tiles; stripe_count],
+      [tiles_for(entries); stripe_count],
       count => List.filled(count, [[0.0; lanes]; tile_rows]),
     ),
     tail: List.filled(entries % running_sums, 0.0),
@@ -59,11 +68,33 @@ pub fn multiply(
   edit equations: Equations,
 ) {
   require slots.size > 0
+  proved require are_below(slots, directions.size) and are_distinct(slots)
+  proved require every direction in directions { direction.holds(residual.size) }
+  claim every direction in directions { direction.holds(residual.size) }
+  claim equations.width >= directions.size
 
   for edit entry in directions[slots[0]].tail { entry /= length }
 
   // The newest stripes are moved out, so that each core can edit its own and read the older ones.
   var newest = replace(edit directions[slots[0]].stripes, [[], [], [], []])
+  sums = multiply_stripes(edit newest, length, directions, slots, residual)
+  directions[slots[0]].stripes = newest
+  report(sums, directions, slots, residual, edit equations)
+}
+
+fn multiply_stripes(
+  edit newest: [List<Tile>; stripe_count],
+  length: F64,
+  directions: [Direction],
+  slots: [Size],
+  residual: [F64],
+) -> List<List<Sums>> {
+  require slots.size > 0
+  proved require holds_older(directions, slots, residual.size)
+  proved require every stripe in newest { stripe.size == tiles_for(residual.size) }
+  claim every stripe in newest { stripe.size == tiles_for(residual.size) }
+  claim result.size == stripe_count and every part in result { part.size == slots.size }
+
   var sums = List.filled(stripe_count, List<Sums>())
   if is_worth_sharing(residual.size) {
     parallel.each_index(stripe_count, k => {
@@ -75,8 +106,13 @@ pub fn multiply(
     }
   }
 
-  directions[slots[0]].stripes = newest
-  report(sums, directions, slots, residual, edit equations)
+  sums
+}
+
+spec fn holds_older(directions: [Direction], slots: [Size], entries: Size) -> Bool {
+  every age in 1..slots.size {
+    slots[age] < directions.size and directions[slots[age]].holds(entries)
+  }
 }
 
 simd fn report(
@@ -87,6 +123,10 @@ simd fn report(
   edit equations: Equations,
 ) {
   require slots.size > 0
+  proved require are_below(slots, directions.size)
+  proved require sums.size == stripe_count and every part in sums { part.size == slots.size }
+  proved require every direction in directions { direction.holds(residual.size) }
+  claim equations.width >= directions.size
 
   var cosines = List.filled(directions.size, 0.0), overlaps = List.filled(directions.size, 0.0)
   newest_tail = directions[slots[0]].tail
@@ -150,6 +190,9 @@ simd fn multiply_stripe(
   residual: [F64],
 ) -> List<Sums> {
   require 0 <= number < stripe_count, slots.size > 0
+  proved require holds_older(directions, slots, residual.size)
+  proved require newest.size == tiles_for(residual.size)
+  claim result.size == slots.size
 
   simd512.enable()
   var sums = List.filled(slots.size, Sums {})

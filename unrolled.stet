@@ -2,6 +2,8 @@
 // unrolled. Each number comes from the same operations as in `Equations.solve_by_rows`. But the
 // Cholesky factor is built a column at a time, so that few divisions have to wait for each other.
 
+import ./slots { are_below }
+
 pub const max_changes = 12
 
 // A change that's `redundant` is given by its age.
@@ -18,6 +20,8 @@ pub simd fn solve(
 ) -> Outcome {
   require cosines.size == max_changes * max_changes, overlaps.size == max_changes
   require slots.size <= max_changes, lengths.size == max_changes, weights.size == max_changes
+  proved require are_below(slots, max_changes)
+  claim if result is :redundant(age) { age < slots.size }
 
   match slots.size {
     1 => solve_for<1>(cosines, overlaps, lengths, slots, redundancy, edit weights)
