@@ -198,6 +198,14 @@ test "a shortcut that overflows isn't proposed" {
   expect solver.next_step() == :damped(0.5)
 }
 
+test "a finite correction that leads past the largest number isn't proposed" {
+  size = each(1, 100, 20_000)
+  var solver = Solver.new(List.filled(size, 1.79e308))
+  solver.submit(List.filled(size, 1.792e308))
+  solver.submit(List.filled(size, 1.7929e308))
+  expect solver.predictor.history.size() == 1 and solver.next_step() == :damped(0.5)
+}
+
 test "a shortcut back to the last accepted point isn't proposed" {
   // The second residual is at right angles to its change, so the blend has weight 0. The step of
   // `mixing` that's left is too short to change an entry.

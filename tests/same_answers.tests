@@ -122,6 +122,23 @@ test "every size up to 130 gets the plain version's answers" {
   expect_same_ordinary_run(each(0..=130), Options {})
 }
 
+test "a size at the edge of a piece gets the plain version's answers" {
+  size = each(4096, 4 * 4096) + each(-1, 0, 1, 31, 32)
+  expect_same_ordinary_run(size, Options { depth: 2, max_rounds: 6 })
+}
+
+test "answers at the ends of the range of floats get the plain version's proposals" (seed: u64) {
+  var rng = random.new(seed)
+  size = each(1, 9, 70)
+  options = any_options(edit rng, size, 12)
+  unit = pick(edit rng, [1e-320, 1e-160, 1e160, 1.7e308])
+  expect_same_run(
+    List.filled(size, 0.0),
+    options,
+    point => point.map(_ => unit * (2.0 * rng.float() - 1.0)),
+  )
+}
+
 test "every depth up to 20 gets the plain version's answers" {
   options = Options { depth: each(0..=20), redundancy: each(1e-6, 0.01, 0.2) }
   expect_same_ordinary_run(each(7, 40), options)
