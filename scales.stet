@@ -25,9 +25,8 @@ pub type Scales {
   pub readonly largest: F64,
   pub readonly pieces: List<Piece>,
 }
-  claim @pieces.size == @size.ceil_div(piece_size)
-  claim every number, piece in @pieces {
-    piece.start == number * piece_size and piece.size == min(piece_size, @size - piece.start)
+  where pieces.size == size.ceil_div(piece_size) and every number, piece in pieces {
+    piece.start == number * piece_size and piece.size == min(piece_size, size - piece.start)
   }
 
 pub fn Scales.of(each: [F64]) -> Scales {
