@@ -270,6 +270,7 @@ fn Solver.accept(edit self, take output: List<F64>, mismatch: F64) {
       none => propose_damped(round, @options.damping)
     }
 
+    // The best round is still needed, so recycling that one would copy it.
     if take previous is some(spent) and @best is some(best) and spent.mismatch > best.mismatch {
       @predictor.recycle(spent)
     }

@@ -5,8 +5,8 @@
 // the redundant changes are dropped.
 
 import math
-import ./unrolled { is_surely_novel, max_changes }
 import ./slots { Slots }
+import ./unrolled { is_surely_novel, max_changes }
 import ./vectors { Triangle }
 
 pub type Equations {
@@ -22,7 +22,7 @@ pub type Equations {
   overlaps: List<F64> = List.filled(max_changes, 0.0),
 
   // The length of each slot's change.
-  pub readonly lengths: List<F64> = List.filled(max_changes, 0.0),
+  lengths: List<F64> = List.filled(max_changes, 0.0),
 
   // It begins with the multiple of each change, from the newest, that was last found.
   pub readonly weights: List<F64> = List.filled(max_changes, 0.0),

@@ -130,7 +130,7 @@ fn has_length(from: Evaluation, to: Evaluation, sample: F64, scales: Scales) -> 
   length > 0.0 and length.is_finite()
 }
 
-fn History.add_change(edit self, base: Evaluation, round: Evaluation, scales: Scales) {
+inline fn History.add_change(edit self, base: Evaluation, round: Evaluation, scales: Scales) {
   require base.point.size == @entries, round.point.size == @entries
   require scales.size == @entries, @depth > 0
 

@@ -36,7 +36,7 @@ pub fn Scales.of(each: [F64]) -> Scales {
     each.size.ceil_div(piece_size),
     number => Piece.new(number * piece_size, each.chunk_up_to(number, piece_size)),
   )
-  Scales { size: each.size, largest: each.max() else 1.0, pieces }
+  Scales { size: each.size, largest: largest_magnitude(each.size, i => each[i]), pieces }
 }
 
 // Returns the scale of one entry.

@@ -29,10 +29,12 @@ pub type Small {
   // Each slot's change in the target, for `blend_size` entries at a time.
   targets: List<[[F64; blend_size]; lanes]>,
 
+  // The newest change's. That one is only dropped along with all the others.
+  direction: Padded = [0.0; capacity],
+
   // These are the newest round's.
   target: Padded = [0.0; capacity],
   residual: Padded = [0.0; capacity],
-  direction: Padded = [0.0; capacity],
   pub readonly correction: Padded = [0.0; capacity],
 }
   where entries < capacity
