@@ -326,6 +326,7 @@ simd fn add_to_target(
   simd512.enable()
   var largest = 0.0
   for i in 0..part.size {
+    // `max` keeps a NaN or an infinity, so one test at the end covers every entry.
     invariant not largest < 0.0
     invariant not largest.is_finite() or every done in 0..i { part[done].is_finite() }
 

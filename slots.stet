@@ -40,7 +40,6 @@ pub fn Slots.add(edit self, depth: Size) -> Size {
 
   spec chosen = @order[@size - 1]
   for age in reverse 1..@size {
-    invariant are_below(@order, @order.size) and are_distinct(@order)
     invariant @order[age - 1] == chosen
 
     @order.swap(age - 1, age)
@@ -54,11 +53,7 @@ pub fn Slots.remove(edit self, age: Size) {
   require age < @size
   claim @size == old @size - 1 and @limit() == (old self).limit()
 
-  for i in age + 1..@size {
-    invariant are_below(@order, @order.size) and are_distinct(@order)
-
-    @order.swap(i - 1, i)
-  }
+  for i in age + 1..@size { @order.swap(i - 1, i) }
 
   @size -= 1
 }
