@@ -28,11 +28,11 @@ pub type History {
   store: Store,
   equations: Equations,
 }
-  claim @slots.size <= @depth
+  // A dropped change's memory is kept for the next one, so that counts toward the depth too.
+  claim @slots.size <= @slots.limit() <= @depth
   claim @slots.limit() <= @equations.width
   claim match @store {
-    :small(store) =>
-      store.entries == @entries and @slots.limit() <= @depth and small.fits(@entries, @depth)
+    :small(store) => store.entries == @entries and small.fits(@entries, @depth)
     :large(store) => store.entries == @entries and store.targets.size == @slots.limit()
   }
 
