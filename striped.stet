@@ -4,7 +4,6 @@
 // So a core can't take a stretch of the entries. It takes a stripe instead, which is every entry
 // that goes into 8 of those 32 sums.
 
-import arrays
 import math
 import parallel
 import cpu/simd512
@@ -39,13 +38,12 @@ pub spec fn Direction.holds(self, entries: Size) -> Bool {
 pub fn Direction.new(entries: Size) -> Direction {
   claim result.holds(entries)
 
-  Direction {
-    stripes: arrays.map(
-      [tiles_for(entries); stripe_count],
-      count => List.filled(count, [[0.0; lanes]; tile_rows]),
-    ),
-    tail: List.filled(entries % running_sums, 0.0),
+  var stripes: [List<Tile>; stripe_count] = [[], [], [], []]
+  for edit stripe in stripes {
+    stripe = List.filled(tiles_for(entries), [[0.0; lanes]; tile_rows])
   }
+
+  Direction { stripes, tail: List.filled(entries % running_sums, 0.0) }
 }
 
 pub fn Direction.sum_of_squares(self, entries: Size) -> F64 {
