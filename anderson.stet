@@ -144,6 +144,28 @@ pub type Solver {
   // There's no proposal beyond the limit on rounds.
   claim @record.rounds.size + Int(@state is :waiting(_)) <= @options.max_rounds
 
+  // A damped step has the length that's due, and is only proposed if it changes an entry.
+  claim if @state is :waiting(proposal) and proposal.step is :damped(fraction) {
+    identical(fraction, @record.due_fraction(@options.damping))
+      and @last_accepted is some(last)
+      and last.is_moved_by(fraction)
+  }
+
+  // The first round is the start, and there's a point to go on from exactly if that was accepted.
+  claim if @state is :waiting(proposal) { (proposal.step is :start) == @record.rounds.is_empty() }
+  claim (@last_accepted is not none) == @record.has_accepted_start()
+
+  // A run only gives up for a reason that's true.
+  claim if @state is :gave_up(reason) { @is_true_reason(reason) }
+
+  // An abandoned shortcut never ends a run that has a round left and a damped step to take.
+  claim if @record.rounds.last() is some(round)
+      and round.is_abandoned_shortcut()
+      and @record.rounds.size < @options.max_rounds {
+        @last_accepted is some(last)
+          and (@state is :waiting(_)) == last.is_moved_by(@options.damping)
+      }
+
 spec fn is_finite(xs: [F64]) -> Bool {
   every x in xs { x.is_finite() }
 }
@@ -280,6 +302,7 @@ fn Solver.accept(edit self, take output: List<F64>, mismatch: F64) {
 // Gives up on the proposal, and goes back to the last accepted point.
 fn Solver.retreat(edit self, step: Step, verdict: Verdict) {
   proved require @state is :waiting(proposal) and identical(proposal.step, step)
+  proved require verdict is not :accepted(_)
 
   @record.rounds.push(Round { step, verdict })
   if step is :shortcut(_) { @predictor.note_abandoned() }
@@ -304,6 +327,21 @@ fn propose_damped(from: Evaluation, fraction: F64) -> State {
 // The claims are written in terms of these definitions.
 
 spec fn Solver.last_verdict(self) -> Verdict? { @record.rounds.last()?.verdict }
+
+// At most one reason is true at a time.
+spec fn Solver.is_true_reason(self, reason: Reason) -> Bool {
+  is_over = @state is not :waiting(_)
+  count = @record.rounds.size
+  match reason {
+    :unfinished => not is_over
+    :bad_start => is_over and count == 1 and not @record.has_accepted_start()
+    :out_of_rounds => is_over and count == @options.max_rounds and @record.has_accepted_start()
+    :stalled => is_over
+      and count < @options.max_rounds
+      and @last_accepted is some(last)
+      and not last.is_moved_by(@record.due_fraction(@options.damping))
+  }
+}
 
 // The record has gained one round, for this step, and the settings are as they were.
 spec fn Solver.has_recorded(self, before: Solver, step: Step) -> Bool {

@@ -52,8 +52,8 @@ test "rounding doesn't carry a damped step past the output" {
 }
 
 test "a rejected start ends the run" {
-  var solver = Solver.new([1.0])
-  solver.reject()
+  var solver = Solver.new([1.0], Options { max_rounds: each(1, 10_000) })
+  if each(true, false) { solver.reject() } else { solver.submit([F64.nan()]) }
   expect solver.proposal() is none
   expect solver.solution() fails Unsettled { reason: :bad_start, best: none, .. }
 }
@@ -172,6 +172,16 @@ test "a shortcut that goes wrong is followed by a damped step from the last acce
   expect solver.record.rounds[2] == Round { step: :shortcut(1), verdict }
   expect solver.record.accepted_shortcuts() == 0 and solver.record.abandoned_shortcuts() == 1
   expect solver.predictor.history.size() == 0
+}
+
+test "an abandoned shortcut only ends the run if it took the last round" {
+  var solver = at_first_shortcut(Options { max_rounds: 4 })
+  solver.reject()
+  expect_proposal(solver, [3.5])
+
+  solver = at_first_shortcut(Options { max_rounds: 3 })
+  solver.reject()
+  expect solver.solution() fails Unsettled { reason: :out_of_rounds, .. }
 }
 
 test "a shortcut that's exactly at the safeguard is accepted" {

@@ -107,7 +107,7 @@ fn Evaluation.rounding_error(self, index: Size) -> F64 {
 }
 
 pub inline fn part_way(from: F64, to: F64, fraction: F64) -> F64 {
-  claim is_part_way(result, from, to, fraction)
+  claim identical(result, damped_entry(from, to, fraction))
 
   moved = from + fraction * (to - from)
 
@@ -141,12 +141,18 @@ pub spec fn is_mismatch(mismatch: F64, point: [F64], output: [F64], scales: [F64
 }
 
 internal spec fn Evaluation.is_damped_step(self, next: [F64], fraction: F64) -> Bool {
-  next.size == @point.size
-    and every i in 0..next.size { is_part_way(next[i], @point[i], @output[i], fraction) }
+  next.size == @point.size and every i in 0..next.size {
+    identical(next[i], damped_entry(@point[i], @output[i], fraction))
+  }
+}
+
+// A damped step of this length changes some entry.
+internal spec fn Evaluation.is_moved_by(self, fraction: F64) -> Bool {
+  any i in 0..@point.size { damped_entry(@point[i], @output[i], fraction) != @point[i] }
 }
 
 // It's the usual formula's answer if that lies between the two ends, and otherwise the far end.
-spec fn is_part_way(found: F64, from: F64, to: F64, fraction: F64) -> Bool {
+spec fn damped_entry(from: F64, to: F64, fraction: F64) -> F64 {
   usual = from + fraction * (to - from)
-  identical(found, if from <= usual <= to or from >= usual >= to { usual } else { to })
+  if from <= usual <= to or from >= usual >= to { usual } else { to }
 }

@@ -44,3 +44,19 @@ pub Record is Shown {
     "{rounds}, {accepted} accepted and {@abandoned_shortcuts()} abandoned"
   }
 }
+
+// The claims are written in terms of these definitions.
+
+internal spec fn Record.has_accepted_start(self) -> Bool {
+  @rounds.size > 0 and @rounds[0].verdict is :accepted(_)
+}
+
+// How far a damped step would go now: half as far as one that has just failed, or else `damping`.
+internal spec fn Record.due_fraction(self, damping: F64) -> F64 {
+  round = @rounds.last() else return damping
+  if round.step is :damped(failed) and round.verdict is not :accepted(_) {
+    failed / 2.0
+  } else {
+    damping
+  }
+}
