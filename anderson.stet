@@ -166,6 +166,24 @@ pub type Solver {
           and (@state is :waiting(_)) == last.is_moved_by(@options.damping)
       }
 
+  // A settled point is the last round's, and has its true mismatch, which is within the tolerance.
+  claim if @state is :settled(found) {
+    @is_measured(found)
+      and found.mismatch <= @options.tolerance
+      and @last_verdict() is some(:accepted(mismatch))
+      and identical(mismatch, found.mismatch)
+  }
+
+  // The best point has its true mismatch, which is the least of any accepted round.
+  claim (@best is none) == (@last_accepted is none)
+  claim if @best is some(best) { @is_measured(best) and @record.has_accepted(best.mismatch) }
+  claim every round in @record.rounds {
+    if round.verdict is :accepted(mismatch) { @best is some(best) and best.mismatch <= mismatch }
+  }
+
+  // A run that has accepted a point within the tolerance has settled.
+  claim if @best is some(best) and best.mismatch <= @options.tolerance { @state is :settled(_) }
+
 spec fn is_finite(xs: [F64]) -> Bool {
   every x in xs { x.is_finite() }
 }
@@ -211,6 +229,13 @@ pub fn Solver.submit(edit self, take output: List<F64>) fails Misuse {
     identical(found.point, asked.point) and identical(found.output, old output)
   }
 
+  // The best point only gives way to an accepted one that's better.
+  claim if succeeds {
+    is_better = @last_verdict() is some(:accepted(mismatch))
+      and (old @best is not some(best) or mismatch < best.mismatch)
+    identical(@best, if is_better { @last_accepted } else { old @best })
+  }
+
   :waiting(Proposal { point, step }) = @state else fail :finished
   if output.size != point.size { fail :wrong_size(point.size, output.size) }
 
@@ -230,6 +255,7 @@ pub fn Solver.reject(edit self) fails Misuse {
     @has_recorded(old self, asked.step)
       and @last_verdict() is some(:rejected)
       and identical(@last_accepted, old @last_accepted)
+      and identical(@best, old @best)
       and @state is not :settled(_)
   }
 
@@ -242,7 +268,14 @@ pub fn Solver.solution(self) -> Solution fails Unsettled {
   claim if succeeds and @state is :settled(found) {
     identical(result.point, found.point)
       and identical(result.output, found.output)
+      and identical(result.mismatch, found.mismatch)
       and identical(result.record, @record)
+  }
+
+  claim if fails Unsettled { reason, best, record } {
+    @is_true_reason(reason)
+      and identical(best, @best.map(kept => kept.value))
+      and identical(record, @record)
   }
 
   reason: Reason = match @state {
@@ -269,6 +302,8 @@ fn Solver.is_beyond_safeguard(self, mismatch: F64) -> Bool {
 // Makes the proposal the point that later steps set out from.
 fn Solver.accept(edit self, take output: List<F64>, mismatch: F64) {
   proved require @state is :waiting(_) and output.size == @scales.size and is_finite(output)
+  proved require @state is :waiting(asked)
+    and is_mismatch(mismatch, asked.point, output, @scales.each())
 
   // The point is moved out of the state, which every path below sets again.
   :waiting(Proposal { point, step }) = replace(edit @state, :gave_up(:unfinished)) else never
@@ -327,6 +362,10 @@ fn propose_damped(from: Evaluation, fraction: F64) -> State {
 // The claims are written in terms of these definitions.
 
 spec fn Solver.last_verdict(self) -> Verdict? { @record.rounds.last()?.verdict }
+
+spec fn Solver.is_measured(self, round: Evaluation) -> Bool {
+  is_mismatch(round.mismatch, round.point, round.output, @scales.each())
+}
 
 // At most one reason is true at a time.
 spec fn Solver.is_true_reason(self, reason: Reason) -> Bool {

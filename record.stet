@@ -51,6 +51,12 @@ internal spec fn Record.has_accepted_start(self) -> Bool {
   @rounds.size > 0 and @rounds[0].verdict is :accepted(_)
 }
 
+internal spec fn Record.has_accepted(self, mismatch: F64) -> Bool {
+  any round in @rounds {
+    round.verdict is :accepted(found) and identical(found, mismatch)
+  }
+}
+
 // How far a damped step would go now: half as far as one that has just failed, or else `damping`.
 internal spec fn Record.due_fraction(self, damping: F64) -> F64 {
   round = @rounds.last() else return damping
