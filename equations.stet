@@ -37,7 +37,12 @@ pub inline fn Equations.update(edit self, newest_slot: Size, cosines: [F64], ove
   require newest_slot < cosines.size, overlaps.size == cosines.size
   claim @width >= cosines.size
 
-  if cosines.size > @width { @widen(2 * cosines.size) }
+  while cosines.size > @width {
+    decreases cosines.size - @width
+
+    @widen()
+  }
+
   @cosines.chunk(newest_slot, @width)[..cosines.size].copy_from(cosines)
   @overlaps[..overlaps.size].copy_from(overlaps)
 }
@@ -48,12 +53,12 @@ pub fn Equations.set_length(edit self, slot: Size, length: F64) {
   @lengths[slot] = length
 }
 
-fn Equations.widen(edit self, width: Size) {
-  require width >= @width
-  claim @width == width
+// The new cosines are only four times as many as a list already holds, so no count can overflow.
+fn Equations.widen(edit self) {
+  claim @width == 2 * old @width
 
-  places = width.checked_mul(width) else panic("no memory holds 2^63 cosines")
-  var cosines = List.filled(places, 0.0)
+  width = 2 * @width
+  var cosines = List.filled(4 * @cosines.size, 0.0)
   for row in 0..@width {
     cosines.chunk(row, width)[..@width].copy_from(@cosines.chunk(row, @width))
   }
