@@ -19,6 +19,7 @@
 - A damped step with a finite mismatch is always accepted, even if the mismatch rose.
 - A damped step that fails is tried again at half its length. When a damped step is too short to change any entry, the run fails with `stalled`, as it may if the tolerance is finer than rounding.
 - If the last round that's allowed doesn't settle, the reason is `out_of_rounds`, even if the run would have stalled. A start that fails is always `bad_start`.
+- Of accepted points with the same mismatch, `best` is the earliest.
 - Abandoning a shortcut clears the history.
 - A change between rounds that rounding could explain isn't stored, until such changes add up to more.
 - A shortcut's predicted part is limited in length. The limit starts at 1,000 times the mismatch, and grows by half with each accepted shortcut that it cut. It falls to a quarter of a shortcut that's abandoned, or that overshoots and gains under 10%. It always stays between 1 and 1e9 times the mismatch.

@@ -1,8 +1,9 @@
 // The rules in NOTES.md, checked from outside against callers who answer anything at all.
 
-import anderson { Block, Fraction, Options, Round, Solver, Unsettled, Verdict, solve }
+import anderson { Block, Fraction, Options, Unsettled, solve }
 import math
 import random
+import ./support/referee { Referee }
 
 type Answer =
   | reject
@@ -11,8 +12,6 @@ type Answer =
   // The output is that of a contraction, which lets a useful history build up.
   | contract
   | anything(F64, F64)
-
-data Seen { point: List<F64>, output: List<F64>, mismatch: F64 }
 
 const scales = [1.0, 64.0]
 
@@ -25,73 +24,12 @@ fn output_for(answer: Answer, x: [F64]) -> List<F64>? {
   }
 }
 
-// Says what should become of a round, going by the spec's words.
-fn expected_verdict(point: [F64], answer: List<F64>?, allowed: F64) -> Verdict {
-  output = answer else return :rejected
-  changes = [(output[0] - point[0]).abs() / scales[0], (output[1] - point[1]).abs() / scales[1]]
-  if changes.any(change => not change.is_finite()) { return :not_finite }
-
-  mismatch = max(changes[0], changes[1])
-  if mismatch > allowed { :worsened(mismatch) } else { :accepted(mismatch) }
-}
-
-fn is_damped_step(point: [F64], from: Seen, fraction: F64) -> Bool {
-  every i in 0..2 {
-    (point[i] - (from.point[i] + fraction * (from.output[i] - from.point[i]))).abs()
-      <= 1e-15 * max(from.point[i].abs(), from.output[i].abs())
+fn check_answers(answers: [Answer], options: Options) {
+  var referee = Referee.new([1.0, -2.0], options)
+  for answer in answers {
+    point = referee.solver.proposal() else break
+    referee.answer(output_for(answer, point))
   }
-}
-
-fn check_run(answers: [Answer], options: Options) {
-  var solver = Solver.new([1.0, -2.0], options), accepted = List<Seen>()
-
-  // This is set while the next step has to be damped.
-  var owed_fraction: F64? = none
-  for index, answer in answers {
-    proposal = solver.proposal() else break
-    point = copy proposal
-    expect index < options.max_rounds and point.all(x => x.is_finite())
-
-    output = output_for(answer, point)
-    if output is some(given) { solver.submit(given) } else { solver.reject() }
-    expect solver.record.rounds.size == index + 1
-    Round { step, verdict } = copy solver.record.rounds[index]
-    if owed_fraction is some(fraction) { expect step == :damped(fraction) }
-
-    var allowed = F64.infinity()
-    match step {
-      :start => expect index == 0 and point == [1.0, -2.0]
-      :damped(fraction) =>
-        expect accepted.last() is some(from) and is_damped_step(point, from, fraction)
-      :shortcut(used) => {
-        expect 1 <= used <= options.depth
-        allowed = max(options.safeguard * accepted[accepted.size - 1].mismatch, options.tolerance)
-      }
-    }
-
-    expect verdict == expected_verdict(point, output, allowed)
-    if verdict is :accepted(mismatch) and output is some(given) {
-      accepted.push(Seen { point, output: given, mismatch })
-      owed_fraction = none
-    } else {
-      owed_fraction = if step is :damped(fraction) { fraction / 2.0 } else { options.damping }
-    }
-  }
-
-  check_ending(solver, accepted, options)
-}
-
-fn check_ending(solver: Solver, accepted: [Seen], options: Options) {
-  settled = accepted.first_where(seen => seen.mismatch <= options.tolerance)
-  solution = solver.solution() catch Unsettled(failure) {
-    expect settled is none
-    expect (failure.reason == :unfinished) == (solver.proposal() is not none)
-    expect failure.best?.point == accepted.min_by(seen => seen.mismatch)?.point
-    if failure.reason == :out_of_rounds { expect failure.record.rounds.size == options.max_rounds }
-    return
-  }
-
-  expect settled is some(seen) and solution.point == seen.point and solution.output == seen.output
 }
 
 fn options_with(depth: u8, safeguard: F64, damping: Fraction) -> Options {
@@ -104,7 +42,7 @@ test "the rules hold whatever the caller answers" (
   depth: u8,
   damping: Fraction,
 ) {
-  check_run(answers, options_with(depth, each(0.5, 2.0), damping))
+  expect check_answers(answers, options_with(depth, each(0.5, 2.0), damping)) succeeds
 }
 
 // Generated lists are short and end early, so this one draws long runs that are mostly sensible.
@@ -117,7 +55,29 @@ test "the rules hold through a long run" (seed: u64, depth: u8, forward_only: Bo
     else => :contract
   })
 
-  check_run(answers, Options { ..options_with(depth, each(0.5, 2.0), 0.5), forward_only })
+  options = Options { ..options_with(depth, each(0.5, 2.0), 0.5), forward_only }
+  expect check_answers(answers, options) succeeds
+}
+
+// The runs above seldom stall, since that takes some fifty failures in a row.
+test "the rules hold until a run stalls, or is out of rounds at about that time" {
+  answers = List.filled(each(1..=4), Answer.contract)
+    + List.filled(70, each(Answer.reject, :anything(0.0, F64.nan())))
+  options = Options { ..options_with(2, 2.0, each(1.0, 1e-3, 1e-30)), max_rounds: each(40..70) }
+  expect check_answers(answers, options) succeeds
+}
+
+test "a run stalls with nothing rejected, if its tolerance is finer than rounding" {
+  var referee = Referee.new([0.0], Options { depth: 0, damping: 0.25, tolerance: 0.0 })
+  while referee.solver.proposal() is not none { referee.answer([1.0]) }
+  expect referee.solver.solution() fails Unsettled { reason: :stalled, .. }
+}
+
+test "of two points with the same mismatch, the earlier is the best" {
+  var referee = Referee.new([0.0], Options {})
+  referee.answer([2.0])
+  referee.answer([3.0])
+  expect referee.solver.solution() fails Unsettled { best: some(best), .. } and best.point == [0.0]
 }
 
 // Value iteration for a random decision process. It has kinks, and exactly one fixed point.
