@@ -1,9 +1,10 @@
 // The rules in NOTES.md, checked from outside against callers who answer anything at all.
 
-import anderson { Block, Fraction, Options, Unsettled, solve }
+import anderson { Block, Fraction, Options, Round, Unsettled, solve }
 import math
 import random
-import ./support/referee { Referee }
+import ./support/callers { Caller, ordinary_chain }
+import ./support/referee { Referee, check_run }
 
 type Answer =
   | reject
@@ -78,6 +79,33 @@ test "of two points with the same mismatch, the earlier is the best" {
   referee.answer([2.0])
   referee.answer([3.0])
   expect referee.solver.solution() fails Unsettled { best: some(best), .. } and best.point == [0.0]
+}
+
+fn check_random_run(seed: u64, size: Size, depth: Size) {
+  var caller = Caller.new(seed, size, max_rounds: 50)
+  options = Options { ..caller.options, depth }
+  _ = check_run(List.filled(size, 0.0), options, (point, _) => caller.answer(point))
+}
+
+// The store for large histories takes over at 64 entries, or at a depth of 13.
+test "the rules hold for a random caller, in either store" (seed: u64, size: u16, depth: u8) {
+  entries = each(1 + size % 63, 64 + size % 300)
+  expect check_random_run(seed, entries, each(depth % 13, 13 + depth % 30)) succeeds
+}
+
+test "a history fills to its depth and no further, and again after an abandoned shortcut" {
+  (size, depth) = (each(63, 64, 200), each(1, 12, 13, 25))
+  chain = ordinary_chain(List.filled(size, 1.0))
+  rejected = depth + 8
+  options = Options { depth, tolerance: 0.0, safeguard: F64.infinity(), max_rounds: 2 * rejected }
+  record = check_run(List.filled(size, 0.0), options, (point, round) => if round == rejected {
+    none
+  } else {
+    chain.round(point)
+  })
+
+  expect record.rounds[rejected] == Round { step: :shortcut(depth), verdict: :rejected }
+  expect record.rounds[rejected + 1..].any(round => round.step == :shortcut(depth))
 }
 
 // Value iteration for a random decision process. It has kinks, and exactly one fixed point.
