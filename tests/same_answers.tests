@@ -1,30 +1,12 @@
 // The package and its plain version, run side by side. Every proposal has to have the same bits.
 
-import anderson { Options, Solution, Solver, Unsettled }
+import anderson { Options }
 import random
-import ./plain/solver as plain
 import ./support/callers { Caller, any_options, ordinary_chain, pick }
-
-type Ending = settled(Solution) | unsettled(Unsettled)
+import ./support/side_by_side { compare_run }
 
 fn expect_same_run(start: [F64], options: Options, model: fn([F64]) -> List<F64>?) {
-  var fast = Solver.new(start, options), slow = plain.Solver.new(start, options)
-  while slow.proposal() is some(point) {
-    expect fast.proposal() is some(other) and other.map(x => x.bits()) == point.map(x => x.bits())
-    if model(point) is some(output) {
-      fast.submit(output)
-      slow.submit(output)
-    } else {
-      fast.reject()
-      slow.reject()
-    }
-
-    expect fast.record.rounds.last() == slow.record.rounds.last()
-  }
-
-  found = Ending.settled(fast.solution()) catch failure { :unsettled(failure) }
-  expected = Ending.settled(slow.solution()) catch failure { :unsettled(failure) }
-  expect found == expected
+  expect compare_run(start, options, (point, _) => model(point)) succeeds
 }
 
 fn expect_same_random_run(seed: u64, size: Size, max_rounds: Int) {
