@@ -74,8 +74,8 @@ pub fn History.add(edit self, take round: Frozen<Evaluation>, scales: [F64]) {
   change = measured else return
 
   @changes.truncate(@depth - 1)
-  add_newest(edit @changes, change, @entries)
-  @factor = drop_redundant(edit @changes, @entries, @redundancy)
+  add_newest(edit @changes, change)
+  @factor = drop_redundant(edit @changes, @redundancy)
 }
 
 // Returns what to add to a round's target, to reach the predicted fixed point.
@@ -110,7 +110,7 @@ fn change_between(from: Evaluation, to: Evaluation, scales: [F64], mixing: F64) 
 
 // Drops each change that's nearly a blend of newer ones, since a newer one says more about where
 // the run is now. Returns the Cholesky factor for those that are left.
-fn drop_redundant(edit changes: List<Change>, entries: Size, redundancy: F64) -> Triangle {
+fn drop_redundant(edit changes: List<Change>, redundancy: F64) -> Triangle {
   var factor = Triangle.new()
   while factor.size() < changes.size {
     at = factor.size()
@@ -123,14 +123,14 @@ fn drop_redundant(edit changes: List<Change>, entries: Size, redundancy: F64) ->
     if novelty > redundancy * redundancy * (1.0 + math.dot(blend, blend)) {
       factor.add_row(row, novelty.sqrt())
     } else {
-      remove_change(edit changes, at, entries)
+      remove_change(edit changes, at)
     }
   }
 
   factor
 }
 
-fn add_newest(edit changes: List<Change>, take newest: Change, entries: Size) {
+fn add_newest(edit changes: List<Change>, take newest: Change) {
   for edit older in changes {
     older.cosines.insert(0, math.dot(older.direction, newest.direction))
   }
@@ -138,7 +138,7 @@ fn add_newest(edit changes: List<Change>, take newest: Change, entries: Size) {
   changes.insert(0, newest)
 }
 
-fn remove_change(edit changes: List<Change>, at: Size, entries: Size) {
+fn remove_change(edit changes: List<Change>, at: Size) {
   for i in at + 1..changes.size { _ = changes[i].cosines.remove(at) }
   _ = changes.remove(at)
 }
