@@ -1,5 +1,7 @@
 // A point that the caller evaluated, and the arithmetic on one such point.
 
+import /evaluation as tuned { is_mismatch, is_within }
+
 pub data Evaluation {
   point: List<F64>,
 
@@ -13,6 +15,8 @@ pub data Evaluation {
 // Returns none if any entry's change isn't a finite number.
 pub fn mismatch_of(point: [F64], output: [F64], scales: [F64]) -> F64? {
   require output.size == point.size, scales.size == point.size
+  claim (result is not none) == is_within(point, output, scales, F64.max_value())
+  claim if result is some(mismatch) { is_mismatch(mismatch, point, output, scales) }
 
   var largest = 0.0
   for i in 0..point.size {
