@@ -146,6 +146,23 @@ internal spec fn Evaluation.is_damped_step(self, next: [F64], fraction: F64) -> 
   }
 }
 
+// `part` has the entries from `start` on of a step of `mixing` plus a share of the correction.
+internal spec fn Evaluation.is_shortcut(
+  self,
+  part: [F64],
+  start: Int,
+  mixing: F64,
+  share: F64,
+  correction: [F64],
+) -> Bool {
+  0 <= start <= @point.size - part.size
+    and correction.size == part.size
+    and every i in 0..part.size {
+      target = damped_entry(@point[start + i], @output[start + i], mixing)
+      identical(part[i], target + share * correction[i])
+    }
+}
+
 // A damped step of this length changes some entry.
 internal spec fn Evaluation.is_moved_by(self, fraction: F64) -> Bool {
   any i in 0..@point.size { damped_entry(@point[i], @output[i], fraction) != @point[i] }

@@ -8,7 +8,7 @@ import ./evaluation { Evaluation }
 import ./scales { Piece, Scales, is_worth_sharing, piece_size }
 import ./slots { are_below, are_distinct }
 import ./striped { Direction, Row, Tile, lanes, running_sums, tile_rows, tile_span, tiles_for }
-import ./vectors { extreme_length, is_ordinary_square }
+import ./vectors { extreme_length, is_ordinary_square, weighted_sum }
 
 const entries_fetched_ahead = 128
 
@@ -84,19 +84,28 @@ pub fn Large.correct(edit self, scales: Scales, slots: [Size], weights: [F64]) -
   require scales.size == @entries, weights.size == slots.size
   proved require are_below(slots, @targets.size)
   claim @scratch.size == @entries
+  claim is_blend(@scratch, 0, @targets, slots, weights)
 
   @restore_scratch()
   targets = @targets[..]
-  scales.edit_pieces(
-    edit @scratch,
-    (piece, edit part) => blend(edit part, piece, targets, slots, weights),
-  )
+  scales.edit_pieces(edit @scratch, (number, edit part) => {
+    invariant is_blend(
+      @scratch[..min(number * piece_size, @scratch.size)],
+      0,
+      targets,
+      slots,
+      weights,
+    )
+
+    blend(edit part, scales.pieces[number], targets, slots, weights)
+  })
 }
 
 // Returns the point that a share of the correction leads to, if it's finite.
 pub fn Large.shortcut(edit self, share: F64, round: Evaluation, scales: Scales) -> List<F64>? {
   require @scratch.size == scales.size, round.point.size == scales.size
   claim if result is some(point) { point.size == scales.size and point.all(x => x.is_finite()) }
+  claim if result is some(point) { round.is_shortcut(point, 0, @mixing, share, old @scratch) }
 
   var point = replace(edit @scratch, [])
   if not is_worth_sharing(point.size) {
@@ -274,6 +283,7 @@ simd fn blend(
   require part.size == piece.size, weights.size == slots.size
   proved require are_below(slots, targets.size)
   proved require every target in targets { piece.end() <= target.size }
+  claim is_blend(part, piece.start, targets, slots, weights)
 
   simd512.enable()
   if part.size >= 32 {
@@ -295,10 +305,20 @@ inline fn blend_by<width>(
   slots: [Size],
   weights: [F64],
 ) {
+  proved require weights.size == slots.size and width <= max(part.size, 1)
+  proved require are_below(slots, targets.size)
+  proved require every target in targets { start + part.size <= target.size }
+
   for group in 0..part.size.ceil_div(width) {
+    invariant is_blend(part[..min(group * width, part.size)], start, targets, slots, weights)
+
     at = min(group * width, part.size - width)
     var sums = [0.0; width]
     for age, slot in slots {
+      invariant every i in 0..width {
+        identical(sums[i], weighted_sum(weights, entries_at(targets, slots, start + at + i), age))
+      }
+
       for line in 0..width / lanes {
         targets[slot].prefetch(start + at + entries_fetched_ahead + line * lanes)
       }
@@ -322,6 +342,7 @@ simd fn add_to_target(
 ) -> Bool {
   require start + part.size <= round.point.size
   claim if result { part.all(x => x.is_finite()) }
+  claim round.is_shortcut(part, start, mixing, share, old part)
 
   simd512.enable()
   var largest = 0.0
@@ -336,4 +357,23 @@ simd fn add_to_target(
   }
 
   largest.is_finite()
+}
+
+// The claims are written in terms of these definitions.
+
+// `part` has the entries from `start` on of the changes' weighted sum, taken from the newest.
+spec fn is_blend(
+  part: [F64],
+  start: Int,
+  targets: [List<F64>],
+  slots: [Size],
+  weights: [F64],
+) -> Bool {
+  weights.size == slots.size and every i in 0..part.size {
+    identical(part[i], weighted_sum(weights, entries_at(targets, slots, start + i), slots.size))
+  }
+}
+
+spec fn entries_at(targets: [List<F64>], slots: [Size], index: Int) -> [F64] {
+  slots.map(slot => targets.get(slot)?.get(index) else 0.0)
 }

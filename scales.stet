@@ -73,11 +73,11 @@ pub inline fn Scales.fold<T: Plain>(
   total
 }
 
-// Has `change` edit each piece of a vector, and returns the largest number that it gave, or a NaN.
+// Has `change` edit each piece of a vector, given its number. Returns the largest result, or a NaN.
 pub inline fn Scales.edit_pieces(
   self,
   edit vector: [F64],
-  change: pure fn(Piece, edit [F64]) -> F64,
+  change: pure fn(Int, edit [F64]) -> F64,
 ) -> F64 {
   require vector.size == @size
 
@@ -85,13 +85,13 @@ pub inline fn Scales.edit_pieces(
   if is_worth_sharing(@size) {
     var parts = List.filled(@pieces.size, 0.0)
     parallel.each_index(parts.size, number => {
-      parts[number] = change(@pieces[number], edit vector.chunk_up_to(number, piece_size))
+      parts[number] = change(number, edit vector.chunk_up_to(number, piece_size))
     })
 
     for part in parts { largest = max(largest, part) }
   } else {
-    for piece in @pieces {
-      largest = max(largest, change(piece, edit vector[piece.start..piece.end()]))
+    for number in 0..@pieces.size {
+      largest = max(largest, change(number, edit vector.chunk_up_to(number, piece_size)))
     }
   }
 

@@ -13,7 +13,8 @@ test "each entry keeps its scale, wherever the blocks end" {
   expect List.filled_by(scales.size, i => scales.at(i)) == expected
 
   var found = List.filled(scales.size, 0.0)
-  last_start = scales.edit_pieces(edit found, (piece, edit part) => {
+  last_start = scales.edit_pieces(edit found, (number, edit part) => {
+    piece = scales.pieces[number]
     piece.each_scale((i, scale) => { part[i] += scale })
     F64(piece.start)
   })

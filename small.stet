@@ -8,7 +8,7 @@ import ./evaluation { Evaluation, part_way }
 import ./interleaved { Row, lanes }
 import ./scales { Scales }
 import ./slots { are_below }
-import ./vectors { largest_magnitude, length_from_squares }
+import ./vectors { largest_magnitude, length_from_squares, weighted_sum }
 
 const group_size = 8
 
@@ -18,6 +18,7 @@ const capacity = 64
 
 type Group = [F64; group_size]
 type Padded = [F64; capacity]
+type Changes = [[F64; blend_size]; lanes]
 
 pub type Small {
   mixing: F64,
@@ -27,7 +28,7 @@ pub type Small {
   directions: List<Row>,
 
   // Each slot's change in the target, for `blend_size` entries at a time.
-  targets: List<[[F64; blend_size]; lanes]>,
+  targets: List<Changes>,
 
   // The newest change's. That one is only dropped along with all the others.
   direction: Padded = [0.0; capacity],
@@ -168,13 +169,24 @@ inline fn Small.report(self, newest_slot: Size, edit equations: Equations) {
 pub simd fn Small.correct(edit self, slots: [Size], weights: [F64]) -> F64 {
   require weights.size == slots.size
   proved require are_below(slots, lanes)
+  claim every i in 0..@entries {
+    identical(@correction[i], weighted_sum(weights, entries_at(@targets, slots, i), slots.size))
+  }
 
   simd512.enable()
   var largest = [0.0; blend_size]
   for number, changes in @targets {
+    invariant every i in 0..number * blend_size {
+      identical(@correction[i], weighted_sum(weights, entries_at(@targets, slots, i), slots.size))
+    }
+
     at = number * blend_size
     var sums = [0.0; blend_size]
     for age, slot in slots {
+      invariant every lane in 0..blend_size {
+        identical(sums[lane], weighted_sum(weights, entries_at(@targets, slots, at + lane), age))
+      }
+
       for lane in 0..blend_size { sums[lane] += weights[age] * changes[slot][lane] }
     }
 
@@ -194,6 +206,9 @@ pub simd fn Small.correct(edit self, slots: [Size], weights: [F64]) -> F64 {
 // Returns the point that a share of the correction leads to, if it's finite.
 pub simd fn Small.shortcut(self, share: F64) -> List<F64>? {
   claim if result is some(point) { point.size == @entries and point.all(x => x.is_finite()) }
+  claim if result is some(point) {
+    every i in 0..@entries { identical(point[i], @target[i] + share * @correction[i]) }
+  }
 
   simd512.enable()
   var point =
@@ -202,4 +217,9 @@ pub simd fn Small.shortcut(self, share: F64) -> List<F64>? {
 
   point.truncate(@entries)
   point
+}
+
+// One entry of each of these slots' changes in the target, for the claims.
+spec fn entries_at(targets: [Changes], slots: [Size], index: Int) -> [F64] {
+  slots.map(slot => targets.get(index / blend_size)?.get(slot)?.get(index % blend_size) else 0.0)
 }

@@ -83,3 +83,11 @@ pub fn Triangle.solve_transposed(self, b: [F64]) -> List<F64> {
 
   x
 }
+
+// The first `count` terms, each times its weight, added up in order.
+pub spec fn weighted_sum(weights: [F64], terms: [F64], count: Int) -> F64 {
+  require 0 <= count <= weights.size, terms.size == weights.size
+
+  if count == 0 { return 0.0 }
+  weighted_sum(weights, terms, count - 1) + weights[count - 1] * terms[count - 1]
+}
