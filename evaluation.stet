@@ -146,6 +146,14 @@ internal spec fn Evaluation.is_damped_step(self, next: [F64], fraction: F64) -> 
   }
 }
 
+// How far one entry's target has moved since the round `base`.
+internal spec fn Evaluation.target_shift(self, base: Evaluation, index: Int, mixing: F64) -> F64 {
+  require 0 <= index < @point.size, base.point.size == @point.size
+
+  damped_entry(@point[index], @output[index], mixing)
+    - damped_entry(base.point[index], base.output[index], mixing)
+}
+
 // `part` has the entries from `start` on of a step of `mixing` plus a share of the correction.
 internal spec fn Evaluation.is_shortcut(
   self,

@@ -42,6 +42,11 @@ pub fn Large.add(
   proved require slots.size > 0 and are_distinct(slots) and slots[0] <= @targets.size
   proved require are_below(slots, max(@targets.size, slots[0] + 1))
   claim equations.width >= @targets.size == max(old @targets.size, slots[0] + 1)
+  claim every i in 0..@entries {
+    identical(@targets[slots[0]][i], round.target_shift(base, i, @mixing))
+  }
+
+  claim every slot, target in old @targets { slot == slots[0] or identical(@targets[slot], target) }
 
   slot = slots[0]
   if slot == @targets.size {
@@ -143,6 +148,15 @@ spec fn Pair.holds(self, entries: Int) -> Bool {
   @base.point.size == entries and @round.point.size == entries
 }
 
+// `part` has the change in the target, for the entries from `start` on.
+spec fn Pair.is_target_change(self, part: [F64], start: Int) -> Bool {
+  0 <= start <= @round.point.size - part.size
+    and @holds(@round.point.size)
+    and every i in 0..part.size {
+      identical(part[i], @round.target_shift(@base, start + i, @mixing))
+    }
+}
+
 inline fn Pair.residual_change(self, index: Size) -> F64 {
   @round.residual(index) - @base.residual(index)
 }
@@ -162,6 +176,7 @@ fn Pair.measure(
   require target.size == scales.size, residual.size == scales.size
   proved require @holds(scales.size) and change.holds(scales.size)
   claim change.holds(scales.size)
+  claim @is_target_change(target, 0)
 
   tail_start = scales.size - change.tail.size
   for i in tail_start..scales.size {
@@ -196,6 +211,9 @@ fn Pair.measure_stripes(
   require target.size == scales.size, residual.size == scales.size
   require first.size == second.size == third.size == fourth.size == tiles_for(scales.size)
   proved require @holds(scales.size)
+  spec tail_start = target.size - target.size % running_sums
+  claim @is_target_change(target[..tail_start], 0)
+  claim identical(target[tail_start..], (old target)[tail_start..])
 
   tiles = piece_size / tile_span
   if is_worth_sharing(scales.size) {
@@ -239,9 +257,15 @@ simd fn Pair.measure_piece(
   require target.size == piece.size, residual.size == piece.size
   require first.size == second.size == third.size == fourth.size == tiles_for(piece.size)
   require piece.end() <= @base.point.size == @round.point.size
+  spec tail_start = target.size - target.size % running_sums
+  claim @is_target_change(target[..tail_start], piece.start)
+  claim identical(target[tail_start..], (old target)[tail_start..])
 
   simd512.enable()
   for number in 0..piece.size / running_sums {
+    invariant @is_target_change(target[..number * running_sums], piece.start)
+    invariant identical(target[tail_start..], (old target)[tail_start..])
+
     (at, tile, row) = (number * running_sums, number / tile_rows, number % tile_rows)
     first[tile][row] = @measure_row(piece, at, edit target, edit residual)
     second[tile][row] = @measure_row(piece, at + lanes, edit target, edit residual)

@@ -76,10 +76,13 @@ pub simd fn Small.add(
   edit equations: Equations,
 ) -> F64 {
   require base.point.size == @entries, round.point.size == @entries, slot < lanes
+  claim @has_measured(@entries, base, round, slot)
 
   simd512.enable()
   var at: Size = 0
   while at + group_size <= @entries {
+    invariant at % group_size == 0 and @has_measured(at, base, round, slot)
+
     @measure(at, base, round, slot, lane => at + lane)
     at += group_size
   }
@@ -150,6 +153,7 @@ inline fn store(edit vector: [F64], at: Size, group: Group) {
 // Measures the stored changes against a round that brought no change of its own.
 pub fn Small.compare(edit self, round: Evaluation, newest_slot: Size, edit equations: Equations) {
   require round.point.size == @entries, newest_slot < lanes
+  claim round.is_damped_step(@target[..@entries], @mixing)
 
   for i in 0..@entries.round_up(group_size) {
     entry = min(i, @entries - 1)
@@ -219,7 +223,28 @@ pub simd fn Small.shortcut(self, share: F64) -> List<F64>? {
   point
 }
 
-// One entry of each of these slots' changes in the target, for the claims.
+// The claims are written in terms of these definitions.
+
+// The first `count` entries of the round's target are stored, and so are those of its change.
+spec fn Small.has_measured(
+  self,
+  count: Int,
+  base: Evaluation,
+  round: Evaluation,
+  slot: Size,
+) -> Bool {
+  require base.point.size == @entries, round.point.size == @entries, slot < lanes
+
+  count <= @entries and every i in 0..count {
+    identical(@target[i], round.toward_output(i, @mixing))
+      and identical(
+        @targets[i / blend_size][slot][i % blend_size],
+        round.target_shift(base, i, @mixing),
+      )
+  }
+}
+
+// One entry of each of these slots' changes in the target.
 spec fn entries_at(targets: [Changes], slots: [Size], index: Int) -> [F64] {
   slots.map(slot => targets.get(index / blend_size)?.get(slot)?.get(index % blend_size) else 0.0)
 }
