@@ -1,6 +1,8 @@
 // The stored directions of a small model. Each entry has a row with a vector lane for each slot, so
 // all the dot products are added up side by side, each in `math.dot`'s order.
 
+import ./dot_order { dot_up_to, is_sum, partial_sum, product, running_sum, zero_can_wait }
+
 // With more, `math.dot`'s 32 running sums would each have several entries.
 pub const max_entries = 63
 
@@ -15,6 +17,7 @@ data Terms { rows: [Row], newest: [F64], residual: [F64] }
 // Returns each slot's dot products with the newest direction and with the residual.
 pub inline fn multiply(rows: [Row], newest: [F64], residual: [F64]) -> Sums {
   require rows.size <= max_entries, newest.size == rows.size, residual.size == rows.size
+  claim Terms { rows, newest, residual }.has(result, :up_to(rows.size))
 
   terms = Terms { rows, newest, residual }
   size = rows.size
@@ -22,31 +25,55 @@ pub inline fn multiply(rows: [Row], newest: [F64], residual: [F64]) -> Sums {
   var total = Sums {}
   if grouped > 0 {
     for first in 0..2 {
+      invariant terms.has(
+        total,
+        if first == 0 { :up_to(0) } else if first == 1 { :half } else { :up_to(grouped) },
+      )
+
       total = plus(total, plus(terms.sum_of_4(first), terms.sum_of_4(first + 2)))
     }
   }
 
-  for i in grouped..size { total = plus(total, terms.at(i)) }
+  for i in grouped..size {
+    invariant terms.has(total, :up_to(i))
+
+    total = plus(total, terms.at(i))
+  }
+
   total
 }
 
 // Each of these returns one running sum, at the stage where that many are left.
 
 inline fn Terms.sum_of_4(self, index: Size) -> Sums {
+  proved require 16 <= @rows.size <= max_entries and index < 4
+  claim @has(result, :partial(4, index))
+
   if @rows.size >= 32 {
     return @fold(4, index, @sum_of_8(index), @sum_of_8(index + 4))
   }
 
   var total = plus(plus(plus(@at(index), @at(index + 4)), @at(index + 8)), @at(index + 12))
-  for group in 4..@rows.size / 4 { total = plus(total, @at(4 * group + index)) }
+  for group in 4..@rows.size / 4 {
+    invariant @has(total, :running(index, group))
+
+    total = plus(total, @at(4 * group + index))
+  }
+
   total
 }
 
 inline fn Terms.sum_of_8(self, index: Size) -> Sums {
+  proved require 32 <= @rows.size <= max_entries and index < 8
+  claim @has(result, :partial(8, index))
+
   @fold(8, index, @sum_of_16(index), @sum_of_16(index + 8))
 }
 
 inline fn Terms.sum_of_16(self, index: Size) -> Sums {
+  proved require 32 <= @rows.size <= max_entries and index < 16
+  claim @has(result, :partial(16, index))
+
   @fold(16, index, @at(index), @at(index + 16))
 }
 
@@ -59,6 +86,9 @@ inline fn Terms.fold(self, count: Size, index: Size, low: Sums, high: Sums) -> S
 }
 
 inline fn Terms.at(self, index: Size) -> Sums {
+  proved require index < @rows.size
+  claim @has(result, :product(index))
+
   var term = Sums {}
   for lane in 0..lanes { term.cosines[lane] = @rows[index][lane] * @newest[index] }
   for lane in 0..lanes { term.overlaps[lane] = @rows[index][lane] * @residual[index] }
@@ -66,8 +96,42 @@ inline fn Terms.at(self, index: Size) -> Sums {
 }
 
 inline fn plus(a: Sums, b: Sums) -> Sums {
+  claim every slot in 0..lanes {
+    is_sum(result.cosines[slot], a.cosines[slot], b.cosines[slot])
+      and is_sum(result.overlaps[slot], a.overlaps[slot], b.overlaps[slot])
+  } by {
+    zero_can_wait(a.cosines[slot], b.cosines[slot])
+    zero_can_wait(a.overlaps[slot], b.overlaps[slot])
+  }
+
   var total = Sums {}
   for lane in 0..lanes { total.cosines[lane] = a.cosines[lane] + b.cosines[lane] }
   for lane in 0..lanes { total.overlaps[lane] = a.overlaps[lane] + b.overlaps[lane] }
   total
 }
+
+// The claims are written in terms of these definitions.
+
+spec type Stage = product(Int) | running(Int, Int) | partial(Int, Int) | half | up_to(Int)
+
+// Each slot's two dot products have got to this stage.
+spec fn Terms.has(self, sums: Sums, stage: Stage) -> Bool {
+  every slot in 0..lanes {
+    direction = direction_in(@rows, slot)
+    is_at(stage, sums.cosines[slot], direction, @newest)
+      and is_at(stage, sums.overlaps[slot], direction, @residual)
+  }
+}
+
+spec fn is_at(stage: Stage, sum: F64, a: [F64], b: [F64]) -> Bool {
+  match stage {
+    :product(index) => identical(sum, product(a, b, index))
+    :running(index, taken) => identical(0.0 + sum, running_sum(a, b, 4, index, taken))
+    :partial(count, index) => count > 0 and identical(0.0 + sum, partial_sum(a, b, count, index))
+    :half => identical(sum, partial_sum(a, b, 4, 0) + partial_sum(a, b, 4, 2))
+      and identical(0.0 + sum, sum)
+    :up_to(end) => identical(sum, dot_up_to(a, b, end))
+  }
+}
+
+spec fn direction_in(rows: [Row], slot: Int) -> [F64] { rows.map(row => row.get(slot) else 0.0) }

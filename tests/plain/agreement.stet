@@ -1,5 +1,7 @@
 // Proofs that the package's arithmetic on a round gives the plain version's answers.
 
+import math
+import /dot_order { ordered_dot }
 import /evaluation as fast
 import /scales { Scales }
 import /vectors as fast_vectors
@@ -26,6 +28,16 @@ pub fn length_of(xs: [F64]) -> F64 {
   claim same as plain_vectors.length_of
 
   fast_vectors.length_of(xs)
+}
+
+// The tuned dot products are proved to equal `ordered_dot`, and the plain ones call `math.dot`.
+// That has no claim on its order, and the prover can't follow its loops from 32 entries on.
+pub fn dot(a: [F64], b: [F64]) -> F64 {
+  require b.size == a.size
+  claim if a.size < 32 { identical(result, ordered_dot(a, b)) }
+  tested claim identical(result, ordered_dot(a, b))
+
+  math.dot(a, b)
 }
 
 fn plain_copy(round: fast.Evaluation) -> plain.Evaluation {
