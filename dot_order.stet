@@ -28,6 +28,8 @@ pub spec fn partial_sum(a: [F64], b: [F64], count: Int, index: Int) -> F64 {
 
 // One of `count` running sums, after it has taken `taken` products.
 pub spec fn running_sum(a: [F64], b: [F64], count: Int, index: Int, taken: Int) -> F64 {
+  claim identical(result + 0.0, result)
+
   if taken <= 0 { return 0.0 }
   running_sum(a, b, count, index, taken - 1) + product(a, b, count * (taken - 1) + index)
 }

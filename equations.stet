@@ -36,6 +36,10 @@ pub fn Equations.new(redundancy: F64) -> Equations { Equations { redundancy } }
 pub inline fn Equations.update(edit self, newest_slot: Size, cosines: [F64], overlaps: [F64]) {
   require newest_slot < cosines.size, overlaps.size == cosines.size
   claim @width >= cosines.size
+  claim every slot in 0..cosines.size {
+    identical(@cosine(newest_slot, slot), cosines.get(slot))
+      and identical(@overlap(slot), overlaps.get(slot))
+  }
 
   while cosines.size > @width {
     decreases cosines.size - @width
@@ -133,3 +137,11 @@ simd fn Equations.solve_by_rows(edit self, edit slots: Slots) {
 fn is_novel(novelty: F64, blend: [F64], threshold: F64) -> Bool {
   novelty > threshold * (1.0 + math.dot(blend, blend))
 }
+
+// The claims are written in terms of these definitions.
+
+pub spec fn Equations.cosine(self, newer_slot: Int, older_slot: Int) -> F64? {
+  @cosines.get(newer_slot * @width + older_slot)
+}
+
+pub spec fn Equations.overlap(self, slot: Int) -> F64? { @overlaps.get(slot) }

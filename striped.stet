@@ -4,9 +4,12 @@
 // So a core can't take a stretch of the entries. It takes a stripe instead, which is every entry
 // that goes into 8 of those 32 sums.
 
+part proofs/striped
+
 import math
 import parallel
 import cpu/simd512
+import ./dot_order { dot_up_to, ordered_dot, partial_sum, running_sum }
 import ./equations { Equations }
 import ./scales { is_worth_sharing }
 import ./slots { are_below, are_distinct }
@@ -47,6 +50,8 @@ pub fn Direction.new(entries: Size) -> Direction {
 }
 
 pub fn Direction.sum_of_squares(self, entries: Size) -> F64 {
+  claim if @holds(entries) { is_dot_of(result, self, self) }
+
   squares = if is_worth_sharing(entries) {
     parallel.map(@stripes, stripe => sum_squares(stripe))
   } else {
@@ -70,6 +75,7 @@ pub fn multiply(
   proved require every direction in directions { direction.holds(residual.size) }
   claim every direction in directions { direction.holds(residual.size) }
   claim equations.width >= directions.size
+  claim has_dots(equations, directions, slots, residual)
 
   for edit entry in directions[slots[0]].tail { entry /= length }
 
@@ -92,6 +98,9 @@ fn multiply_stripes(
   proved require every stripe in newest { stripe.size == tiles_for(residual.size) }
   claim every stripe in newest { stripe.size == tiles_for(residual.size) }
   claim result.size == stripe_count and every part in result { part.size == slots.size }
+  claim every number in 0..stripe_count {
+    are_stripe_sums(result[number], number, newest[number], directions, slots, residual)
+  }
 
   var sums = List.filled(stripe_count, List<Sums>())
   if is_worth_sharing(residual.size) {
@@ -123,12 +132,25 @@ simd fn report(
   require slots.size > 0
   proved require are_below(slots, directions.size)
   proved require sums.size == stripe_count and every part in sums { part.size == slots.size }
+  proved require every number, newest in directions[slots[0]].stripes {
+    are_stripe_sums(sums[number], number, newest, directions, slots, residual)
+  }
+
   proved require every direction in directions { direction.holds(residual.size) }
   claim equations.width >= directions.size
+  claim has_dots(equations, directions, slots, residual)
 
   var cosines = List.filled(directions.size, 0.0), overlaps = List.filled(directions.size, 0.0)
   newest_tail = directions[slots[0]].tail
   for age, slot in slots {
+    invariant every done in 1..age {
+      is_dot_of(cosines[slots[done]], directions[slots[done]], directions[slots[0]])
+    }
+
+    invariant every done in 0..age {
+      is_dot_with(overlaps[slots[done]], directions[slots[done]], residual)
+    }
+
     tail = directions[slot].tail
     cosines[slot] = finish_dot(residual.size, k => sums[k][age].cosine, tail, newest_tail)
     overlaps[slot] = finish_dot(residual.size, k => sums[k][age].overlap, tail, tail_of(residual))
@@ -144,22 +166,54 @@ inline fn finish_dot(entries: Size, sums_of_stripe: fn(Int) -> Row, a: [F64], b:
   require a.size == b.size
 
   if entries < running_sums { return math.dot(a, b) }
+  fold_rows([sums_of_stripe(0), sums_of_stripe(1), sums_of_stripe(2), sums_of_stripe(3)], a, b)
+}
+
+inline fn fold_rows(rows: [Row; stripe_count], a: [F64], b: [F64]) -> F64 {
+  require a.size == b.size
+  claim every pair: Factors {
+    if pair.is_ready(rows, a, b) { identical(result, ordered_dot(pair.left, pair.right)) }
+  }
 
   var sums = [0.0; running_sums], at: Size = 0
-  for number in 0..stripe_count {
-    row = sums_of_stripe(number)
+  for number, row in rows {
     for lane in 0..lanes { sums[number * lanes + lane] = row[lane] }
+  }
+
+  prove every pair: Factors {
+    if pair.is_ready(rows, a, b) { pair.has_partial_sums(sums, running_sums) }
+  } by {
+    rows_are_partial_sums(pair, rows, sums)
   }
 
   fold_to(16, edit sums, a, b, edit at)
   fold_to(8, edit sums, a, b, edit at)
   fold_to(4, edit sums, a, b, edit at)
   var total = (sums[0] + sums[2]) + (sums[1] + sums[3])
-  for i in at..a.size { total += a[i] * b[i] }
+  for i in at..a.size {
+    invariant every pair: Factors {
+      if pair.is_ready(rows, a, b) {
+        identical(total, dot_up_to(pair.left, pair.right, pair.left.size - a.size + i))
+      }
+    }
+
+    total += a[i] * b[i]
+  }
+
   total
 }
 
 inline fn fold_to(count: Size, edit sums: [F64; running_sums], a: [F64], b: [F64], edit at: Size) {
+  proved require count is 4 | 8 | 16 and at <= a.size == b.size
+  claim at == if old at + count <= a.size { old at + count } else { old at }
+  claim every pair: Factors {
+    if pair.has_tails(a, b)
+        and old at == a.size - a.size % (2 * count)
+        and pair.has_partial_sums(old sums, 2 * count) {
+      pair.has_partial_sums(sums, count)
+    }
+  }
+
   for i in 0..count { sums[i] += sums[count + i] }
   if at + count <= a.size {
     for i in 0..count { sums[i] += a[at + i] * b[at + i] }
@@ -168,9 +222,13 @@ inline fn fold_to(count: Size, edit sums: [F64; running_sums], a: [F64], b: [F64
 }
 
 simd fn sum_squares(tiles: [Tile]) -> Row {
+  claim are_lane_sums(result, tiles, tiles, tiles.size)
+
   simd512.enable()
   var squares = [0.0; lanes]
   for index, tile in tiles {
+    invariant are_lane_sums(squares, tiles, tiles, index)
+
     tiles.prefetch(index + 4 * tiles_fetched_ahead)
     add_products(edit squares, tile, tile)
   }
@@ -190,20 +248,43 @@ simd fn multiply_stripe(
   require 0 <= number < stripe_count, slots.size > 0
   proved require holds_older(directions, slots, residual.size)
   proved require newest.size == tiles_for(residual.size)
-  claim result.size == slots.size
+  spec units = (old newest).map(tile => divided(tile, length))
+  spec rest = stripe_of(residual, number)
+  claim result.size == slots.size and identical(newest, units)
+  claim are_stripe_sums(result, number, newest, directions, slots, residual)
 
   simd512.enable()
   var sums = List.filled(slots.size, Sums {})
   for index in 0..newest.size {
+    invariant every at in 0..newest.size {
+      identical(newest[at], if at < index { units[at] } else { (old newest)[at] })
+    }
+
+    invariant are_lane_sums(sums[0].overlap, units, rest, index)
+    invariant every age in 1..slots.size {
+      sums[age].are_of(directions[slots[age]].stripes[number], units, rest, index)
+    }
+
     var unit = newest[index]
     for row in 0..tile_rows {
       for lane in 0..lanes { unit[row][lane] /= length }
     }
 
+    prove identical(unit, units[index])
     newest[index] = unit
     remaining = load_tile(residual, index, number)
     add_products(edit sums[0].overlap, unit, remaining)
     for age in 1..slots.size {
+      invariant are_lane_sums(sums[0].overlap, units, rest, index + 1)
+      invariant every other in 1..slots.size {
+        sums[other].are_of(
+          directions[slots[other]].stripes[number],
+          units,
+          rest,
+          index + Int(other < age),
+        )
+      }
+
       older = directions[slots[age]].stripes[number]
       older.prefetch(index + tiles_fetched_ahead)
       add_products(edit sums[age].cosine, older[index], unit)
@@ -215,6 +296,10 @@ simd fn multiply_stripe(
 }
 
 inline fn add_products(edit sums: Row, a: Tile, b: Tile) {
+  claim every lane in 0..lanes {
+    identical(sums[lane], plus_tile((old sums)[lane], a, b, lane))
+  }
+
   var total = sums
   for row in 0..tile_rows {
     for lane in 0..lanes { total[lane] += a[row][lane] * b[row][lane] }
@@ -224,6 +309,9 @@ inline fn add_products(edit sums: Row, a: Tile, b: Tile) {
 }
 
 inline fn load_tile(vector: [F64], index: Size, stripe_number: Int) -> Tile {
+  proved require 0 <= stripe_number < stripe_count and index < tiles_for(vector.size)
+  claim identical(result, tile_of(vector, stripe_number, index))
+
   var tile = [[0.0; lanes]; tile_rows]
   for row in 0..tile_rows {
     start = index * tile_span + row * running_sums
