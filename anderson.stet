@@ -111,6 +111,9 @@ pub type Solver {
 }
   // The stored history never exceeds the chosen depth.
   claim @predictor.history.size() <= @predictor.history.depth == @options.depth
+  claim if @state is :waiting(proposal) and proposal.step is :shortcut(used) {
+    1 <= used == @predictor.history.size()
+  }
 
   // Every vector has the size of the start.
   claim @predictor.history.entries == @scales.size
@@ -195,6 +198,10 @@ pub fn Solver.new(start: [F64], options: Options = Options {}) -> Solver fails M
       and identical(result.options, options)
       and result.record.rounds.is_empty()
   }
+
+  claim succeeds
+    == (is_finite(start) and settings.entry_scales(options.blocks, start.size) is not none)
+  claim if fails :start_not_finite(index) { start.get(index) is some(x) and not x.is_finite() }
 
   if start.find_where(x => not x.is_finite()) is some(index) { fail :start_not_finite(index) }
   scales = Scales.of(settings.entry_scales(options.blocks, start.size) else fail :blocks_dont_fit)

@@ -1,7 +1,7 @@
 // This file is only here for its proofs, which are about a whole run. It has no "pub module" line,
 // so the package's users can't import it.
 
-import ./anderson { Options, Record, Solution, Unsettled, Verdict, solve }
+import ./anderson { Misuse, Options, Record, Solution, Unsettled, Verdict, solve }
 import ./evaluation { is_mismatch, is_within }
 import ./options as settings
 
@@ -51,7 +51,14 @@ pub fn give_up_on_any_model(start: [F64], options: Options) -> Solution {
     }
   }
 
-  // Its best point is one that the model was given, with the output that it gave.
+  // A good start is only refused if the model gives an output of the wrong size.
+  claim if fails Misuse(_)
+      and start.all(x => x.is_finite())
+      and settings.entry_scales(options.blocks, start.size) is not none {
+    last Model.evaluate(_) returned some(output) and output.size != start.size
+  }
+
+  // A failure's best point is one that the model was given, with the output that it gave.
   claim if fails Unsettled { best: some(best), .. } {
     any Model.evaluate(point) returned some(output) {
       identical(point, best.point[..]) and identical(output, best.output)
