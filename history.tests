@@ -52,6 +52,14 @@ test "redundancy says how near a change can be to the newer ones" {
   expect history_of(changes, Options { redundancy: 1e-2 }).size() == 1
 }
 
+test "a change that's just at the edge of redundancy is judged exactly" {
+  // The newer change explains 0.6 of the older one's direction, and leaves 0.8.
+  changes = [[3.0, 4.0, 0.0], [1.0, 0.0, 0.0]]
+  edge = 0.8 / (1.0 + 0.6 * 0.6).sqrt()
+  expect history_of(changes, Options { redundancy: edge - 1e-12 }).size() == 2
+  expect history_of(changes, Options { redundancy: edge + 1e-12 }).size() == 1
+}
+
 test "a round that leaves the residual as it was adds nothing" {
   expect history_of([[2.0, 0.0, 0.0], [0.0, 0.0, 0.0]]).lengths() == [2.0]
 }
@@ -99,4 +107,18 @@ test "a change that overflows isn't stored, and later ones are" {
   expect history.size() == 0
   history.add(round_at([0.0], [0.0]), Scales.of([1.0]))
   expect history.lengths() == [1e308]
+}
+
+test "a change is stored unless it overflows or vanishes, before or after it's scaled" {
+  scale = each(1e-300, 1e-150, 1.0, 1e150, 1e300)
+  residual = each(1e-320, 1e-190, 1e-30, 1.0, 1e8, 1e158, 1e308)
+  scales = Scales.of([scale])
+  var history = History.new(scales, Options {})
+  for output in [-residual, residual] {
+    round = Evaluation { point: [0.0], output: [output], mismatch: residual / scale }
+    history.add(Frozen.of(round), scales)
+  }
+
+  length = 2.0 * residual / scale
+  expect history.size() == Int(length > 0.0 and length.is_finite())
 }
