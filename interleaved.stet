@@ -34,12 +34,7 @@ pub inline fn multiply(rows: [Row], newest: [F64], residual: [F64]) -> Sums {
     }
   }
 
-  for i in grouped..size {
-    invariant terms.has(total, :up_to(i))
-
-    total = plus(total, terms.at(i))
-  }
-
+  for i in grouped..size { total = plus(total, terms.at(i)) }
   total
 }
 
@@ -100,6 +95,7 @@ inline fn plus(a: Sums, b: Sums) -> Sums {
     is_sum(result.cosines[slot], a.cosines[slot], b.cosines[slot])
       and is_sum(result.overlaps[slot], a.overlaps[slot], b.overlaps[slot])
   } by {
+    // These sums don't start from 0 as `math.dot`'s do, which changes neither of them in the end.
     zero_can_wait(a.cosines[slot], b.cosines[slot])
     zero_can_wait(a.overlaps[slot], b.overlaps[slot])
   }

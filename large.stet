@@ -263,9 +263,6 @@ simd fn Pair.measure_piece(
 
   simd512.enable()
   for number in 0..piece.size / running_sums {
-    invariant @is_target_change(target[..number * running_sums], piece.start)
-    invariant identical(target[tail_start..], (old target)[tail_start..])
-
     (at, tile, row) = (number * running_sums, number / tile_rows, number % tile_rows)
     first[tile][row] = @measure_row(piece, at, edit target, edit residual)
     second[tile][row] = @measure_row(piece, at + lanes, edit target, edit residual)

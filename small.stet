@@ -180,10 +180,6 @@ pub simd fn Small.correct(edit self, slots: [Size], weights: [F64]) -> F64 {
   simd512.enable()
   var largest = [0.0; blend_size]
   for number, changes in @targets {
-    invariant every i in 0..number * blend_size {
-      identical(@correction[i], weighted_sum(weights, entries_at(@targets, slots, i), slots.size))
-    }
-
     at = number * blend_size
     var sums = [0.0; blend_size]
     for age, slot in slots {

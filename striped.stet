@@ -227,8 +227,6 @@ simd fn sum_squares(tiles: [Tile]) -> Row {
   simd512.enable()
   var squares = [0.0; lanes]
   for index, tile in tiles {
-    invariant are_lane_sums(squares, tiles, tiles, index)
-
     tiles.prefetch(index + 4 * tiles_fetched_ahead)
     add_products(edit squares, tile, tile)
   }
@@ -275,16 +273,6 @@ simd fn multiply_stripe(
     remaining = load_tile(residual, index, number)
     add_products(edit sums[0].overlap, unit, remaining)
     for age in 1..slots.size {
-      invariant are_lane_sums(sums[0].overlap, units, rest, index + 1)
-      invariant every other in 1..slots.size {
-        sums[other].are_of(
-          directions[slots[other]].stripes[number],
-          units,
-          rest,
-          index + Int(other < age),
-        )
-      }
-
       older = directions[slots[age]].stripes[number]
       older.prefetch(index + tiles_fetched_ahead)
       add_products(edit sums[age].cosine, older[index], unit)

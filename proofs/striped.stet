@@ -185,6 +185,8 @@ proof fn lane_is_a_running_sum(a: [F64], b: [F64], number: Int, lane: Int, count
 
   if count > 0 {
     lane_is_a_running_sum(a, b, number, lane, count - 1)
+
+    // The last tile's four rows each add one turn.
     row_is_a_turn(a, b, number, lane, count * tile_rows - 4)
     row_is_a_turn(a, b, number, lane, count * tile_rows - 3)
     row_is_a_turn(a, b, number, lane, count * tile_rows - 2)
