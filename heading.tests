@@ -52,7 +52,7 @@ fn expect_plain_heading(seed: u64, scales: [F64], units: (F64, F64), is_at_right
     == plain.Evaluation { point, output, mismatch }.is_backward(0.0, correction, scales)
 }
 
-const magnitudes = [1e-290, 1e-240, 1e-162, 1e-45, 1.0, 1e45, 1e162, 1e240, 1e290]
+const magnitudes = [1e-290, 1e-240, 1e-185, 1e-162, 1e-45, 1.0, 1e45, 1e162, 1e240, 1e290]
 
 test "a heading is the plain version's at any magnitude" {
   scales = List.filled(21, each(magnitudes))
