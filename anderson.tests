@@ -242,3 +242,9 @@ test "each failure says what went wrong" {
   expect "{Unsettled { ..failure, reason: :stalled }}".ends_with("too short to change any entry")
   expect "{Misuse.wrong_size(2, 1)}" == "the output has size 1, but the start has 2"
 }
+
+test "a start whose mismatch overflows isn't blamed on its output, which is finite" {
+  options = Options { blocks: [Block { size: 1, scale: 1e-300 }] }
+  expect solve([0.0], _ => [1e10], options) fails Unsettled(failure)
+    and "{failure}".contains("its mismatch overflowed")
+}
