@@ -248,3 +248,18 @@ test "a start whose mismatch overflows isn't blamed on its output, which is fini
   expect solve([0.0], _ => [1e10], options) fails Unsettled(failure)
     and "{failure}".contains("its mismatch overflowed")
 }
+
+test "a bad start's message names what really happened" (start: F64, answer: F64?, scale: Scale) {
+  point = if start.is_finite() { start } else { 0.0 }
+  var solver = Solver.new([point], Options { blocks: [Block { size: 1, scale }] })
+  if answer is some(output) { solver.submit([output]) } else { solver.reject() }
+
+  cause = match answer {
+    none => "was rejected"
+    some(output) if not output.is_finite() => "output wasn't finite"
+    some(output) if not ((output - point) / scale).is_finite() => "mismatch overflowed"
+    else => return
+  }
+
+  expect solver.solution() fails Unsettled(failure) and "{failure}".contains(cause)
+}
