@@ -44,7 +44,7 @@ Unsettled is Shown {
   fn text(self) -> Text {
     why = match @reason {
       :unfinished => "a proposal is still waiting for its answer"
-      :bad_start => "the start was rejected, or its output wasn't finite"
+      :bad_start => "the start was rejected, its output wasn't finite, or its mismatch overflowed"
       :stalled => "the damped step is too short to change any entry"
       :out_of_rounds => "it reached max_rounds"
     }

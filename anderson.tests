@@ -238,7 +238,9 @@ test "ten shortcuts without progress are followed by a damped step" {
 
 test "each failure says what went wrong" {
   failure = Unsettled { reason: :bad_start, best: none, record: Record {} }
-  expect "{failure}".ends_with(": the start was rejected, or its output wasn't finite")
+  expect "{failure}".ends_with(
+    ": the start was rejected, its output wasn't finite, or its mismatch overflowed"
+  )
   expect "{Unsettled { ..failure, reason: :stalled }}".ends_with("too short to change any entry")
   expect "{Misuse.wrong_size(2, 1)}" == "the output has size 1, but the start has 2"
 }
