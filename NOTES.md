@@ -22,6 +22,7 @@
 - Of accepted points with the same mismatch, `best` is the earliest.
 - Abandoning a shortcut clears the history.
 - A change between rounds that rounding could explain isn't stored, until such changes add up to more.
+- The share of a change that `redundancy` allows to be left unexplained grows with the size of the blend that explains the rest, since rounding does. At 1, no change is kept, so every step is damped.
 - A shortcut's predicted part is limited in length. The limit starts at 1,000 times the mismatch, and grows by half with each accepted shortcut that it cut. It falls to a quarter of a shortcut that's abandoned, or that overshoots and gains under 10%. It always stays between 1 and 1e9 times the mismatch.
 - After ten accepted shortcuts in which the mismatch hasn't fallen by 10%, damped steps take their place: one at first, and twice as many each time, until it has.
 - A prediction that isn't finite, or is the last accepted point itself, is replaced by a damped step, and isn't recorded.

@@ -64,32 +64,72 @@ test "a round that leaves the residual as it was adds nothing" {
   expect history_of([[2.0, 0.0, 0.0], [0.0, 0.0, 0.0]]).lengths() == [2.0]
 }
 
+// A vector, and how much of each change's direction it's made of.
+data Mixture { vector: List<F64>, shares: List<F64> }
+
+// Drops each change that newer ones nearly explain. It goes by Gram-Schmidt, which the package
+// doesn't use.
+fn without_redundant(changes: [List<F64>], redundancy: F64) -> List<List<F64>> {
+  var kept = List<List<F64>>(), basis = List<Mixture>()
+  for age, change in changes {
+    var left = Mixture {
+      vector: change.map(entry => entry / length_of(change)),
+      shares: List.filled_by(changes.size, i => if i == age { 1.0 } else { 0.0 }),
+    }
+
+    for newer in basis {
+      overlap = math.dot(left.vector, newer.vector) / math.dot(newer.vector, newer.vector)
+      add_multiple(edit left.vector, -overlap, newer.vector)
+      add_multiple(edit left.shares, -overlap, newer.shares)
+    }
+
+    if length_of(left.vector) > redundancy * length_of(left.shares) {
+      kept.push(change)
+      basis.push(left)
+    }
+  }
+
+  kept
+}
+
 // At the point 0 a target equals its residual, so a correction also says what's left of the
 // residual.
+fn expect_best_corrections(seed: u64, size: Size, options: Options) {
+  var rng = random.new(seed)
+  scales = List.filled_by(size, _ => 10.0.powi(rng.between(-6, 6)))
+  var history = History.new(Scales.of(scales), options)
+  origin = List.filled(size, 0.0)
+  var previous: List<F64>? = none, changes = List<List<F64>>()
+  for _ in 0..15 {
+    round = round_at(origin, scales.map(scale => scale * rng.normal()))
+    history.add(round, Scales.of(scales))
+    if replace(edit previous, round.output) is some(output) {
+      changes.insert(0, List.filled_by(size, i => (round.output[i] - output[i]) / scales[i]))
+    }
+
+    changes = without_redundant(changes.first_items(options.depth), options.redundancy)
+    expect history.size() == changes.size
+
+    _ = history.correct(Scales.of(scales))
+    correction = history.correction()
+    left = List.filled_by(size, i => (round.output[i] + correction[i]) / scales[i])
+    for change in changes {
+      expect (math.dot(change, left) / length_of(change)).abs() < 1e-9
+    }
+  }
+}
+
 test "a correction leaves nothing that a stored change could cancel" (
   seed: u64,
   depth: u8,
   size: u8,
 ) {
-  var rng = random.new(seed)
-  scales = List.filled_by(1 + size % 12, _ => 10.0.powi(rng.between(-6, 6)))
-  var history = History.new(Scales.of(scales), Options { depth: depth % 8 })
-  origin = List.filled(scales.size, 0.0)
-  var outputs = List<List<F64>>()
-  for count in 0..15 {
-    round = round_at(origin, scales.map(scale => scale * rng.normal()))
-    history.add(round, Scales.of(scales))
-    expect history.size() == min(count, min(history.depth, scales.size))
+  options = Options { depth: depth % 8, redundancy: each(1e-6, 0.1) }
+  expect_best_corrections(seed, 1 + size % 12, options)
+}
 
-    _ = history.correct(Scales.of(scales))
-    correction = history.correction()
-    left = List.filled_by(scales.size, i => (round.output[i] + correction[i]) / scales[i])
-    outputs.insert(0, round.output)
-    for age in 0..history.size() {
-      change = List.filled_by(scales.size, i => (outputs[age][i] - outputs[age + 1][i]) / scales[i])
-      expect (math.dot(change, left) / length_of(change)).abs() < 1e-9
-    }
-  }
+test "a random change that newer ones happen to explain is dropped" {
+  expect_best_corrections(131073, 7, Options { depth: 7 })
 }
 
 test "changes that are lost in rounding add up until they can be measured" {
