@@ -133,6 +133,13 @@ pub type Solver {
         proposal.step == :damped(@options.damping)
       }
 
+  // Whatever kind of step has just failed, no shortcut follows it.
+  claim if @state is :waiting(proposal)
+      and @record.rounds.last() is some(round)
+      and round.verdict is not :accepted(_) {
+        proposal.step is :damped(_)
+      }
+
   // A damped step sets out from the last accepted point, and only the start comes before that.
   claim if @state is :waiting(proposal) and proposal.step is :damped(fraction) {
     @last_accepted is some(last) and last.is_damped_step(proposal.point, fraction)
