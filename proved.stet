@@ -1,7 +1,7 @@
 // This file is only here for its proofs, which are about a whole run. It has no "pub module" line,
 // so the package's users can't import it.
 
-import ./anderson { Misuse, Options, Record, Solution, Unsettled, Verdict, solve }
+import ./anderson { Misuse, Options, Record, Solution, Solver, Unsettled, Verdict, solve }
 import ./evaluation { is_mismatch, is_within }
 import ./options as settings
 
@@ -81,6 +81,14 @@ pub fn record_any_model(start: [F64], options: Options) -> Solution {
   spec scales = settings.entry_scales(options.blocks, start.size) else []
   claim if succeeds { is_true_record(result.record, Model.evaluate.calls, scales) }
   claim if fails Unsettled { record, .. } { is_true_record(record, Model.evaluate.calls, scales) }
+
+  solve(start, point => Model.evaluate(point), options)
+}
+
+pub fn begin_any_model(start: [F64], options: Options) -> Solution {
+  // What's proved of a Solver's start and options is then true of the caller's own.
+  claim Solver.new.calls.size == 1
+  claim before Solver.new(first, chosen) { identical(first, start) and identical(chosen, options) }
 
   solve(start, point => Model.evaluate(point), options)
 }

@@ -93,6 +93,19 @@ test "the rules hold for a random caller, in either store" (seed: u64, size: u16
   expect check_random_run(seed, entries, each(depth % 13, 13 + depth % 30)) succeeds
 }
 
+test "solve makes the run that the referee checked, whatever the options" (seed: u64, size: u8) {
+  start = List.filled_by(1 + size % 20, i => F64(i))
+  caller = Caller.new(seed, start.size, max_rounds: 30)
+  var first = copy caller, second = copy caller
+  checked = check_run(start, caller.options, (point, _) => first.answer(point))
+  solution = solve(start, point => second.answer(point), caller.options) catch Unsettled(failure) {
+    expect failure.record == checked
+    return
+  }
+
+  expect solution.record == checked
+}
+
 test "a history fills to its depth and no further, and again after an abandoned shortcut" {
   (size, depth) = (each(63, 64, 200), each(1, 12, 13, 25))
   chain = ordinary_chain(List.filled(size, 1.0))
