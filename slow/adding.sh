@@ -1,6 +1,7 @@
 #!/bin/sh
 # `stet add` proves the package's guards with fewer facts than `stet prove` has, so it can refuse a
-# package that passes here.
+# package that passes here. That takes over a minute, so the gate doesn't run this. Run it from the
+# project's top before you finish a change.
 set -eu
 
 package=$(pwd)
