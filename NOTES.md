@@ -1,6 +1,11 @@
 # Notes
 
 ## Open questions
+The models for the first three are in tests/limits.tests.
+- **Should a run settle where rounding could hide a step beyond the tolerance?** Here it does, since the model returned its input. So with `forward_only`, a model with no fixed point can settle, as `clock` does at 4.9e14. Refusing would also fail sound runs whose values pass about 1e8 and have no scale.
+- **Should a damped step that's too short to change an entry be lengthened?** Here the run fails as `stalled`, as `accounts` does, though plain feedback settles it. A whole step settled all 39 such runs among 300 random ones. But it would override `damping`, and a run that can't settle could use all its rounds.
+- **Should a run whose shortcuts have strayed go back to its best point?** Here it always goes on from the last accepted one. With `forward_only`, 5 to 10% of random models like `ring` then ran out of rounds where damped steps alone settle, and with the default options under 1%.
+- **Should a pause have a longest length?** Here pauses double until the mismatch falls by 10%, which helps some slow models and hurts others. A rod of 400 entries takes 2,267 rounds, and 54,242 with no pauses. But 20 entries that each close from a millionth to all of their gap take 29,064, and 1,633 with no pauses.
 - The spec doesn't say how the mismatch is measured. Here it's the largest change that the model makes to any entry, in units of that entry's scale, so that a large block can't hide a small one.
 - "Worsens the mismatch beyond the safeguard" is read as: more than `safeguard` times the mismatch of the last accepted point, and not of the best one.
 - The spec doesn't say what follows a rejected damped step, or a calculation that never settles. Here the step is halved, and the caller sets a limit on rounds.

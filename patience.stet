@@ -1,7 +1,7 @@
 // When to pause the shortcuts. Shortcuts that each pass the safeguard can still go around in a
 // circle forever. So when the mismatch stops falling, some damped steps are taken in their place.
-// The pauses double in length until it falls again, so that in the end the damped steps get their
-// way.
+// The pauses double in length until it falls again. That outlasts a circle, but not shortcuts that
+// keep getting longer.
 
 // Progress is a mismatch that's at most this share of the one at the last progress.
 const progress_share = 0.9

@@ -9,7 +9,8 @@
 const first_stretch = 1000.0
 
 // No shortcut is longer than this many times the mismatch. At 1e16 times, the model's step would be
-// lost in rounding, and the point would seem to have settled.
+// lost in rounding, and the point would seem to have settled. An entry whose own step is far below
+// the mismatch can still be carried that far.
 const max_stretch = 1e9
 
 pub type Reach { limit: F64?, last_length: F64, was_cut: Bool }
