@@ -179,3 +179,11 @@ test "forward_only keeps a mixture from collapsing into one part" {
   expect (min(solution.point[0], 1.0 - solution.point[0]) - 0.3599).abs() < 1e-4
   expect rounds_of(solution) < 200
 }
+
+// Two accounts that feed each other. Plain feedback settles exactly, in 163 rounds.
+fn accounts(x: [F64]) -> List<F64> { [0.8 * x[1] + 1e8, 0.8 * x[0]] }
+
+test "large values with no scale don't stall one step from the answer" {
+  solution = solve([0.0, 0.0], x => accounts(x))
+  expect is_within(solution.point, [1e8 / 0.36, 8e7 / 0.36], 1e-6) and rounds_of(solution) < 100
+}
