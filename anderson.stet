@@ -393,6 +393,8 @@ spec fn Solver.is_true_reason(self, reason: Reason) -> Bool {
       and count < @options.max_rounds
       and @last_accepted is some(last)
       and not last.is_moved_by(@record.due_fraction(@options.damping))
+      and (@record.halved_fraction() is not none
+        or @record.lengthened_steps(@options.damping) == 30)
   }
 }
 

@@ -57,12 +57,20 @@ internal spec fn Record.has_accepted(self, mismatch: F64) -> Bool {
   }
 }
 
-// How far a damped step would go now: half as far as one that has just failed, or else `damping`.
-internal spec fn Record.due_fraction(self, damping: F64) -> F64 {
-  round = @rounds.last() else return damping
+// Half the length of the last round's step, if that was damped and failed.
+internal spec fn Record.halved_fraction(self) -> F64? {
+  round = @rounds.last() else return none
   if round.step is :damped(failed) and round.verdict is not :accepted(_) {
     failed / 2.0
   } else {
-    damping
+    none
   }
+}
+
+// How far a damped step would go now: half as far as one that has just failed, or else `damping`.
+internal spec fn Record.due_fraction(self, damping: F64) -> F64 { @halved_fraction() else damping }
+
+// Counts the whole steps that were longer than `damping`, whatever became of them.
+internal spec fn Record.lengthened_steps(self, damping: F64) -> Int {
+  @rounds.count(round => round.step is :damped(fraction) and damping < fraction == 1.0)
 }

@@ -3,7 +3,7 @@
 import anderson { Block, Fraction, Options, Round, Unsettled, solve }
 import math
 import random
-import ./support/callers { Caller, ordinary_chain }
+import ./support/callers { Caller, ordinary_chain, pick }
 import ./support/referee { Referee, check_run }
 
 type Answer =
@@ -66,6 +66,21 @@ test "the rules hold until a run stalls, or is out of rounds at about that time"
     + List.filled(70, each(Answer.reject, :anything(0.0, F64.nan())))
   options = Options { ..options_with(2, 2.0, each(1.0, 1e-3, 1e-30)), max_rounds: each(40..70) }
   expect check_answers(answers, options) succeeds
+}
+
+// Every output is a few rounding steps from its proposal, so a damped step often changes no entry.
+test "the rules hold for a caller who stays within rounding of each proposal" (
+  seed: u64,
+  damping: Fraction,
+) {
+  var rng = random.new(seed)
+  start = List.filled_by(1 + rng.below(3), _ => pick(edit rng, [1.0, -3e8, 1e-300, 7e300]))
+  options = Options { tolerance: 0.0, damping, depth: each(0, 3), max_rounds: 150 }
+  expect check_run(start, options, (point, _) => match rng.below(12) {
+    0 | 1 => none
+    2 => point.map(x => x * (1.0 + 100.0 * F64.epsilon()))
+    else => point.map(x => x * (1.0 + pick(edit rng, [-1.0, 1.0, 2.0]) * F64.epsilon()))
+  }) succeeds
 }
 
 test "a run stalls with nothing rejected, if its tolerance is finer than rounding" {

@@ -27,6 +27,7 @@ pub type Referee {
   rounds: List<Round> = [],
   last_accepted: Evaluation? = none,
   best: Evaluation? = none,
+  lengthened: Int = 0,
 }
 
 pub fn Referee.new(start: [F64], options: Options) -> Referee {
@@ -50,6 +51,10 @@ pub fn Referee.answer(edit self, answer: List<F64>?) {
   step = @solver.record.rounds[@rounds.size].step
   @check(point.all(x => x.is_finite()), "a proposal is finite")
   @check(@is_allowed(step, point), "a proposal is a step that the rules allow")
+
+  if step is :damped(_) and @failed_step() is not some(:damped(_)) and @must_lengthen() {
+    @lengthened += 1
+  }
 
   verdict = @verdict_on(step, point, answer)
   @rounds.push(Round { step, verdict })
@@ -88,7 +93,16 @@ fn Referee.failed_step(self) -> Step? {
 }
 
 fn Referee.due_fraction(self) -> F64 {
-  if @failed_step() is some(:damped(fraction)) { fraction / 2.0 } else { @options.damping }
+  if @failed_step() is some(:damped(fraction)) { return fraction / 2.0 }
+  if @must_lengthen() { 1.0 } else { @options.damping }
+}
+
+// Whether a step of `damping` would change no entry, with fewer than 30 lengthened so far.
+fn Referee.must_lengthen(self) -> Bool { not @can_move(@options.damping) and @lengthened < 30 }
+
+fn Referee.can_move(self, fraction: F64) -> Bool {
+  @last_accepted is some(last)
+    and any i in 0..last.point.size { moved(last, i, fraction) != last.point[i] }
 }
 
 // Counts the accepted rounds since the start, or since a shortcut was last abandoned.
@@ -124,9 +138,7 @@ fn Referee.reason(self) -> Reason? {
   if last.mismatch <= @options.tolerance { return none }
   if @rounds.size == @options.max_rounds { return :out_of_rounds }
 
-  fraction = @due_fraction()
-  can_move = any i in 0..last.point.size { moved(last, i, fraction) != last.point[i] }
-  if can_move or @has_shortcut_to_try() { :unfinished } else { :stalled }
+  if @can_move(@due_fraction()) or @has_shortcut_to_try() { :unfinished } else { :stalled }
 }
 
 // No rule says when there's a shortcut, except that none follows a failed round.
