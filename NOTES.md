@@ -1,9 +1,8 @@
 # Notes
 
 ## Open questions
-The models for the first three are in tests/limits.tests.
+The models for the first two are in tests/limits.tests.
 - **Should a run settle where rounding could hide a step beyond the tolerance?** Here it does, since the model returned its input. So with `forward_only`, a model with no fixed point can settle, as `clock` does at 4.9e14. Refusing would also fail sound runs whose values pass about 1e8 and have no scale.
-- **Should a damped step that's too short to change an entry be lengthened?** Here the run fails as `stalled`, as `accounts` does, though plain feedback settles it. A whole step settled all 39 such runs among 300 random ones. But it would override `damping`, and a run that can't settle could use all its rounds.
 - **Should a run whose shortcuts have strayed go back to its best point?** Here it always goes on from the last accepted one. With `forward_only`, 5 to 10% of random models like `ring` then ran out of rounds where damped steps alone settle, and with the default options under 1%.
 - **Should a pause have a longest length?** Here pauses double until the mismatch falls by 10%, which helps some slow models and hurts others. A rod of 400 entries takes 2,267 rounds, and 54,242 with no pauses. But 20 entries that each close from a millionth to all of their gap take 29,064, and 1,633 with no pauses.
 - The spec doesn't say how the mismatch is measured. Here it's the largest change that the model makes to any entry, in units of that entry's scale, so that a large block can't hide a small one.
@@ -12,17 +11,21 @@ The models for the first three are in tests/limits.tests.
 
 ## Rules that must always hold
 1. The solver never stores more history than the depth that I chose.
-2. If I reject a shortcut, or it worsens the mismatch beyond my safeguard, it's abandoned, and the next proposal is a damped step from the last accepted point.
+2. If I reject a shortcut, or it worsens the mismatch beyond my safeguard, it's abandoned, and the next proposal is a damped step from the last accepted point. There's only none if the run is out of rounds, or stalls by rule 7.
 3. A vector that's called settled is one that I evaluated, and my output for it was within my tolerance in every entry.
 4. I'm never asked to evaluate a NaN or an infinity.
 5. The record has every round that I answered, in order, and says truly what became of it.
 6. It ends within my limit on rounds, and if it hasn't settled then it fails and says why.
+7. A run only reports `stalled` if a halved step would change no entry, or a step of `damping` would change none and 30 have been lengthened already.
+8. A damped step is only longer than my `damping` if a step of `damping` would change no entry, or it comes from halving such a lengthened step.
 
 ## Other rules
 - The first proposal is the start, and the second is a damped step. If the start is rejected, the run fails with `bad_start`.
 - An output whose mismatch isn't finite is treated as a rejection, and recorded as `not_finite`.
 - A damped step with a finite mismatch is always accepted, even if the mismatch rose.
-- A damped step that fails is tried again at half its length. When a damped step is too short to change any entry, the run fails with `stalled`, as it may if the tolerance is finer than rounding.
+- When a step of `damping` is due and would change no entry, it's lengthened to a whole step from the same point, and recorded with length 1. That holds after an abandoned shortcut too. Once a step is accepted, `damping` is due again.
+- A run lengthens at most 30 steps, whatever becomes of them, and fails with `stalled` when it would need another. Steps that are whole because `damping` is 1 don't count.
+- A damped step that fails, whole or not, is tried again at half its length. A halved step is never lengthened: if it would change no entry, the run fails with `stalled`.
 - If the last round that's allowed doesn't settle, the reason is `out_of_rounds`, even if the run would have stalled. A start that fails is always `bad_start`.
 - Of accepted points with the same mismatch, `best` is the earliest.
 - Abandoning a shortcut clears the history.

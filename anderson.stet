@@ -86,6 +86,9 @@ pub fn solve<E>(
     decreases options.max_rounds - solver.record.rounds.size
 
     if model(point) is some(output) { solver.submit(output) } else { solver.reject() }
+
+    // Leaving from here lets the prover see that a solution comes from the model's last call.
+    if solver.proposal() is none { break }
   }
 
   solver.solution()
@@ -123,14 +126,16 @@ pub type Solver {
   // A shortcut that's abandoned is followed by a damped step, both in the record and now.
   claim every i in 1..@record.rounds.size {
     if @record.rounds[i - 1].is_abandoned_shortcut() {
-      @record.rounds[i].step == :damped(@options.damping)
+      @record.rounds[i].step == :damped(@options.damping) or @record.rounds[i].step == :damped(1.0)
     }
   }
 
   claim if @state is :waiting(proposal)
       and @record.rounds.last() is some(round)
       and round.is_abandoned_shortcut() {
-        proposal.step == :damped(@options.damping)
+        @last_accepted is some(last)
+          and proposal.step
+            == :damped(if last.is_moved_by(@options.damping) { @options.damping } else { 1.0 })
       }
 
   // Whatever kind of step has just failed, no shortcut follows it.
@@ -156,9 +161,22 @@ pub type Solver {
 
   // A damped step has the length that's due, and is only proposed if it changes an entry.
   claim if @state is :waiting(proposal) and proposal.step is :damped(fraction) {
-    identical(fraction, @record.due_fraction(@options.damping))
-      and @last_accepted is some(last)
+    @last_accepted is some(last)
+      and identical(fraction, @due_fraction(last))
       and last.is_moved_by(fraction)
+  }
+
+  // A step never goes past the output, and only past `damping` if that would change no entry.
+  claim if @state is :waiting(proposal) and proposal.step is :damped(fraction) {
+    0.0 <= fraction <= 1.0
+      and @last_accepted is some(last)
+      and (fraction <= @options.damping or not last.is_moved_by(@options.damping))
+  }
+
+  // At most 30 steps are lengthened, counting one that's waiting for its answer.
+  claim @lengthened_steps() <= 30
+  claim if @state is :waiting(proposal) and proposal.step.is_lengthened(@options.damping) {
+    @lengthened_steps() < 30
   }
 
   // The first round is the start, and there's a point to go on from exactly if that was accepted.
@@ -173,7 +191,8 @@ pub type Solver {
       and round.is_abandoned_shortcut()
       and @record.rounds.size < @options.max_rounds {
         @last_accepted is some(last)
-          and (@state is :waiting(_)) == last.is_moved_by(@options.damping)
+          and (@state is :waiting(_))
+            == (last.is_moved_by(@options.damping) or @lengthened_steps() < 30)
       }
 
   // A settled point is the last round's, and has its true mismatch, which is within the tolerance.
@@ -338,7 +357,7 @@ fn Solver.accept(edit self, take output: List<F64>, mismatch: F64) {
     )
     @state = match @predictor.shortcut(round, @scales, @options) {
       some(next) => :waiting(Proposal { point: next, step: :shortcut(@predictor.history.size()) })
-      none => propose_damped(round, @options.damping)
+      none => propose_fresh_step(round, @options.damping, @record)
     }
 
     // The best round is still needed, so recycling that one would copy it.
@@ -355,13 +374,31 @@ fn Solver.retreat(edit self, step: Step, verdict: Verdict) {
 
   @record.rounds.push(Round { step, verdict })
   if step is :shortcut(_) { @predictor.note_abandoned() }
+  prove if step is :damped(failed) { 0.0 <= failed / 2.0 <= failed }
 
-  fraction = if step is :damped(failed_fraction) { failed_fraction / 2.0 } else { @options.damping }
   @state = match @last_accepted {
     none => :gave_up(:bad_start)
     some(_) if @record.rounds.size >= @options.max_rounds => :gave_up(:out_of_rounds)
-    some(from) => propose_damped(from, fraction)
+    some(from) if step is :damped(failed) => propose_damped(from, failed / 2.0)
+    some(from) => propose_fresh_step(from, @options.damping, @record)
   }
+}
+
+// Rounds are costly, so a run that only moves by lengthened steps has to end early.
+const max_lengthened_steps = 30
+
+// Proposes a step of `damping`, or a whole step if rounding would undo that one.
+fn propose_fresh_step(from: Evaluation, damping: Fraction, record: Record) -> State {
+  state = propose_damped(from, damping)
+  if state is :waiting(_) { return state }
+
+  whole_steps = record.rounds.count(round => round.step == :damped(1.0))
+  if damping < 1.0 and whole_steps >= max_lengthened_steps { return :gave_up(:stalled) }
+
+  // Some entry differs from its output. If the two are within a factor of 2 then their difference
+  // is exact, and otherwise it's too large to round away. The prover can't follow that.
+  :waiting(whole) = propose_damped(from, 1.0) else panic("a whole step always changes an entry")
+  :waiting(whole)
 }
 
 fn propose_damped(from: Evaluation, fraction: F64) -> State {
@@ -392,10 +429,21 @@ spec fn Solver.is_true_reason(self, reason: Reason) -> Bool {
     :stalled => is_over
       and count < @options.max_rounds
       and @last_accepted is some(last)
-      and not last.is_moved_by(@record.due_fraction(@options.damping))
-      and (@record.halved_fraction() is not none
-        or @record.lengthened_steps(@options.damping) == 30)
+      and match @record.halved_fraction() {
+        some(halved) => not last.is_moved_by(halved)
+        none => not last.is_moved_by(@options.damping) and @lengthened_steps() == 30
+      }
   }
+}
+
+// How far a damped step from this point would go now.
+spec fn Solver.due_fraction(self, from: Evaluation) -> F64 {
+  @record.halved_fraction()
+    else if from.is_moved_by(@options.damping) { @options.damping } else { 1.0 }
+}
+
+spec fn Solver.lengthened_steps(self) -> Int {
+  @record.rounds.count(round => round.step.is_lengthened(@options.damping))
 }
 
 // The record has gained one round, for this step, and the settings are as they were.

@@ -64,6 +64,7 @@ test "a run whose every step is rejected stalls" {
   while solver.proposal() is not none { solver.reject() }
   expect solver.solution() fails Unsettled { reason: :stalled, .. }
   expect solver.record.rounds.size == 53
+  expect every i in 1..53 { solver.record.rounds[i].step == :damped(0.5.powi(i)) }
 }
 
 test "a run that's out of rounds reports its best point" {

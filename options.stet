@@ -17,7 +17,8 @@ pub data Options {
   // The solver gives up after this many rounds, counting the rejected ones.
   max_rounds: RoundLimit = 10_000,
 
-  // How much of the way from a point to its output a damped step goes.
+  // How much of the way from a point to its output a damped step goes. If that would change no
+  // entry, the step goes the whole way, up to 30 times in a run.
   damping: Fraction = 0.5,
 
   // The most changes from one round to the next that are stored. With 0, every step is damped.

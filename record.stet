@@ -67,10 +67,7 @@ internal spec fn Record.halved_fraction(self) -> F64? {
   }
 }
 
-// How far a damped step would go now: half as far as one that has just failed, or else `damping`.
-internal spec fn Record.due_fraction(self, damping: F64) -> F64 { @halved_fraction() else damping }
-
-// Counts the whole steps that were longer than `damping`, whatever became of them.
-internal spec fn Record.lengthened_steps(self, damping: F64) -> Int {
-  @rounds.count(round => round.step is :damped(fraction) and damping < fraction == 1.0)
+// A step that's whole because `damping` is 1 wasn't lengthened.
+internal spec fn Step.is_lengthened(self, damping: F64) -> Bool {
+  self is :damped(fraction) and damping < fraction == 1.0
 }

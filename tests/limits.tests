@@ -3,15 +3,15 @@
 
 import anderson { Block, Options, Unsettled, solve }
 
-// Two accounts that feed each other. Plain feedback settles exactly, in 163 rounds.
-fn accounts(x: [F64]) -> List<F64> { [0.8 * x[1] + 1e8, 0.8 * x[0]] }
+// Two accounts that feed each other. Plain feedback settles exactly, in 661 rounds.
+fn accounts(x: [F64]) -> List<F64> { [0.95 * x[1] + 1e9, 0.95 * x[0]] }
 
 test "large values can stall a run, unless they're given a scale" {
   expect solve([0.0, 0.0], x => accounts(x)) fails Unsettled { reason: :stalled, .. }
 
-  // The tolerance then allows a step of 1, and a round closes a fifth of the gap.
-  options = Options { blocks: [Block { size: 2, scale: 1e8 }] }
-  expect solve([0.0, 0.0], x => accounts(x), options).point[0].is_near(1e8 / 0.36, 5.0)
+  // The tolerance then allows a step of 10, and a round closes a twentieth of the gap.
+  options = Options { blocks: [Block { size: 2, scale: 1e9 }] }
+  expect solve([0.0, 0.0], x => accounts(x), options).point[0].is_near(1e9 / 0.0975, 200.0)
 }
 
 fn drift(x: [F64]) -> List<F64> { [x[0] - 0.01 * x[0].clamp(-1.0, 1.0)] }

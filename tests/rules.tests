@@ -83,10 +83,10 @@ test "the rules hold for a caller who stays within rounding of each proposal" (
   }) succeeds
 }
 
-test "a run stalls with nothing rejected, if its tolerance is finer than rounding" {
+test "damped steps alone reach the answer, even if the tolerance is finer than rounding" {
   var referee = Referee.new([0.0], Options { depth: 0, damping: 0.25, tolerance: 0.0 })
   while referee.solver.proposal() is not none { referee.answer([1.0]) }
-  expect referee.solver.solution() fails Unsettled { reason: :stalled, .. }
+  expect referee.solver.solution().point == [1.0]
 }
 
 test "of two points with the same mismatch, the earlier is the best" {

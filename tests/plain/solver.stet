@@ -23,6 +23,7 @@ pub type Solver {
   last_accepted: Frozen<Evaluation>? = none,
   best: Frozen<Evaluation>? = none,
   predictor: Predictor,
+  lengthened_steps: Int = 0,
   pub readonly record: Record = Record {},
 }
 
@@ -104,7 +105,7 @@ fn Solver.accept(edit self, step: Step, take round: Frozen<Evaluation>) {
     )
     @state = match @predictor.shortcut(round, @scales, @options) {
       some(point) => :waiting(Proposal { point, step: :shortcut(@predictor.history.size()) })
-      none => propose_damped(round, @options.damping)
+      none => @propose_fresh_step(round)
     }
   }
 }
@@ -114,11 +115,21 @@ fn Solver.retreat(edit self, step: Step, verdict: Verdict) {
   @record.rounds.push(Round { step, verdict })
   if step is :shortcut(_) { @predictor.note_abandoned() }
 
-  fraction = if step is :damped(failed_fraction) { failed_fraction / 2.0 } else { @options.damping }
   @state = match @last_accepted {
     none => :gave_up(:bad_start)
     some(_) if @record.rounds.size >= @options.max_rounds => :gave_up(:out_of_rounds)
-    some(from) => propose_damped(from, fraction)
+    some(from) if step is :damped(failed) => propose_damped(from, failed / 2.0)
+    some(from) => @propose_fresh_step(copy from)
+  }
+}
+
+// A step of `damping` that would change no entry is lengthened, up to 30 times in a run.
+fn Solver.propose_fresh_step(edit self, from: Frozen<Evaluation>) -> State {
+  if from.damped_step(@options.damping) == from.point and @lengthened_steps < 30 {
+    @lengthened_steps += 1
+    propose_damped(from, 1.0)
+  } else {
+    propose_damped(from, @options.damping)
   }
 }
 
