@@ -1,13 +1,7 @@
 # Notes
 
 ## Open questions
-The models for the first two are in tests/limits.tests.
-- **Should a run settle where rounding could hide a step beyond the tolerance?** Here it does, since the model returned its input. So with `forward_only`, a model with no fixed point can settle, as `clock` does at 4.9e14. Refusing would also fail sound runs whose values pass about 1e8 and have no scale.
-- **Should a run whose shortcuts have strayed go back to its best point?** Here it always goes on from the last accepted one. With `forward_only`, 5 to 10% of random models like `ring` then ran out of rounds where damped steps alone settle, and with the default options under 1%.
-- **Should a pause have a longest length?** Here pauses double until the mismatch falls by 10%, which helps some slow models and hurts others. A rod of 400 entries takes 2,267 rounds, and 54,242 with no pauses. But 20 entries that each close from a millionth to all of their gap take 29,064, and 1,633 with no pauses.
-- The spec doesn't say how the mismatch is measured. Here it's the largest change that the model makes to any entry, in units of that entry's scale, so that a large block can't hide a small one.
-- "Worsens the mismatch beyond the safeguard" is read as: more than `safeguard` times the mismatch of the last accepted point, and not of the best one.
-- The spec doesn't say what follows a rejected damped step, or a calculation that never settles. Here the step is halved, and the caller sets a limit on rounds.
+None.
 
 ## Rules that must always hold
 1. The solver never stores more history than the depth that I chose.
@@ -21,16 +15,20 @@ The models for the first two are in tests/limits.tests.
 
 ## Other rules
 - The first proposal is the start, and the second is a damped step. If the start is rejected, the run fails with `bad_start`.
+- The mismatch is the largest change that the model makes to any entry, in units of that entry's scale, so that a large block can't hide a small one.
+- A run settles when the model's own output is within the tolerance, even where rounding could hide a step.
+- A run goes on from its last accepted point, and never goes back to its best.
+- The safeguard is measured from the last accepted point, and not from the best one.
 - An output whose mismatch isn't finite is treated as a rejection, and recorded as `not_finite`.
 - A damped step with a finite mismatch is always accepted, even if the mismatch rose.
 - When a step of `damping` is due and would change no entry, it's lengthened to a whole step from the same point, and recorded with length 1. That holds after an abandoned shortcut too. Once a step is accepted, `damping` is due again.
 - A run lengthens at most 30 steps, whatever becomes of them, and fails with `stalled` when it would need another. Steps that are whole because `damping` is 1 don't count.
 - A damped step that fails, whole or not, is tried again at half its length. A halved step is never lengthened: if it would change no entry, the run fails with `stalled`.
-- If the last round that's allowed doesn't settle, the reason is `out_of_rounds`, even if the run would have stalled. A start that fails is always `bad_start`.
+- The caller limits the rounds. If the last round that's allowed doesn't settle, the reason is `out_of_rounds`, even if the run would have stalled. A start that fails is always `bad_start`.
 - Of accepted points with the same mismatch, `best` is the earliest.
 - Abandoning a shortcut clears the history.
 - A change between rounds that rounding could explain isn't stored, until such changes add up to more.
 - The share of a change that `redundancy` allows to be left unexplained grows with the size of the blend that explains the rest, since rounding does. At 1, no change is kept, so every step is damped.
 - A shortcut's predicted part is limited in length. The limit starts at 1,000 times the mismatch, and grows by half with each accepted shortcut that it cut. It falls to a quarter of a shortcut that's abandoned, or that overshoots and gains under 10%. It always stays between 1 and 1e9 times the mismatch.
-- After ten accepted shortcuts in which the mismatch hasn't fallen by 10%, damped steps take their place: one at first, and twice as many each time, until it has.
+- After ten accepted shortcuts in which the mismatch hasn't fallen by 10%, damped steps take their place: one at first, and twice as many each time up to 16, until it has. Only accepted steps count toward a pause's length.
 - A prediction that isn't finite, or is the last accepted point itself, is replaced by a damped step, and isn't recorded.
