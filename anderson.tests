@@ -237,6 +237,22 @@ test "ten shortcuts without progress are followed by a damped step" {
   expect solver.record.rounds[12].step == :damped(0.5) and solver.next_step() is some(:shortcut(_))
 }
 
+test "pauses double up to 16 damped steps, and then stay that long" {
+  var solver = Solver.new([0.0, 0.0, 0.0], Options { max_rounds: 135 })
+  while solver.proposal() is some(point) {
+    var output = copy point
+    output[solver.record.rounds.size % 3] += 1.0
+    solver.submit(output)
+  }
+
+  is_shortcut =
+    [1, 2, 4, 8, 16, 16, 16].flat_map(pause => List.filled(10, true) + List.filled(pause, false))
+  rounds = solver.record.rounds
+  expect rounds.all(round => round.verdict is :accepted(_))
+  expect rounds.map(round => round.step is :shortcut(_)) == [false, false] + is_shortcut
+  expect solver.solution() fails Unsettled { reason: :out_of_rounds, .. }
+}
+
 test "each failure says what went wrong" {
   failure = Unsettled { reason: :bad_start, best: none, record: Record {} }
   expect "{failure}".ends_with(

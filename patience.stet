@@ -1,7 +1,6 @@
 // When to pause the shortcuts. Shortcuts that each pass the safeguard can still go around in a
 // circle forever. So when the mismatch stops falling, some damped steps are taken in their place.
-// The pauses double in length until it falls again. That outlasts a circle, but not shortcuts that
-// keep getting longer.
+// The pauses double in length, up to a limit, until it falls again.
 
 // Progress is a mismatch that's at most this share of the one at the last progress.
 const progress_share = 0.9
@@ -9,13 +8,18 @@ const progress_share = 0.9
 // A pause starts after this many accepted shortcuts without progress.
 const max_idle_shortcuts = 10
 
+// Longer pauses would crowd out the shortcuts that a slow model needs.
+const max_pause = 16
+
+type Pause = Int where 0 <= it <= max_pause
+
 pub type Patience {
   goal: F64,
   idle_shortcuts: Size = 0,
 
   // These count accepted rounds.
-  pause_left: Size = 0,
-  next_pause: Size = 1,
+  pause_left: Pause = 0,
+  next_pause: Pause = 1,
 }
 
 pub fn Patience.new() -> Patience { Patience { goal: F64.infinity() } }
@@ -35,5 +39,5 @@ pub fn Patience.note_accepted(edit self, mismatch: F64, is_shortcut: Bool) {
 fn Patience.start_pause(edit self) {
   @idle_shortcuts = 0
   @pause_left = @next_pause
-  @next_pause = Size.of(@next_pause * 2) else panic("no record can hold 2^55 rounds")
+  @next_pause = min(@next_pause * 2, max_pause)
 }

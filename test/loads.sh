@@ -9,7 +9,7 @@ stet build bench/load/main.stet -o "$folder/load"
 "$folder/load" > "$folder/answers"
 
 diff - "$folder/answers" <<END
-plate: 2 runs, 2096 rounds, 6 abandoned, 191bb369d29d5cd0
+plate: 2 runs, 1940 rounds, 6 abandoned, 2d1b7b0ca8b67bcc
 small: 100000 runs, 4226903 rounds, 4316 abandoned, c551fbe4e408ac90
 tiny: 1000000 runs, 5781446 rounds, 0 abandoned, f70bfb1b6ef83a22
 medium: 400 runs, 42455 rounds, 0 abandoned, 47cefa845d049f06

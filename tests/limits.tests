@@ -21,7 +21,7 @@ test "a drift goes at half the pace of plain feedback, unless its steps are whol
   expect solve([60.0], x => drift(x), Options { damping: 1.0 }).record.rounds.size < 6000
 }
 
-// Each entry follows the next, at a limited speed. Plain feedback settles at 0, in 424 rounds.
+// Each entry follows the next, at a limited speed. Plain feedback settles at 0, in 439 rounds.
 fn ring(x: [F64]) -> List<F64> {
   List.filled_by(x.size, i => x[i] + 0.5 * (0.9 * x[(i + 1) % x.size] - x[i]).atan())
 }
@@ -29,7 +29,7 @@ fn ring(x: [F64]) -> List<F64> {
 fn is_plausible(x: [F64], bound: F64) -> Bool { x.all(entry => entry.abs() <= bound) }
 
 test "forward_only can run far from the answer, unless such points are rejected" {
-  start = [30.0, 0.0, -30.0, -60.0]
+  start = [10.0, 0.0, -30.0, -70.0]
   options = Options { forward_only: true }
   expect solve(start, x => ring(x), options) fails Unsettled { reason: :out_of_rounds, .. }
 
@@ -39,15 +39,16 @@ test "forward_only can run far from the answer, unless such points are rejected"
 
 // The first entry grows forever, so there's no true fixed point.
 fn clock(x: [F64]) -> List<F64> {
-  [x[0] + 0.001 * (1.0 + x[1].abs()), x[1] + 1e-8 * (1.0 - x[1])]
+  [x[0] + 1e-4 * (1.0 + x[1].abs()), x[1] + 1e-7 * (1.0 - x[1])]
 }
 
 test "forward_only can settle where rounding hides a step, unless such points are rejected" {
+  start = [0.0, 10.0]
   options = Options { forward_only: true }
-  expect solve([0.0, 0.0], x => clock(x), options).point[0] > 1e14
-  expect solve([0.0, 0.0], x => clock(x)) fails Unsettled { .. }
+  expect solve(start, x => clock(x), options).point[0] > 1e12
+  expect solve(start, x => clock(x)) fails Unsettled { .. }
   expect solve(
-    [0.0, 0.0],
+    start,
     x => if is_plausible(x, 1e6) { clock(x) } else { none },
     options,
   ) fails Unsettled { .. }

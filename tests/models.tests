@@ -163,6 +163,18 @@ test "a model that would take hundreds of millions of rounds" {
   expect is_within(solution.point, [100.0], 1e-5) and rounds_of(solution) < 30
 }
 
+test "twenty entries that each close from a millionth to all of their gap" {
+  shares = List.filled_by(20, i => 10.0.pow(-6.0 * F64(i) / 19.0))
+  solution = solve(
+    List.filled(20, 0.0),
+    x => List.filled_by(20, i => x[i] + shares[i] * (1.0 - x[i])),
+    Options { max_rounds: 20_000 },
+  )
+
+  // The slowest entry may be a million tolerances from its answer.
+  expect is_within(solution.point, List.filled(20, 1.0), 0.01)
+}
+
 // A population that grows from a few individuals to its capacity of 1. Extinction is a fixed point
 // too.
 fn growth(x: [F64]) -> List<F64> { [x[0] + 0.01 * x[0] * (1.0 - x[0])] }
