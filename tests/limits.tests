@@ -14,11 +14,45 @@ test "large values can stall a run, unless they're given a scale" {
   expect solve([0.0, 0.0], x => accounts(x), options).point[0].is_near(1e9 / 0.0975, 200.0)
 }
 
+// Three trades that buy from each other. Plain feedback settles exactly, in 341 rounds.
+fn trades(x: [F64]) -> List<F64> {
+  demands = [1e8, 2e8, 4e8]
+  List.filled_by(3, i => demands[i] + 0.45 * (x[(i + 1) % 3] + x[(i + 2) % 3]))
+}
+
+test "large values can use up the rounds, unless they're given a scale" {
+  start = [0.0, 0.0, 0.0]
+  expect solve(start, x => trades(x)) fails Unsettled { reason: :out_of_rounds, .. }
+
+  options = Options { blocks: [Block { size: 3, scale: 1e9 }] }
+  expect solve(start, x => trades(x), options).record.rounds.size < 100
+}
+
+test "a settled point can be many tolerances from the answer" {
+  solution = solve([1.0 - 9e-6], x => [x[0] + 0.001 * (1.0 - x[0])])
+  expect 1.0 - solution.point[0] > 800.0 * 1e-8
+}
+
 fn drift(x: [F64]) -> List<F64> { [x[0] - 0.01 * x[0].clamp(-1.0, 1.0)] }
 
 test "a drift goes at half the pace of plain feedback, unless its steps are whole" {
   expect solve([60.0], x => drift(x)) fails Unsettled { reason: :out_of_rounds, .. }
   expect solve([60.0], x => drift(x), Options { damping: 1.0 }).record.rounds.size < 6000
+}
+
+// A species that spreads along a row of cells. Plain feedback fills 50 of them in 541 rounds.
+fn front(x: [F64]) -> List<F64> {
+  List.filled_by(x.size, i => {
+    spread = (x.get(i - 1) else 1.0) - 2.0 * x[i] + (x.get(i + 1) else x[i])
+    x[i] + 0.2 * spread + 0.3 * x[i] * (1.0 - x[i]) * (x[i] - 0.2)
+  })
+}
+
+test "a front is slower than by plain feedback, and less so if its steps are whole" {
+  start = List.filled(50, 0.0)
+  halved = solve(start, x => front(x)).record.rounds.size
+  whole = solve(start, x => front(x), Options { damping: 1.0 }).record.rounds.size
+  expect 541 < whole and 2 * whole < halved
 }
 
 // Each entry follows the next, at a limited speed. Plain feedback settles at 0, in 439 rounds.
