@@ -1,20 +1,21 @@
 # Notes
 
 ## Open questions
-None.
+- Is it all right that two kinds of old code need a small edit? Old programs are to work as written, but each round has to say how many changes were carried, and a snapshot that doesn't fit has to be a misuse. So `Round` has a new field and `Misuse` a new case. Stet then refuses a pattern `Round { step, verdict }` with no `..`, and a `match` on `Misuse` with no `else`. A printed `Round` shows the field too.
 
 ## Rules that must always hold
-1. The solver never stores more history than the depth that I chose.
+1. The solver never stores more history than the depth that I chose, counting carried and new changes together.
 2. If I reject a shortcut, or it worsens the mismatch beyond my safeguard, it's abandoned, and the next proposal is a damped step from the last accepted point. There's only none if the run is out of rounds, or stalls by rule 7.
-3. A vector that's called settled is one that I evaluated, and my output for it was within my tolerance in every entry.
+3. A vector that's called settled is one that I evaluated in that run, and my output for it was within my tolerance in every entry.
 4. I'm never asked to evaluate a NaN or an infinity.
 5. The record has every round that I answered, in order, and says truly what became of it.
 6. It ends within my limit on rounds, and if it hasn't settled then it fails and says why.
 7. A run only reports `stalled` if a halved step would change no entry, or a step of `damping` would change none and 30 have been lengthened already.
 8. A damped step is only longer than my `damping` if a step of `damping` would change no entry, or it comes from halving such a lengthened step.
+9. If round 2 is an abandoned shortcut, the snapshot has cost me exactly that round: given the same answers, every later proposal is, to the last bit, the one that I'd have had a round earlier with no snapshot.
 
 ## Other rules
-- The first proposal is the start, and the second is a damped step. If the start is rejected, the run fails with `bad_start`.
+- The first proposal is the start, and the second is a damped step, or a shortcut if carried changes give a usable prediction. If the start is rejected, the run fails with `bad_start`.
 - The mismatch is the largest change that the model makes to any entry, in units of that entry's scale, so that a large block can't hide a small one.
 - A run settles when the model's own output is within the tolerance, even where rounding could hide a step.
 - A run goes on from its last accepted point, and never goes back to its best.
@@ -26,9 +27,13 @@ None.
 - A damped step that fails, whole or not, is tried again at half its length. A halved step is never lengthened: if it would change no entry, the run fails with `stalled`.
 - The caller limits the rounds. If the last round that's allowed doesn't settle, the reason is `out_of_rounds`, even if the run would have stalled. A start that fails is always `bad_start`.
 - Of accepted points with the same mismatch, `best` is the earliest.
-- Abandoning a shortcut clears the history.
+- Abandoning a shortcut clears the history, carried changes included.
+- A round that settles, or is the last allowed, stores no change, so a snapshot doesn't have that one.
+- Carried changes are older than the run's own, and keep their order. No change is measured between rounds of two runs.
+- A new run keeps the newest `depth` of a snapshot's changes, and then drops those that its `redundancy` rules out. It does that before its first round, so even a snapshot that's taken then has only what's left.
+- A snapshot that doesn't fit is refused even at depth 0. The first fault is reported, in this order: the start, the blocks, and the snapshot's size, scales and `mixing`.
 - A change between rounds that rounding could explain isn't stored, until such changes add up to more.
 - The share of a change that `redundancy` allows to be left unexplained grows with the size of the blend that explains the rest, since rounding does. At 1, no change is kept, so every step is damped.
-- A shortcut's predicted part is limited in length. The limit starts at 1,000 times the mismatch, and grows by half with each accepted shortcut that it cut. It falls to a quarter of a shortcut that's abandoned, or that overshoots and gains under 10%. It always stays between 1 and 1e9 times the mismatch.
+- A shortcut's predicted part is limited in length. The limit starts at 1,000 times the mismatch, and grows by half with each accepted shortcut that it cut. It falls to a quarter of a shortcut that's abandoned after round 2, or that overshoots and gains under 10%. It always stays between 1 and 1e9 times the mismatch.
 - After ten accepted shortcuts in which the mismatch hasn't fallen by 10%, damped steps take their place: one at first, and twice as many each time up to 16, until it has. Only accepted steps count toward a pause's length.
 - A prediction that isn't finite, or is the last accepted point itself, is replaced by a damped step, and isn't recorded.
