@@ -82,16 +82,7 @@ pub fn solve<E>(
   options: Options = Options {},
 ) -> Solution fails Unsettled | Misuse | E {
   var solver = Solver.new(start, options)
-  while solver.proposal() is some(point) {
-    decreases options.max_rounds - solver.record.rounds.size
-
-    if model(point) is some(output) { solver.submit(output) } else { solver.reject() }
-
-    // Leaving from here lets the prover see that a solution comes from the model's last call.
-    if solver.proposal() is none { break }
-  }
-
-  solver.solution()
+  solver.run(model)
 }
 
 // A point that's waiting for an answer, and how it was made.
@@ -294,6 +285,22 @@ pub fn Solver.reject(edit self) fails Misuse {
 
   :waiting(Proposal { step, .. }) = @state else fail :finished
   @retreat(step, :rejected)
+}
+
+// Has `model` answer every proposal that's left, as `solve` does. The solver is still there
+// afterward, however the run ends.
+pub fn Solver.run<E>(edit self, model: fn([F64]) -> List<F64>? fails E) -> Solution
+    fails Unsettled | Misuse | E {
+  while @proposal() is some(point) {
+    decreases @options.max_rounds - @record.rounds.size
+
+    if model(point) is some(output) { @submit(output) } else { @reject() }
+
+    // Leaving from here lets the prover see that a solution comes from the model's last call.
+    if @proposal() is none { break }
+  }
+
+  @solution()
 }
 
 pub fn Solver.solution(self) -> Solution fails Unsettled {

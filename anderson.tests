@@ -120,6 +120,14 @@ test "a model's own failure passes through solve" {
   expect solve([0.0], x => if x[0] > 0.0 { fail Broken {} } else { [1.0] }) fails Broken {}
 }
 
+test "a solver can be handed a model, and goes on from where that model failed" {
+  var solver = Solver.new([0.0])
+  expect solver.run(x => if x[0] > 0.0 { fail Broken {} } else { [4.0] }) fails Broken {}
+  expect_proposal(solver, [2.0])
+  expect solver.run(x => [x[0] / 2.0 + 4.0]) == solve([0.0], x => [x[0] / 2.0 + 4.0])
+  expect solver.run(_ => panic("the run is over")).point == [8.0]
+}
+
 test "each entry's change is measured in its own block's scale" {
   blocks = [
     Block { size: 2, scale: 1000.0 },
