@@ -11,6 +11,7 @@ import ./options as settings
 import ./predictor { Predictor }
 import ./record as records
 import ./scales { Scales }
+import ./snapshot as snapshots
 
 pub type Options = settings.Options
 pub type Block = settings.Block
@@ -24,6 +25,7 @@ pub type Record = records.Record
 pub type Round = records.Round
 pub type Step = records.Step
 pub type Verdict = records.Verdict
+pub type Snapshot = snapshots.Snapshot
 
 pub data Solution {
   // The settled vector, exactly as the caller evaluated it.
@@ -330,6 +332,11 @@ pub fn Solver.solution(self) -> Solution fails Unsettled {
   }
 
   fail Unsettled { reason, best: @best.map(best => best.value), record: @record }
+}
+
+// Returns a copy of the changes that are stored now, for other runs to start from.
+pub fn Solver.snapshot(self) -> Snapshot {
+  Snapshot.of(@predictor.history.changes(), @scales, @options.mixing)
 }
 
 // A mismatch that settles is exempt, since a safeguard below 1 could otherwise abandon the answer.

@@ -5,7 +5,7 @@
 // the redundant changes are dropped.
 
 import math
-import ./slots { Slots }
+import ./slots { Slots, are_below }
 import ./unrolled { is_surely_novel, max_changes }
 import ./vectors { Triangle }
 
@@ -22,7 +22,7 @@ pub type Equations {
   overlaps: List<F64> = List.filled(max_changes, 0.0),
 
   // The length of each slot's change.
-  lengths: List<F64> = List.filled(max_changes, 0.0),
+  pub readonly lengths: List<F64> = List.filled(max_changes, 0.0),
 
   // It begins with the multiple of each change, from the newest, that was last found.
   pub readonly weights: List<F64> = List.filled(max_changes, 0.0),
@@ -55,6 +55,13 @@ pub fn Equations.set_length(edit self, slot: Size, length: F64) {
   require slot < @lengths.size
 
   @lengths[slot] = length
+}
+
+// Returns the dot product of a slot's direction with that of each of these older slots.
+pub fn Equations.cosines_of(self, slot: Size, older_slots: [Size]) -> List<F64> {
+  proved require slot < @width and are_below(older_slots, @width)
+
+  older_slots.map(older => @cosines[slot * @width + older])
 }
 
 // The new cosines are only four times as many as a list already holds, so no count can overflow.

@@ -13,6 +13,7 @@ import ./options { Options }
 import ./scales { Scales }
 import ./slots { Slots }
 import ./small { Small }
+import ./snapshot { Change }
 import ./vectors { length_of }
 
 // The two give the same answers, and differ only in how they lay out the changes.
@@ -55,6 +56,21 @@ pub fn History.new(scales: Scales, options: Options) -> History {
 
 // Returns the number of changes that are stored.
 pub fn History.size(self) -> Size { @slots.size }
+
+// Returns a copy of the stored changes, from the oldest.
+pub fn History.changes(self) -> List<Change> {
+  slots = @slots.in_use().reversed()
+  List.filled_by(slots.size, i => {
+    slot = slots[i]
+    (direction, target) = match @store {
+      :small(store) => (store.direction_in(slot), store.target_in(slot))
+      :large(store) => (store.direction_in(slot), copy store.targets[slot])
+    }
+
+    cosines = @equations.cosines_of(slot, slots[..i])
+    Change { direction, length: @equations.lengths[slot], target, cosines }
+  })
+}
 
 // Drops every change. The next one is still measured from the newest round.
 pub fn History.forget(edit self) { @slots.clear() }

@@ -29,6 +29,12 @@ pub type Large {
 
 pub fn Large.new(entries: Size, mixing: F64) -> Large { Large { entries, mixing } }
 
+pub fn Large.direction_in(self, slot: Size) -> List<F64> {
+  require slot < @targets.size
+
+  @directions[slot].to_list(@entries)
+}
+
 // Stores the change between two rounds in `slots[0]`, and returns its length.
 pub fn Large.add(
   edit self,

@@ -67,6 +67,18 @@ pub fn Small.new(scales: Scales, mixing: F64) -> Box<Small> {
   small
 }
 
+pub fn Small.direction_in(self, slot: Size) -> List<F64> {
+  require slot < lanes
+
+  @directions.map(row => row[slot])
+}
+
+pub fn Small.target_in(self, slot: Size) -> List<F64> {
+  require slot < lanes
+
+  List.filled_by(@entries, i => @targets[i / blend_size][slot][i % blend_size])
+}
+
 // Stores the change between two rounds in a slot, and returns its length.
 pub simd fn Small.add(
   edit self,

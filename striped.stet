@@ -49,6 +49,19 @@ pub fn Direction.new(entries: Size) -> Direction {
   Direction { stripes, tail: List.filled(entries % running_sums, 0.0) }
 }
 
+// Returns the entries in their usual order.
+pub fn Direction.to_list(self, entries: Size) -> List<F64> {
+  proved require @holds(entries)
+  claim result.size == entries
+
+  tail_start = entries - @tail.size
+  List.filled_by(entries, i => if i < tail_start {
+    @stripes[i % running_sums / lanes][i / tile_span][i % tile_span / running_sums][i % lanes]
+  } else {
+    @tail[i - tail_start]
+  })
+}
+
 pub fn Direction.sum_of_squares(self, entries: Size) -> F64 {
   claim if @holds(entries) { is_dot_of(result, self, self) }
 

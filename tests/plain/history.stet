@@ -15,7 +15,7 @@ import /options { Options }
 import ./vectors { Triangle, add_multiple, length_of }
 
 // The difference between two rounds.
-type Change {
+pub data Change {
   // The change in the residual is `length` times this unit vector.
   direction: List<F64>,
   length: F64,
@@ -35,7 +35,7 @@ pub type History {
   base: Frozen<Evaluation>? = none,
 
   // The newest is first.
-  changes: List<Change> = [],
+  pub readonly changes: List<Change> = [],
 
   // The Cholesky factor of the changes' cosines.
   factor: Triangle = Triangle.new(),

@@ -5,12 +5,16 @@ import anderson {
   Block, Misuse, Options, Reason, Record, Round, Solution, Step, Unsettled, Verdict,
 }
 import ./evaluation { Evaluation, mismatch_of }
+import ./history { Change }
 import ./predictor { Predictor }
 
 // A point that's waiting for an answer, and how it was made.
 data Proposal { point: List<F64>, step: Step }
 
 type State = waiting(Proposal) | settled(Frozen<Evaluation>) | gave_up(Reason)
+
+// The newest change is first.
+pub data Snapshot { changes: List<Change> = [], scales: List<F64> = [], mixing: F64 = 1.0 }
 
 // A run that the caller drives: ask for `proposal`, answer with `submit` or `reject`, and when
 // there are no more proposals, ask for `solution`.
@@ -78,6 +82,10 @@ pub fn Solver.solution(self) -> Solution fails Unsettled {
   })
 
   fail Unsettled { reason, best, record: @record }
+}
+
+pub fn Solver.snapshot(self) -> Snapshot {
+  Snapshot { changes: @predictor.history.changes, scales: @scales, mixing: @options.mixing }
 }
 
 // A mismatch that settles is exempt, since a safeguard below 1 could otherwise abandon the answer.

@@ -1,10 +1,10 @@
 // Runs the package and its plain version side by side. Every proposal has to have the same bits.
 
-import anderson { Options, Solution, Solver, Unsettled }
+import /anderson { Options, Snapshot, Solution, Solver, Unsettled }
 import /tests/plain/solver as plain
 
 // The first two hold the number of the round.
-pub type Difference = proposal(Size) | round(Size) | ending
+pub type Difference = proposal(Size) | round(Size) | ending | snapshot
 
 type Ending = settled(Solution) | unsettled(Unsettled)
 
@@ -31,6 +31,18 @@ pub fn compare_run(start: [F64], options: Options, model: fn([F64], Size) -> Lis
   found = Ending.settled(fast.solution()) catch failure { :unsettled(failure) }
   expected = Ending.settled(slow.solution()) catch failure { :unsettled(failure) }
   if found != expected { fail Difference.ending }
+  if not are_alike(fast.snapshot(), slow.snapshot()) { fail Difference.snapshot }
+}
+
+// The plain version's changes go from the newest, and each has its cosines with the newer ones.
+fn are_alike(fast: Snapshot, slow: plain.Snapshot) -> Bool {
+  expected = slow.changes.reversed()
+  fast.size() == expected.size and every i, change in fast.changes {
+    bits_of(change.direction) == bits_of(expected[i].direction)
+      and bits_of(change.target) == bits_of(expected[i].target)
+      and change.length == expected[i].length
+      and change.cosines == expected[..i].map(older => older.cosines[expected.size - 1 - i])
+  }
 }
 
 fn bits_of(point: [F64]) -> List<u64> { point.map(x => x.bits()) }
