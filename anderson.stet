@@ -26,6 +26,7 @@ pub type Round = records.Round
 pub type Step = records.Step
 pub type Verdict = records.Verdict
 pub type Snapshot = snapshots.Snapshot
+pub type Misfit = snapshots.Misfit
 
 pub data Solution {
   // The settled vector, exactly as the caller evaluated it.
@@ -64,6 +65,7 @@ pub type Misuse =
   // It holds the size that was expected, and the output's.
   | wrong_size(Int, Int)
   | finished
+  | snapshot_doesnt_fit(Misfit)
 
 Misuse is Shown {
   fn text(self) -> Text {
@@ -72,18 +74,24 @@ Misuse is Shown {
       :blocks_dont_fit => "the sizes of the blocks don't add up to the size of the start"
       :wrong_size(expected, found) => "the output has size {found}, but the start has {expected}"
       :finished => "the solver has finished, so there's no proposal to answer"
+      :snapshot_doesnt_fit(:size) => "the snapshot is from a run of a different size"
+      :snapshot_doesnt_fit(:scale) =>
+        "the snapshot is from a run that gave an entry a different scale"
+      :snapshot_doesnt_fit(:mixing) => "the snapshot is from a run with a different mixing"
     }
   }
 }
 
 // Calls `model` until it leaves a point unchanged, to within the tolerance. The model returns none
-// to reject a point. If it fails, then so does this call.
+// to reject a point. If it fails, then so does this call. The run begins with the snapshot's
+// changes as its history.
 pub fn solve<E>(
   start: [F64],
   model: fn([F64]) -> List<F64>? fails E,
   options: Options = Options {},
+  snapshot: Snapshot = Snapshot.empty(),
 ) -> Solution fails Unsettled | Misuse | E {
-  var solver = Solver.new(start, options)
+  var solver = Solver.new(start, options, snapshot)
   solver.run(model)
 }
 
@@ -210,7 +218,11 @@ spec fn is_finite(xs: [F64]) -> Bool {
   every x in xs { x.is_finite() }
 }
 
-pub fn Solver.new(start: [F64], options: Options = Options {}) -> Solver fails Misuse {
+pub fn Solver.new(
+  start: [F64],
+  options: Options = Options {},
+  snapshot: Snapshot = Snapshot.empty(),
+) -> Solver fails Misuse {
   claim if succeeds {
     result.state is :waiting(first)
       and identical(first.point[..], start)
@@ -219,13 +231,17 @@ pub fn Solver.new(start: [F64], options: Options = Options {}) -> Solver fails M
   }
 
   claim succeeds
-    == (is_finite(start) and settings.entry_scales(options.blocks, start.size) is not none)
+    == (is_finite(start)
+      and settings.entry_scales(options.blocks, start.size) is some(each)
+      and snapshot.fits(each, options.mixing))
   claim if fails :start_not_finite(index) { start.get(index) is some(x) and not x.is_finite() }
 
   if start.find_where(x => not x.is_finite()) is some(index) { fail :start_not_finite(index) }
   scales = Scales.of(settings.entry_scales(options.blocks, start.size) else fail :blocks_dont_fit)
+  if snapshot.misfit(scales, options.mixing) is some(misfit) { fail :snapshot_doesnt_fit(misfit) }
+
   state: State = :waiting(Proposal { point: copy start, step: :start })
-  predictor = Predictor.new(scales, options)
+  predictor = Predictor.new(scales, options, snapshot.changes)
   Solver { options, scales, state, predictor }
 }
 

@@ -51,6 +51,15 @@ pub inline fn Equations.update(edit self, newest_slot: Size, cosines: [F64], ove
   @overlaps[..overlaps.size].copy_from(overlaps)
 }
 
+// Takes in the dot products of a new slot's direction with those of the slots below it.
+pub fn Equations.set_cosines(edit self, slot: Size, cosines: [F64]) {
+  require slot <= @width, cosines.size == slot
+  claim @width > slot
+
+  if slot == @width { @widen() }
+  @cosines.chunk(slot, @width)[..slot].copy_from(cosines)
+}
+
 pub fn Equations.set_length(edit self, slot: Size, length: F64) {
   require slot < @lengths.size
 

@@ -13,7 +13,7 @@ import ./options { Options }
 import ./scales { Scales }
 import ./slots { Slots }
 import ./small { Small }
-import ./snapshot { Change }
+import ./snapshot { Change, are_whole }
 import ./vectors { length_of }
 
 // The two give the same answers, and differ only in how they lay out the changes.
@@ -39,19 +39,27 @@ pub type History {
 
   claim if @base is some(base) { base.point.size == @entries }
 
-pub fn History.new(scales: Scales, options: Options) -> History {
+// It begins with the changes that are carried from another run, given from the oldest, less those
+// that are too old or redundant for this one.
+pub fn History.new(scales: Scales, options: Options, carried: [Change] = []) -> History {
+  proved require are_whole(carried, scales.size)
+
   store: Store = if small.fits(scales.size, options.depth) {
     :small(Small.new(scales, options.mixing))
   } else {
     :large(Large.new(scales.size, options.mixing))
   }
 
-  History {
+  var history = History {
     entries: scales.size,
     depth: options.depth,
     store,
     equations: Equations.new(options.redundancy),
   }
+
+  for change in carried.last_items(options.depth) { history.carry(change) }
+  if history.size() > 0 { history.equations.solve(edit history.slots) }
+  history
 }
 
 // Returns the number of changes that are stored.
@@ -81,7 +89,16 @@ pub fn History.add(edit self, take round: Frozen<Evaluation>, scales: Scales) {
 
   if @depth == 0 { return }
 
-  base = replace(edit @base, round) else return
+  // The first round brings no change, since carried ones may come from a different model.
+  base = replace(edit @base, round) else {
+    if @size() > 0 {
+      @compare(round, scales)
+      @equations.solve(edit @slots)
+    }
+
+    return
+  }
+
   match round.first_clear_change(base) {
     some(sample) if has_length(base, round, sample, scales) => @add_change(base, round, scales)
     some(_) => @compare(round, scales)
@@ -144,6 +161,21 @@ fn has_length(from: Evaluation, to: Evaluation, sample: F64, scales: Scales) -> 
 
   length = length_of(scales.divide(i => to.residual(i) - from.residual(i)))
   length > 0.0 and length.is_finite()
+}
+
+// Stores a carried change as the newest. Nothing has been dropped yet, so the slots go by age.
+fn History.carry(edit self, change: Change) {
+  proved require change.direction.size == @entries and change.target.size == @entries
+  proved require @slots.limit() == @size() < @depth and @size() <= change.cosines.size
+
+  slot = @slots.add(@depth)
+  match edit @store {
+    :small(store) => store.carry(slot, change)
+    :large(store) => store.carry(change)
+  }
+
+  @equations.set_cosines(slot, change.cosines.last_items(slot))
+  @equations.set_length(slot, change.length)
 }
 
 inline fn History.add_change(edit self, base: Evaluation, round: Evaluation, scales: Scales) {

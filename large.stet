@@ -7,6 +7,7 @@ import ./equations { Equations }
 import ./evaluation { Evaluation }
 import ./scales { Piece, Scales, is_worth_sharing, piece_size }
 import ./slots { are_below, are_distinct }
+import ./snapshot { Change }
 import ./striped { Direction, Row, Tile, lanes, running_sums, tile_rows, tile_span, tiles_for }
 import ./vectors { extreme_length, is_ordinary_square, weighted_sum }
 
@@ -33,6 +34,14 @@ pub fn Large.direction_in(self, slot: Size) -> List<F64> {
   require slot < @targets.size
 
   @directions[slot].to_list(@entries)
+}
+
+// Stores a change from another run in a new slot.
+pub fn Large.carry(edit self, change: Change) {
+  require change.direction.size == @entries, change.target.size == @entries
+
+  @directions.push(Direction.of(change.direction))
+  @targets.push(change.target)
 }
 
 // Stores the change between two rounds in `slots[0]`, and returns its length.

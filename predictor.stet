@@ -8,6 +8,7 @@ import ./options { Options }
 import ./patience { Patience }
 import ./reach { Reach }
 import ./scales { Scales }
+import ./snapshot { Change, are_whole }
 
 pub type Predictor {
   pub readonly history: History,
@@ -15,8 +16,10 @@ pub type Predictor {
   patience: Patience = Patience.new(),
 }
 
-pub fn Predictor.new(scales: Scales, options: Options) -> Predictor {
-  Predictor { history: History.new(scales, options) }
+pub fn Predictor.new(scales: Scales, options: Options, carried: [Change]) -> Predictor {
+  proved require are_whole(carried, scales.size)
+
+  Predictor { history: History.new(scales, options, carried) }
 }
 
 // Learns from an accepted round. If that was a shortcut, `origin` is the point that it set out

@@ -8,6 +8,7 @@ import ./evaluation { Evaluation, part_way }
 import ./interleaved { Row, lanes }
 import ./scales { Scales }
 import ./slots { are_below }
+import ./snapshot { Change }
 import ./vectors { largest_magnitude, length_from_squares, weighted_sum }
 
 const group_size = 8
@@ -77,6 +78,20 @@ pub fn Small.target_in(self, slot: Size) -> List<F64> {
   require slot < lanes
 
   List.filled_by(@entries, i => @targets[i / blend_size][slot][i % blend_size])
+}
+
+// Stores a change from another run in a slot, as the newest. It's padded just as `add` pads one.
+pub fn Small.carry(edit self, slot: Size, change: Change) {
+  require change.direction.size == @entries, change.target.size == @entries, slot < lanes
+
+  for i, entry in change.direction {
+    @direction[i] = entry
+    @directions[i][slot] = entry
+  }
+
+  for i in 0..@entries.round_up(group_size) {
+    @targets[i / blend_size][slot][i % blend_size] = change.target[min(i, @entries - 1)]
+  }
 }
 
 // Stores the change between two rounds in a slot, and returns its length.

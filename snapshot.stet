@@ -14,6 +14,9 @@ internal data Change {
   cosines: List<F64>,
 }
 
+// What differs between a run and the one that a snapshot came from.
+pub type Misfit = size | scale | mixing
+
 pub type Snapshot {
   // The changes were measured with these two, and mean nothing with any others.
   scales: Scales,
@@ -22,24 +25,37 @@ pub type Snapshot {
   // The oldest is first.
   internal readonly changes: List<Change>,
 }
-  claim every i, change in @changes {
-    change.direction.size == @scales.size
-      and change.target.size == @scales.size
-      and change.cosines.size == i
-  }
+  claim are_whole(@changes, @scales.size)
 
 // Returns a snapshot with no changes. It fits any run, and is the same as giving none.
 pub fn Snapshot.empty() -> Snapshot { Snapshot { scales: Scales.of([]), mixing: 1.0, changes: [] } }
 
 internal fn Snapshot.of(take changes: List<Change>, scales: Scales, mixing: F64) -> Snapshot {
-  proved require every i, change in changes {
-    change.direction.size == scales.size
-      and change.target.size == scales.size
-      and change.cosines.size == i
-  }
+  proved require are_whole(changes, scales.size)
 
   Snapshot { scales, mixing, changes }
 }
 
 // Returns the number of changes that it holds.
 pub fn Snapshot.size(self) -> Size { @changes.size }
+
+// Returns the first thing that keeps it from fitting a run with these settings.
+internal fn Snapshot.misfit(self, scales: Scales, mixing: F64) -> Misfit? {
+  if @changes.is_empty() { return none }
+  if scales.size != @scales.size { return :size }
+  if any i in 0..scales.size { scales.at(i) != @scales.at(i) } { return :scale }
+  if mixing != @mixing { :mixing } else { none }
+}
+
+// The claims are written in terms of these definitions.
+
+// Each change has this many entries, and a cosine for each older one.
+internal spec fn are_whole(changes: [Change], entries: Size) -> Bool {
+  every i, change in changes {
+    change.direction.size == entries and change.target.size == entries and change.cosines.size == i
+  }
+}
+
+internal spec fn Snapshot.fits(self, scales: [F64], mixing: F64) -> Bool {
+  @size() == 0 or (@scales.each() == scales and @mixing == mixing)
+}

@@ -49,6 +49,18 @@ pub fn Direction.new(entries: Size) -> Direction {
   Direction { stripes, tail: List.filled(entries % running_sums, 0.0) }
 }
 
+pub fn Direction.of(vector: [F64]) -> Direction {
+  claim result.holds(vector.size)
+
+  var stripes: [List<Tile>; stripe_count] = [[], [], [], []]
+  for number in 0..stripe_count {
+    stripes[number] =
+      List.filled_by(tiles_for(vector.size), index => load_tile(vector, index, number))
+  }
+
+  Direction { stripes, tail: copy tail_of(vector) }
+}
+
 // Returns the entries in their usual order.
 pub fn Direction.to_list(self, entries: Size) -> List<F64> {
   proved require @holds(entries)

@@ -3,7 +3,7 @@
 import anderson { Options }
 import random
 import ./support/callers { Caller, any_options, ordinary_chain, pick }
-import ./support/side_by_side { compare_run }
+import ./support/side_by_side { Snapshots, compare_run, compare_run_from }
 
 fn expect_same_run(start: [F64], options: Options, model: fn([F64]) -> List<F64>?) {
   expect compare_run(start, options, (point, _) => model(point)) succeeds
@@ -63,4 +63,32 @@ test "a drift, whose changes are mostly rounding, gets the plain version's answe
   start = List.filled_by(each(1, 20, 100), i => 3.0 + F64(i))
   pull = each(0.0, 1e-15, 1e-13)
   expect_same_run(start, Options { max_rounds: 100 }, point => point.map(x => x + 0.1 - pull * x))
+}
+
+test "runs that each start from the last one's snapshot get the plain version's answers" (
+  seed: u64,
+  size: u16,
+) {
+  start = List.filled(each(1 + size % 63, 64 + size % 300), 0.0)
+  var caller = Caller.new(seed, start.size, max_rounds: 20), snapshots = Snapshots {}
+  for _ in 0..3 {
+    snapshots =
+      compare_run_from(snapshots, start, copy caller.options, (point, _) => caller.answer(point))
+    caller.move_on()
+  }
+}
+
+// Below 64 entries, a depth of 13 takes the other kind of store.
+test "a snapshot gets the plain version's answers at any other depth" {
+  start = List.filled(each(5, 21, 63, 165), 0.0)
+  chain = ordinary_chain(List.filled(start.size, 1.0))
+  first = Options { depth: each(12, 30), max_rounds: 30, tolerance: 0.0 }
+  second = Options {
+    depth: each(0, 1, 12, 13, 25, 40),
+    redundancy: each(1e-6, 0.05),
+    max_rounds: 8,
+  }
+
+  snapshots = compare_run_from(Snapshots {}, start, first, (point, _) => chain.round(point))
+  expect compare_run_from(snapshots, start, second, (point, _) => chain.round(point)) succeeds
 }

@@ -1,6 +1,6 @@
 // Taking a snapshot of a run's history, and starting other runs from it.
 
-import anderson { Options, Snapshot, Solver, Unsettled }
+import anderson { Block, Misuse, Options, Snapshot, Solver, Step, Unsettled, solve }
 
 fn line(slope: F64, offset: F64, x: [F64]) -> List<F64> { [slope * x[0] + offset] }
 
@@ -31,7 +31,7 @@ test "a snapshot can be taken between any two rounds, and the one that settles s
   }
 
   expect snapshots.map(snapshot => snapshot.size()) == [0, 0, 1, 2, 3, 4, 5, 6, 7, 8, 8]
-  expect solver.solution() == anderson.solve(empty_tanks, x => tanks(1.0, 0.9, x))
+  expect solver.solution() == solve(empty_tanks, x => tanks(1.0, 0.9, x))
 }
 
 test "a run that's out of rounds has a snapshot, without a change for its last round" {
@@ -48,4 +48,129 @@ test "an abandoned shortcut empties later snapshots, and leaves earlier ones as 
   solver.reject()
   expect solver.snapshot().size() == 0
   expect earlier == snapshot_of_line()
+}
+
+fn expect_one_shortcut_to_settle(snapshot: Snapshot) {
+  solution = solve([2.0], x => line(0.5, 3.0, x), snapshot: snapshot)
+  expect solution.point == [6.0]
+  expect solution.record.rounds.map(round => round.step) == [Step.start, :shortcut(1)]
+}
+
+test "the second round is a shortcut from the carried change, in any number of runs" {
+  snapshot = snapshot_of_line()
+  expect_one_shortcut_to_settle(snapshot)
+  expect_one_shortcut_to_settle(snapshot)
+}
+
+test "an empty snapshot is the same as none" {
+  solution = solve([2.0], x => line(0.5, 3.0, x), snapshot: Snapshot.empty())
+  expect solution.record.rounds.size == 3 and solution.record.rounds[1].step == :damped(0.5)
+  expect solution == solve([2.0], x => line(0.5, 3.0, x))
+}
+
+test "a run that ends at its start hands on what it was given" {
+  var settled = Solver.new([2.0], snapshot: snapshot_of_line()), refused = copy settled
+  expect settled.run(x => line(0.5, 1.0, x)).record.rounds.size == 1
+  expect refused.run(_ => none) fails Unsettled { reason: :bad_start, .. }
+  for snapshot in [settled.snapshot(), refused.snapshot()] {
+    expect snapshot.size() == 1
+    expect_one_shortcut_to_settle(snapshot)
+  }
+}
+
+test "a damped step is second if the carried changes predict nothing usable" {
+  var solver = Solver.new([0.0], snapshot: snapshot_of_line())
+  solver.submit([1.5e308])
+  solver.reject()
+  expect solver.record.rounds[1].step == :damped(0.5) and solver.snapshot().size() == 1
+}
+
+fn refusal(start: [F64], options: Options) -> Text {
+  _ = solve(
+    start,
+    _ => panic("the model was called"),
+    options,
+    snapshot_of_line(),
+  ) catch Misuse(misuse) {
+    return "{misuse}"
+  }
+
+  panic("it wasn't refused")
+}
+
+test "a snapshot that doesn't fit is refused for the first thing that differs, at any depth" {
+  other_mixing = Options { mixing: 0.5, depth: each(0, 10) }
+  other_scale = Options {
+    ..other_mixing,
+    mixing: each(1.0, 0.5),
+    blocks: [Block { size: 1, scale: 2.0 }],
+  }
+
+  wider = Options { ..other_scale, blocks: [Block { size: 2, scale: each(1.0, 2.0) }] }
+  expect refusal([0.0, 0.0], wider) == "the snapshot is from a run of a different size"
+  expect refusal([0.0], other_scale)
+    == "the snapshot is from a run that gave an entry a different scale"
+  expect refusal([0.0], other_mixing) == "the snapshot is from a run with a different mixing"
+}
+
+test "a bad start or bad blocks are reported before a snapshot that doesn't fit" {
+  options = Options { blocks: [Block { size: 3, scale: 2.0 }] }
+  expect Solver.new([0.0, F64.nan()], options, snapshot_of_line()) fails :start_not_finite(1)
+  expect Solver.new([0.0, 0.0], options, snapshot_of_line()) fails :blocks_dont_fit
+}
+
+test "other options may differ, and an empty snapshot fits any run" {
+  options = each(Options { blocks: [Block { size: 1, scale: 1.0 }] }, Options { damping: 0.25 })
+  expect solve([2.0], x => line(0.5, 3.0, x), options, snapshot_of_line()).record.rounds.size == 2
+
+  empty = Solver.new([0.0]).snapshot()
+  other = Options { mixing: 0.5, blocks: [Block { size: 2, scale: 3.0 }] }
+  expect Solver.new([0.0, 0.0], other, empty) succeeds
+}
+
+test "each entry's scale has to match, however the blocks are split" {
+  start = List.filled(5000, 0.0)
+  blocks = [Block { size: 4999, scale: 3.0 }, Block { size: 1, scale: 7.0 }]
+  var solver = Solver.new(start, Options { blocks, max_rounds: 3 })
+  solver.submit(List.filled(5000, 1.0))
+  solver.submit(List.filled(5000, 1.25))
+
+  split = [
+    Block { size: 9, scale: 3.0 },
+    Block { size: 0, scale: 1.0 },
+    Block { size: 4990, scale: 3.0 },
+    blocks[1],
+  ]
+  moved = [Block { size: 4998, scale: 3.0 }, Block { size: 2, scale: 7.0 }]
+  expect Solver.new(start, Options { blocks: split }, solver.snapshot()) succeeds
+  expect Solver.new(start, Options { blocks: moved }, solver.snapshot()) fails :snapshot_doesnt_fit(
+    :scale
+  )
+}
+
+fn snapshot_of_tanks() -> Snapshot {
+  var solver = Solver.new(empty_tanks)
+  expect solver.run(x => tanks(1.0, 0.9, x)).record.rounds.size == 10
+  expect solver.snapshot().size() == 8
+  solver.snapshot()
+}
+
+test "the tanks settle in two rounds once their loop is known" {
+  options = Options { depth: each(10, 1000) }
+  solution = solve(empty_tanks, x => tanks(2.0, 0.9, x), options, snapshot_of_tanks())
+  expect solution.record.rounds.size == 2
+  expect solution.point.all(level => (level - 20.0).abs() <= 1e-6)
+}
+
+test "the new run's depth and redundancy apply before its first round" {
+  expect Solver.new(empty_tanks, Options { depth: 3 }, snapshot_of_tanks()).snapshot().size() == 3
+
+  var solver = Solver.new(
+    empty_tanks,
+    each(Options { depth: 0 }, Options { redundancy: 1.0 }),
+    snapshot_of_tanks(),
+  )
+  expect solver.snapshot().size() == 0
+  record = solver.run(x => tanks(2.0, 0.9, x)).record
+  expect record.rounds[1..].all(round => round.step == :damped(0.5))
 }

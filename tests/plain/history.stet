@@ -41,8 +41,11 @@ pub type History {
   factor: Triangle = Triangle.new(),
 }
 
-pub fn History.new(entries: Size, options: Options) -> History {
-  History { entries, depth: options.depth, mixing: options.mixing, redundancy: options.redundancy }
+pub fn History.new(entries: Size, options: Options, carried: [Change]) -> History {
+  var changes = copy carried.first_items(options.depth)
+  factor = drop_redundant(edit changes, options.redundancy)
+  Options { depth, mixing, redundancy, .. } = options
+  History { entries, depth, mixing, redundancy, changes, factor }
 }
 
 // Returns the number of changes that are stored.

@@ -2,7 +2,7 @@
 // shortcut by what the caller makes of it.
 
 import ./evaluation { Evaluation }
-import ./history { History }
+import ./history { Change, History }
 import /options { Options }
 import /patience { Patience }
 import /reach { Reach }
@@ -14,8 +14,8 @@ pub type Predictor {
   patience: Patience = Patience.new(),
 }
 
-pub fn Predictor.new(entries: Size, options: Options) -> Predictor {
-  Predictor { history: History.new(entries, options) }
+pub fn Predictor.new(entries: Size, options: Options, carried: [Change]) -> Predictor {
+  Predictor { history: History.new(entries, options, carried) }
 }
 
 // Learns from an accepted round. If that was a shortcut, `origin` is the point that it set out

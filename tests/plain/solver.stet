@@ -31,12 +31,22 @@ pub type Solver {
   pub readonly record: Record = Record {},
 }
 
-pub fn Solver.new(start: [F64], options: Options = Options {}) -> Solver fails Misuse {
+pub fn Solver.new(
+  start: [F64],
+  options: Options = Options {},
+  snapshot: Snapshot = Snapshot {},
+) -> Solver fails Misuse {
   if start.find_where(x => not x.is_finite()) is some(index) { fail :start_not_finite(index) }
   scales = entry_scales(options.blocks, start.size)
   if scales.size != start.size { fail :blocks_dont_fit }
+  if not snapshot.changes.is_empty() {
+    if snapshot.scales.size != start.size { fail :snapshot_doesnt_fit(:size) }
+    if snapshot.scales != scales { fail :snapshot_doesnt_fit(:scale) }
+    if snapshot.mixing != options.mixing { fail :snapshot_doesnt_fit(:mixing) }
+  }
+
   state: State = :waiting(Proposal { point: copy start, step: :start })
-  Solver { options, scales, state, predictor: Predictor.new(start.size, options) }
+  Solver { options, scales, state, predictor: Predictor.new(start.size, options, snapshot.changes) }
 }
 
 // Returns the point to evaluate next, or none if the run is over.

@@ -13,6 +13,16 @@ pub fn Caller.new(seed: u64, size: Size, max_rounds: Int) -> Caller {
   Caller { options, chain, spoiled_share, rng }
 }
 
+// Moves on to another run that a snapshot fits. The model changes a little, or now and then
+// altogether, and every option that may differ is drawn again.
+pub fn Caller.move_on(edit self) {
+  size = @chain.sources.size
+  drawn = any_options(edit @rng, size, 1 + @rng.below(30))
+  @options = Options { ..drawn, mixing: @options.mixing, blocks: @options.blocks }
+  if @rng.below(4) == 0 { @chain = any_chain(edit @rng, size, @options.blocks) }
+  for edit source in @chain.sources { source *= 1.0 + 0.1 * @rng.float() }
+}
+
 pub fn Caller.answer(edit self, point: [F64]) -> List<F64>? {
   output = @chain.round(point)
   if @rng.float() < @spoiled_share { spoil(edit @rng, point, output) } else { output }

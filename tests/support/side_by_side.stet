@@ -8,9 +8,23 @@ pub type Difference = proposal(Size) | round(Size) | ending | snapshot
 
 type Ending = settled(Solution) | unsettled(Unsettled)
 
+// Each version's snapshot of the same run.
+pub data Snapshots { fast: Snapshot = Snapshot.empty(), slow: plain.Snapshot = plain.Snapshot {} }
+
 // The model is also given the round's number.
 pub fn compare_run(start: [F64], options: Options, model: fn([F64], Size) -> List<F64>?) {
-  var fast = Solver.new(start, options), slow = plain.Solver.new(start, options)
+  _ = compare_run_from(Snapshots {}, start, options, model)
+}
+
+// Returns the snapshots from the end of the run.
+pub fn compare_run_from(
+  given: Snapshots,
+  start: [F64],
+  options: Options,
+  model: fn([F64], Size) -> List<F64>?,
+) -> Snapshots {
+  var fast = Solver.new(start, options, given.fast)
+  var slow = plain.Solver.new(start, options, given.slow)
   while slow.proposal() is some(point) {
     number = slow.record.rounds.size
     if fast.proposal() is not some(other) or bits_of(other) != bits_of(point) {
@@ -31,7 +45,10 @@ pub fn compare_run(start: [F64], options: Options, model: fn([F64], Size) -> Lis
   found = Ending.settled(fast.solution()) catch failure { :unsettled(failure) }
   expected = Ending.settled(slow.solution()) catch failure { :unsettled(failure) }
   if found != expected { fail Difference.ending }
-  if not are_alike(fast.snapshot(), slow.snapshot()) { fail Difference.snapshot }
+
+  taken = Snapshots { fast: fast.snapshot(), slow: slow.snapshot() }
+  if not are_alike(taken.fast, taken.slow) { fail Difference.snapshot }
+  taken
 }
 
 // The plain version's changes go from the newest, and each has its cosines with the newer ones.
