@@ -371,7 +371,12 @@ fn Solver.accept(edit self, take output: List<F64>, mismatch: F64) {
   // The point is moved out of the state, which every path below sets again.
   :waiting(Proposal { point, step }) = replace(edit @state, :gave_up(:unfinished)) else never
   round = Frozen.of(Evaluation { point, output, mismatch })
-  @record.rounds.push(Round { step, verdict: :accepted(round.mismatch) })
+  @record.rounds.push(Round {
+    step,
+    verdict: :accepted(round.mismatch),
+    carried: @predictor.carried_behind(step),
+  })
+
   previous = replace(edit @last_accepted, round)
   if @best is not some(best) or round.mismatch < best.mismatch { @best = round }
 
@@ -402,7 +407,7 @@ fn Solver.retreat(edit self, step: Step, verdict: Verdict) {
   proved require @state is :waiting(proposal) and identical(proposal.step, step)
   proved require verdict is not :accepted(_)
 
-  @record.rounds.push(Round { step, verdict })
+  @record.rounds.push(Round { step, verdict, carried: @predictor.carried_behind(step) })
   if step is :shortcut(_) { @predictor.note_abandoned() }
   prove if step is :damped(failed) { 0.0 <= failed / 2.0 <= failed }
 

@@ -58,12 +58,16 @@ pub fn History.new(scales: Scales, options: Options, carried: [Change] = []) -> 
   }
 
   for change in carried.last_items(options.depth) { history.carry(change) }
+  history.slots.mark_all_carried()
   if history.size() > 0 { history.equations.solve(edit history.slots) }
   history
 }
 
 // Returns the number of changes that are stored.
 pub fn History.size(self) -> Size { @slots.size }
+
+// Returns how many of those were carried from another run.
+pub fn History.carried(self) -> Size { @slots.carried }
 
 // Returns a copy of the stored changes, from the oldest.
 pub fn History.changes(self) -> List<Change> {

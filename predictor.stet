@@ -7,6 +7,7 @@ import ./history { History }
 import ./options { Options }
 import ./patience { Patience }
 import ./reach { Reach }
+import ./record { Step }
 import ./scales { Scales }
 import ./snapshot { Change, are_whole }
 
@@ -44,6 +45,11 @@ pub fn Predictor.note_accepted(
 pub fn Predictor.note_abandoned(edit self) {
   @history.forget()
   @reach.narrow()
+}
+
+// Returns how many carried changes are behind the step that's waiting for its answer.
+pub fn Predictor.carried_behind(self, step: Step) -> Size {
+  if step is :shortcut(_) { @history.carried() } else { 0 }
 }
 
 pub fn Predictor.recycle(edit self, take round: Frozen<Evaluation>) { @history.recycle(round) }

@@ -17,7 +17,13 @@ pub type Verdict =
   // The output held a NaN or an infinity, or its mismatch was too large for an F64.
   | not_finite
 
-pub data Round { step: Step, verdict: Verdict }
+pub data Round {
+  step: Step,
+  verdict: Verdict,
+
+  // How many of a shortcut's changes were carried from a snapshot. It's 0 for any other step.
+  carried: Size = 0,
+}
 
 pub data Record { rounds: List<Round> = [] }
 

@@ -5,7 +5,10 @@ pub type Slots {
   // Every slot that has been used: first those in use, from the newest, and then the free ones.
   order: List<Size> = [],
   pub readonly size: Size = 0,
-} where size <= order.size
+
+  // This many of the oldest changes were carried from another run.
+  pub readonly carried: Size = 0,
+} where carried <= size <= order.size
   claim are_below(@order, @order.size) and are_distinct(@order)
 
 pub spec fn are_distinct(slots: [Size]) -> Bool {
@@ -36,6 +39,8 @@ pub fn Slots.add(edit self, depth: Size) -> Size {
   if @size < depth {
     if @size == @order.size { @order.push(@size) }
     @size += 1
+  } else if @carried > 0 {
+    @carried -= 1
   }
 
   spec chosen = @order[@size - 1]
@@ -55,7 +60,13 @@ pub fn Slots.remove(edit self, age: Size) {
 
   for i in age + 1..@size { @order.swap(i - 1, i) }
 
+  if age >= @size - @carried { @carried -= 1 }
   @size -= 1
 }
 
-pub fn Slots.clear(edit self) { @size = 0 }
+pub fn Slots.mark_all_carried(edit self) { @carried = @size }
+
+pub fn Slots.clear(edit self) {
+  @carried = 0
+  @size = 0
+}

@@ -1,6 +1,6 @@
 // Taking a snapshot of a run's history, and starting other runs from it.
 
-import anderson { Block, Misuse, Options, Snapshot, Solver, Step, Unsettled, solve }
+import anderson { Block, Misuse, Options, Round, Snapshot, Solver, Unsettled, solve }
 
 fn line(slope: F64, offset: F64, x: [F64]) -> List<F64> { [slope * x[0] + offset] }
 
@@ -53,7 +53,10 @@ test "an abandoned shortcut empties later snapshots, and leaves earlier ones as 
 fn expect_one_shortcut_to_settle(snapshot: Snapshot) {
   solution = solve([2.0], x => line(0.5, 3.0, x), snapshot: snapshot)
   expect solution.point == [6.0]
-  expect solution.record.rounds.map(round => round.step) == [Step.start, :shortcut(1)]
+  expect solution.record.rounds == [
+    Round { step: :start, verdict: :accepted(2.0), carried: 0 },
+    Round { step: :shortcut(1), verdict: :accepted(0.0), carried: 1 },
+  ]
 }
 
 test "the second round is a shortcut from the carried change, in any number of runs" {
@@ -82,7 +85,8 @@ test "a damped step is second if the carried changes predict nothing usable" {
   var solver = Solver.new([0.0], snapshot: snapshot_of_line())
   solver.submit([1.5e308])
   solver.reject()
-  expect solver.record.rounds[1].step == :damped(0.5) and solver.snapshot().size() == 1
+  expect solver.record.rounds[1] == Round { step: :damped(0.5), verdict: :rejected, carried: 0 }
+  expect solver.snapshot().size() == 1
 }
 
 fn refusal(start: [F64], options: Options) -> Text {
@@ -173,4 +177,11 @@ test "the new run's depth and redundancy apply before its first round" {
   expect solver.snapshot().size() == 0
   record = solver.run(x => tanks(2.0, 0.9, x)).record
   expect record.rounds[1..].all(round => round.step == :damped(0.5))
+}
+
+test "carried changes count toward the depth, and make way for the run's own" {
+  solution = solve(empty_tanks, x => tanks(2.0, 0.9, x), Options { depth: 3 }, snapshot_of_tanks())
+  rounds = solution.record.rounds[1..5]
+  expect rounds.all(round => round.step == :shortcut(3))
+  expect rounds.map(round => Int(round.carried)) == [3, 2, 1, 0]
 }

@@ -23,6 +23,7 @@ pub data Change {
 
   // The dot product of `direction` with that of each newer change, the newest first.
   cosines: List<F64> = [],
+  is_carried: Bool = false,
 }
 
 pub type History {
@@ -42,7 +43,8 @@ pub type History {
 }
 
 pub fn History.new(entries: Size, options: Options, carried: [Change]) -> History {
-  var changes = copy carried.first_items(options.depth)
+  var changes =
+    carried.first_items(options.depth).map(change => Change { ..change, is_carried: true })
   factor = drop_redundant(edit changes, options.redundancy)
   Options { depth, mixing, redundancy, .. } = options
   History { entries, depth, mixing, redundancy, changes, factor }

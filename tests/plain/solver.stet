@@ -107,7 +107,7 @@ fn Solver.is_beyond_safeguard(self, mismatch: F64) -> Bool {
 
 // Makes the proposal the point that later steps set out from.
 fn Solver.accept(edit self, step: Step, take round: Frozen<Evaluation>) {
-  @record.rounds.push(Round { step, verdict: :accepted(round.mismatch) })
+  @record_round(step, :accepted(round.mismatch))
   previous = replace(edit @last_accepted, round)
   if @best is not some(best) or round.mismatch < best.mismatch { @best = round }
 
@@ -130,7 +130,7 @@ fn Solver.accept(edit self, step: Step, take round: Frozen<Evaluation>) {
 
 // Gives up on the proposal, and goes back to the last accepted point.
 fn Solver.retreat(edit self, step: Step, verdict: Verdict) {
-  @record.rounds.push(Round { step, verdict })
+  @record_round(step, verdict)
   if step is :shortcut(_) { @predictor.note_abandoned() }
 
   @state = match @last_accepted {
@@ -139,6 +139,11 @@ fn Solver.retreat(edit self, step: Step, verdict: Verdict) {
     some(from) if step is :damped(failed) => propose_damped(from, failed / 2.0)
     some(from) => @propose_fresh_step(copy from)
   }
+}
+
+fn Solver.record_round(edit self, step: Step, verdict: Verdict) {
+  carried = @predictor.history.changes.count(change => step is :shortcut(_) and change.is_carried)
+  @record.rounds.push(Round { step, verdict, carried })
 }
 
 // A step of `damping` that would change no entry is lengthened, up to 30 times in a run.
