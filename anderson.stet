@@ -408,7 +408,15 @@ fn Solver.retreat(edit self, step: Step, verdict: Verdict) {
   proved require verdict is not :accepted(_)
 
   @record.rounds.push(Round { step, verdict, carried: @predictor.carried_behind(step) })
-  if step is :shortcut(_) { @predictor.note_abandoned() }
+  if step is :shortcut(_) {
+    // In round 2, only the snapshot can be at fault, so the run goes on as if it had had none.
+    if @record.rounds.size == 2 and @last_accepted is some(start) {
+      @predictor = Predictor.after_start(start, @scales, @options)
+    } else {
+      @predictor.note_abandoned()
+    }
+  }
+
   prove if step is :damped(failed) { 0.0 <= failed / 2.0 <= failed }
 
   @state = match @last_accepted {

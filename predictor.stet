@@ -23,6 +23,19 @@ pub fn Predictor.new(scales: Scales, options: Options, carried: [Change]) -> Pre
   Predictor { history: History.new(scales, options, carried) }
 }
 
+// Returns the predictor of a run that had no snapshot, and has just accepted its start.
+pub fn Predictor.after_start(
+  start: Frozen<Evaluation>,
+  scales: Scales,
+  options: Options,
+) -> Predictor {
+  require start.point.size == scales.size
+
+  var predictor = Predictor.new(scales, options, carried: [])
+  predictor.note_accepted(start, origin: none, scales: scales)
+  predictor
+}
+
 // Learns from an accepted round. If that was a shortcut, `origin` is the point that it set out
 // from.
 pub fn Predictor.note_accepted(

@@ -185,3 +185,57 @@ test "carried changes count toward the depth, and make way for the run's own" {
   expect rounds.all(round => round.step == :shortcut(3))
   expect rounds.map(round => Int(round.carried)) == [3, 2, 1, 0]
 }
+
+// Runs a model to its end, and returns each point that it was asked for.
+fn proposals_of(edit solver: Solver, model: fn([F64]) -> List<F64>?) -> List<List<F64>> {
+  var points = List<List<F64>>()
+  while solver.proposal() is some(point) {
+    points.push(copy point)
+    if model(point) is some(output) { solver.submit(output) } else { solver.reject() }
+  }
+
+  points
+}
+
+test "a snapshot that's out of date is cleared by its first shortcut" {
+  var solver = Solver.new([0.0], snapshot: snapshot_of_line())
+  expect proposals_of(edit solver, x => line(-2.0, 3.0, x)) == [[0.0], [6.0], [1.5], [1.0]]
+  expect solver.solution().record.rounds[1..] == [
+    Round { step: :shortcut(1), verdict: :worsened(15.0), carried: 1 },
+    Round { step: :damped(0.5), verdict: :accepted(1.5), carried: 0 },
+    Round { step: :shortcut(1), verdict: :accepted(0.0), carried: 0 },
+  ]
+}
+
+test "an abandoned second round counts toward max_rounds" {
+  var solver = Solver.new([0.0], Options { max_rounds: 2 }, snapshot_of_line())
+  expect solver.run(x => line(-2.0, 3.0, x)) fails Unsettled { reason: :out_of_rounds, .. }
+  expect solver.snapshot().size() == 0
+}
+
+test "an abandoned second round doesn't cut the next shortcut" {
+  var solver = Solver.new([0.0], snapshot: snapshot_of_line()), fresh = Solver.new([0.0])
+  points = proposals_of(edit solver, x => if x[0] == 2.0 { none } else { line(0.99, 1.0, x) })
+  expect points.size == 4 and points[..3] == [[0.0], [2.0], [0.5]]
+  expect (solver.solution().point[0] - 100.0).abs() <= 1e-9
+  expect points[2..] == proposals_of(edit fresh, x => line(0.99, 1.0, x))[1..]
+}
+
+// The model is so flat that each shortcut is cut, and its first one comes at a different mismatch.
+test "an abandoned second round doesn't set where the limit starts" {
+  var solver = Solver.new([0.0], snapshot: snapshot_of_line()), fresh = Solver.new([0.0])
+  points = proposals_of(edit solver, x => if x[0] == 2.0 { none } else { line(0.9999, 1.0, x) })
+  expect points[1] == [2.0] and points[3][0] < 1002.0
+  expect points[2..] == proposals_of(edit fresh, x => line(0.9999, 1.0, x))[1..]
+}
+
+test "a shortcut that's abandoned in round 3 does lower the limit" {
+  var solver = Solver.new([0.0], snapshot: snapshot_of_line())
+  for round in 1..=4 {
+    point = solver.proposal() else panic("it ended")
+    if round == 3 { solver.reject() } else { solver.submit(line(0.99, 1.0, point)) }
+  }
+
+  expect solver.record.rounds[2].is_abandoned_shortcut()
+  expect solver.proposal() is some([x]) and 20.0 < x < 30.0
+}

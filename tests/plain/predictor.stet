@@ -37,9 +37,10 @@ pub fn Predictor.note_accepted(
   @history.add(round, scales)
 }
 
-pub fn Predictor.note_abandoned(edit self) {
+// A shortcut in round 2 came from carried changes alone, so it leaves no mark on the limit.
+pub fn Predictor.note_abandoned(edit self, round_number: Int) {
   @history.forget()
-  @reach.narrow()
+  if round_number == 2 { @reach = Reach.new() } else { @reach.narrow() }
 }
 
 // Returns none if there's no prediction that's worth a round.
