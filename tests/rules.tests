@@ -1,10 +1,10 @@
 // The rules in NOTES.md, checked from outside against callers who answer anything at all.
 
-import anderson { Block, Fraction, Options, Round, Unsettled, solve }
+import anderson { Block, Fraction, Options, Round, Snapshot, Solver, Unsettled, solve }
 import math
 import random
 import ./support/callers { Caller, ordinary_chain, pick }
-import ./support/referee { Referee, check_run }
+import ./support/referee { Referee, check_run, check_run_from }
 
 type Answer =
   | reject
@@ -106,6 +106,46 @@ fn check_random_run(seed: u64, size: Size, depth: Size) {
 test "the rules hold for a random caller, in either store" (seed: u64, size: u16, depth: u8) {
   entries = each(1 + size % 63, 64 + size % 300)
   expect check_random_run(seed, entries, each(depth % 13, 13 + depth % 30)) succeeds
+}
+
+test "the rules hold for runs that each start from the last one's snapshot" (seed: u64, size: u16) {
+  start = List.filled(each(1 + size % 63, 64 + size % 300), 0.0)
+  var caller = Caller.new(seed, start.size, max_rounds: 20), snapshot = Snapshot.empty()
+  for _ in 0..3 {
+    options = copy caller.options
+    snapshot =
+      check_run_from(snapshot, start, options, (point, _) => caller.answer(point)).snapshot()
+    expect snapshot.size() <= options.depth
+    caller.move_on()
+  }
+}
+
+test "an abandoned second round costs just that round" (seed: u64, size: u8) {
+  start = List.filled(1 + size % 100, 0.0)
+  var caller = Caller.new(seed, start.size, max_rounds: 30)
+  var earlier = Solver.new(start, Options { ..caller.options, depth: 30, redundancy: 1e-6 })
+  _ = earlier.run(point => caller.answer(point)) catch Unsettled(_) {}
+
+  caller.move_on()
+  var fresh = Solver.new(start, Options { ..caller.options, max_rounds: 30 })
+  var stale = Solver.new(start, Options { ..caller.options, max_rounds: 31 }, earlier.snapshot())
+  while fresh.proposal() is some(point) {
+    if stale.record.rounds.size == 1 {
+      if each(true, false) { stale.reject() } else { stale.submit(point.map(_ => F64.nan())) }
+      if not stale.record.rounds[1].is_abandoned_shortcut() { return }
+    }
+
+    expect stale.proposal()?.map(x => x.bits()) == point.map(x => x.bits())
+    if caller.answer(point) is some(output) {
+      fresh.submit(output)
+      stale.submit(output)
+    } else {
+      fresh.reject()
+      stale.reject()
+    }
+  }
+
+  expect stale.proposal() is none
 }
 
 test "solve makes the run that the referee checked, whatever the options" (seed: u64, size: u8) {

@@ -3,8 +3,8 @@
 
 import /scales { is_worth_sharing, piece_size }
 import /tests/support/callers { Caller }
-import /tests/support/referee { check_run }
-import /tests/support/side_by_side { compare_run }
+import /tests/support/referee { check_run_from }
+import /tests/support/side_by_side { Snapshots, compare_run_from }
 import ./edges { Case, Trouble, edges_of, layouts }
 
 // The last piece is whole, is one entry, and has a tile and a tail that are both partly filled.
@@ -29,26 +29,32 @@ fn check_edges(size: Size) {
   }
 }
 
-fn check_random_run(seed: Size, size: Size, max_rounds: Int) {
+// The second run starts from the first one's snapshot.
+fn check_random_runs(seed: Size, size: Size, max_rounds: Int) {
   start = List.filled(size, 0.0)
-  caller = Caller.new(u64(seed), size, max_rounds)
-  var first = copy caller, second = copy caller
-  {
-    _ = check_run(start, caller.options, (point, _) => first.answer(point))
-    compare_run(start, caller.options, (point, _) => second.answer(point))
-  } catch failure {
-    Console.print("failed: seed {seed}, with {size} entries")
-    fail failure
+  var caller = Caller.new(u64(seed), size, max_rounds), snapshots = Snapshots {}
+  for run in 1..=2 {
+    var first = copy caller, second = copy caller
+    {
+      _ = check_run_from(snapshots.fast, start, caller.options, (point, _) => first.answer(point))
+      snapshots =
+        compare_run_from(snapshots, start, caller.options, (point, _) => second.answer(point))
+    } catch failure {
+      Console.print("failed: run {run} of seed {seed}, with {size} entries")
+      fail failure
+    }
+
+    caller.move_on()
   }
 }
 
 fn main() {
   for size in shared_sizes { check_edges(size) }
   for seed in 0..60 {
-    check_random_run(seed, shared_sizes[0] + 421 * seed, max_rounds: 25)
+    check_random_runs(seed, shared_sizes[0] + 421 * seed, max_rounds: 25)
   }
 
   // These run on one core, but with vector instructions.
-  for seed in 0..2000 { check_random_run(seed, 1 + seed % 200, max_rounds: 40) }
+  for seed in 0..2000 { check_random_runs(seed, 1 + seed % 200, max_rounds: 40) }
   Console.print("passed")
 }

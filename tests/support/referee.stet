@@ -2,19 +2,30 @@
 // with the package. It fails in place of using `expect`, so that a built program can use it too.
 
 import anderson {
-  Block, Evaluation, Options, Reason, Record, Round, Solution, Solver, Step, Unsettled, Verdict,
+  Block, Evaluation, Options, Reason, Record, Round, Snapshot, Solution, Solver, Step, Unsettled,
+  Verdict,
 }
 
 pub data Broken { rule: Text, rounds_answered: Size }
 
 // Runs a model to the end, and checks each round. The model is also given the round's number.
 pub fn check_run(start: [F64], options: Options, model: fn([F64], Size) -> List<F64>?) -> Record {
-  var referee = Referee.new(start, options)
+  check_run_from(Snapshot.empty(), start, options, model).record
+}
+
+// Returns the solver as it is at the end of the run.
+pub fn check_run_from(
+  snapshot: Snapshot,
+  start: [F64],
+  options: Options,
+  model: fn([F64], Size) -> List<F64>?,
+) -> Solver {
+  var referee = Referee.new(start, options, snapshot)
   while referee.solver.proposal() is some(point) {
     referee.answer(model(point, referee.rounds.size))
   }
 
-  referee.solver.record
+  referee.solver
 }
 
 pub type Referee {
@@ -28,11 +39,19 @@ pub type Referee {
   last_accepted: Evaluation? = none,
   best: Evaluation? = none,
   lengthened: Int = 0,
+
+  // At most this many carried changes are left.
+  carried: Size,
 }
 
-pub fn Referee.new(start: [F64], options: Options) -> Referee {
+pub fn Referee.new(
+  start: [F64],
+  options: Options,
+  snapshot: Snapshot = Snapshot.empty(),
+) -> Referee {
   scales = scales_of(options.blocks, start.size)
-  referee = Referee { solver: Solver.new(start, options), start, options, scales }
+  solver = Solver.new(start, options, snapshot)
+  referee = Referee { solver, start, options, scales, carried: snapshot.size() }
   referee.check_outcome()
   referee
 }
@@ -48,16 +67,21 @@ pub fn Referee.answer(edit self, answer: List<F64>?) {
   if answer is some(output) { @solver.submit(output) } else { @solver.reject() }
   @check(@solver.record.rounds.size == @rounds.size + 1, "each answer adds one round")
 
-  step = @solver.record.rounds[@rounds.size].step
+  Round { step, carried, .. } = copy @solver.record.rounds[@rounds.size]
   @check(point.all(x => x.is_finite()), "a proposal is finite")
   @check(@is_allowed(step, point), "a proposal is a step that the rules allow")
+  @check(@could_have_carried(step, carried), "a step's changes are carried, or the run's own")
 
   if step is :damped(_) and @failed_step() is not some(:damped(_)) and @must_lengthen() {
     @lengthened += 1
   }
 
   verdict = @verdict_on(step, point, answer)
-  @rounds.push(Round { step, verdict })
+  @rounds.push(Round { step, verdict, carried })
+  if step is :shortcut(_) {
+    @carried = if verdict is :accepted(_) { carried } else { 0 }
+  }
+
   if verdict is :accepted(mismatch) and answer is some(output) {
     @last_accepted = Evaluation { point, output, mismatch }
     if @best is not some(best) or mismatch < best.mismatch { @best = @last_accepted }
@@ -71,8 +95,13 @@ fn Referee.is_allowed(self, step: Step, point: [F64]) -> Bool {
   point != from.point and match step {
     :start => false
     :damped(fraction) => fraction == @due_fraction() and is_damped_step(point, from, fraction)
-    :shortcut(used) => @failed_step() is none and 1 <= used <= min(@options.depth, @changes_seen())
+    :shortcut(used) => @failed_step() is none and 1 <= used <= @options.depth
   }
+}
+
+fn Referee.could_have_carried(self, step: Step, carried: Size) -> Bool {
+  :shortcut(used) = step else return carried == 0
+  carried <= min(used, @carried) and used - carried <= @changes_seen()
 }
 
 fn is_damped_step(point: [F64], from: Evaluation, fraction: F64) -> Bool {
