@@ -7,7 +7,6 @@ import math
 // The vector holds the temperature of each segment in kelvins, and then the current in amperes.
 const segments = 40
 const room_kelvins = 293.0
-const volts = 1.5
 
 // The heat that passes between neighboring segments, in watts for each kelvin of difference.
 const conductance = 2e-4
@@ -15,7 +14,7 @@ const conductance = 2e-4
 fn ohms(kelvins: F64) -> F64 { 1.0 + 0.004 * (kelvins - room_kelvins) }
 
 // One round of the model. It rejects a state that can't exist.
-fn heat_and_current(state: [F64]) -> List<F64>? {
+fn heat_and_current(state: [F64], volts: F64 = 1.5) -> List<F64>? {
   kelvins = state[..segments]
   amperes = state[segments]
   if amperes < 0.0 or kelvins.any(temperature => ohms(temperature) <= 0.0) { return none }

@@ -1,3 +1,4 @@
+import anderson { Snapshot, Solver }
 import system { FakeLog, FakeStdout }
 
 test "the wire settles, in a tenth of the rounds or fewer" {
@@ -10,4 +11,32 @@ test "the wire settles, in a tenth of the rounds or fewer" {
   expect lines[0] == "The middle of the wire settles at 925.5 K, with 14.00 mA flowing."
   expect lines[1].words().get(2)?.to_int() is some(rounds) and rounds <= 293
   expect lines[2] == "Plain feedback: 2935 rounds"
+}
+
+// Solves the wire at each voltage, from the solution before, and returns the rounds in all.
+fn rounds_for(voltages: [F64], depth: Size, is_carrying: Bool) -> Int {
+  blocks = [Block { size: segments, scale: 300.0 }, Block { size: 1, scale: 0.02 }]
+  var state = List.filled(segments, room_kelvins) + [0.0], snapshot = Snapshot.empty(), rounds = 0
+  for volts in voltages {
+    var solver = Solver.new(state, Options { blocks, depth }, snapshot)
+    state = solver.run(point => heat_and_current(point, volts)).point
+    rounds += solver.record.rounds.size
+    if is_carrying { snapshot = solver.snapshot() }
+  }
+
+  rounds
+}
+
+test "snapshots save rounds as the voltage creeps up, and save most with a deep history" {
+  voltages = List.filled_by(20, k => 1.5 + 0.01 * F64(k))
+  expect rounds_for(voltages, depth: 30, is_carrying: false) == 571
+  expect rounds_for(voltages, depth: 30, is_carrying: true) == 201
+  expect rounds_for(voltages, depth: 10, is_carrying: false) == 990
+  expect rounds_for(voltages, depth: 10, is_carrying: true) == 727
+}
+
+test "snapshots can cost rounds when the voltage jumps" {
+  voltages = List.filled_by(20, k => if k % 2 == 0 { 1.5 } else { 4.5 })
+  expect rounds_for(voltages, depth: 5, is_carrying: false) == 3467
+  expect rounds_for(voltages, depth: 5, is_carrying: true) == 4112
 }

@@ -239,3 +239,18 @@ test "a shortcut that's abandoned in round 3 does lower the limit" {
   expect solver.record.rounds[2].is_abandoned_shortcut()
   expect solver.proposal() is some([x]) and 20.0 < x < 30.0
 }
+
+// It's the loop in README.md, which gives these numbers.
+test "snapshots save two thirds of the rounds in a loop of time steps" {
+  is_carrying = each(false, true)
+  var levels = List.filled(8, 0.0), snapshot = Snapshot.empty(), rounds = 0
+  for step in 0..30 {
+    (feed, returned) = (1.0 + 0.1 * (0.3 * F64(step)).sin(), 0.9 + 0.001 * F64(step))
+    var solver = Solver.new(levels, Options {}, snapshot)
+    levels = solver.run(x => tanks(feed, returned, x)).point
+    rounds += solver.record.rounds.size
+    if is_carrying { snapshot = solver.snapshot() }
+  }
+
+  expect rounds == if is_carrying { 97 } else { 300 }
+}
