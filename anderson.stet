@@ -119,6 +119,16 @@ pub type Solver {
     1 <= used == @predictor.history.size()
   }
 
+  // A shortcut's count includes its carried changes, and is within the depth. No other step has
+  // any.
+  claim every round in @record.rounds {
+    if round.step is :shortcut(used) {
+      round.carried <= used <= @options.depth
+    } else {
+      round.carried == 0
+    }
+  }
+
   // Every vector has the size of the start.
   claim @predictor.history.entries == @scales.size
   claim if @state is :waiting(proposal) { proposal.point.size == @scales.size }
@@ -235,6 +245,11 @@ pub fn Solver.new(
       and settings.entry_scales(options.blocks, start.size) is some(each)
       and snapshot.fits(each, options.mixing))
   claim if fails :start_not_finite(index) { start.get(index) is some(x) and not x.is_finite() }
+  claim if fails :snapshot_doesnt_fit(misfit) {
+    is_finite(start)
+      and settings.entry_scales(options.blocks, start.size) is some(each)
+      and snapshot.first_differs_in(misfit, each, options.mixing)
+  }
 
   if start.find_where(x => not x.is_finite()) is some(index) { fail :start_not_finite(index) }
   scales = Scales.of(settings.entry_scales(options.blocks, start.size) else fail :blocks_dont_fit)
@@ -352,6 +367,9 @@ pub fn Solver.solution(self) -> Solution fails Unsettled {
 
 // Returns a copy of the changes that are stored now, for other runs to start from.
 pub fn Solver.snapshot(self) -> Snapshot {
+  claim result.size() == @predictor.history.size() <= @options.depth
+  claim result.is_from(@scales, @options.mixing)
+
   Snapshot.of(@predictor.history.changes(), @scales, @options.mixing)
 }
 

@@ -1,7 +1,7 @@
 // This file is only here for its proofs, which are about a whole run. It has no "pub module" line,
 // so the package's users can't import it.
 
-import ./anderson { Misuse, Options, Record, Solution, Solver, Unsettled, Verdict, solve }
+import ./anderson { Misuse, Options, Record, Snapshot, Solution, Solver, Unsettled, Verdict, solve }
 import ./evaluation { is_mismatch, is_within }
 import ./options as settings
 
@@ -12,7 +12,7 @@ pub port Model {
 
 // These functions all make the same call. One proof of all their claims is too long a search.
 
-pub fn solve_any_model(start: [F64], options: Options) -> Solution {
+pub fn solve_any_model(start: [F64], options: Options, snapshot: Snapshot) -> Solution {
   // The solution is the last point that the model was given, with the output that it gave.
   claim if succeeds {
     last Model.evaluate(point) returned some(output)
@@ -37,10 +37,10 @@ pub fn solve_any_model(start: [F64], options: Options) -> Solution {
   claim if fails { Model.evaluate.calls.size <= options.max_rounds }
   claim terminates
 
-  solve(start, point => Model.evaluate(point), options)
+  solve(start, point => Model.evaluate(point), options, snapshot)
 }
 
-pub fn give_up_on_any_model(start: [F64], options: Options) -> Solution {
+pub fn give_up_on_any_model(start: [F64], options: Options, snapshot: Snapshot) -> Solution {
   // A failure has a round for each call, and a reason that fits them.
   claim if fails Unsettled { reason, best, record } {
     record.rounds.size == Model.evaluate.calls.size and match reason {
@@ -51,10 +51,12 @@ pub fn give_up_on_any_model(start: [F64], options: Options) -> Solution {
     }
   }
 
-  // A good start is only refused if the model gives an output of the wrong size.
+  // With a good start and a snapshot that fits, it's only refused if the model gives an output of
+  // the wrong size.
   claim if fails Misuse(_)
       and start.all(x => x.is_finite())
-      and settings.entry_scales(options.blocks, start.size) is not none {
+      and settings.entry_scales(options.blocks, start.size) is some(scales)
+      and snapshot.fits(scales, options.mixing) {
     last Model.evaluate(_) returned some(output) and output.size != start.size
   }
 
@@ -73,24 +75,26 @@ pub fn give_up_on_any_model(start: [F64], options: Options) -> Solution {
       }
   }
 
-  solve(start, point => Model.evaluate(point), options)
+  solve(start, point => Model.evaluate(point), options, snapshot)
 }
 
-pub fn record_any_model(start: [F64], options: Options) -> Solution {
+pub fn record_any_model(start: [F64], options: Options, snapshot: Snapshot) -> Solution {
   // However the run ends, its record says truly what the model made of each point, in order.
   spec scales = settings.entry_scales(options.blocks, start.size) else []
   claim if succeeds { is_true_record(result.record, Model.evaluate.calls, scales) }
   claim if fails Unsettled { record, .. } { is_true_record(record, Model.evaluate.calls, scales) }
 
-  solve(start, point => Model.evaluate(point), options)
+  solve(start, point => Model.evaluate(point), options, snapshot)
 }
 
-pub fn begin_any_model(start: [F64], options: Options) -> Solution {
-  // What's proved of a Solver's start and options is then true of the caller's own.
+pub fn begin_any_model(start: [F64], options: Options, snapshot: Snapshot) -> Solution {
+  // What's proved of a Solver's start, options and snapshot is then true of the caller's own.
   claim Solver.new.calls.size == 1
-  claim before Solver.new(first, chosen) { identical(first, start) and identical(chosen, options) }
+  claim before Solver.new(first, chosen, given) {
+    identical(first, start) and identical(chosen, options) and identical(given, snapshot)
+  }
 
-  solve(start, point => Model.evaluate(point), options)
+  solve(start, point => Model.evaluate(point), options, snapshot)
 }
 
 spec fn is_true_record(record: Record, calls: [CallOf<Model.evaluate>], scales: [F64]) -> Bool {

@@ -41,6 +41,9 @@ pub fn Snapshot.size(self) -> Size { @changes.size }
 
 // Returns the first thing that keeps it from fitting a run with these settings.
 internal fn Snapshot.misfit(self, scales: Scales, mixing: F64) -> Misfit? {
+  claim (result is none) == @fits(scales.each(), mixing)
+  claim if result is some(misfit) { @first_differs_in(misfit, scales.each(), mixing) }
+
   if @changes.is_empty() { return none }
   if scales.size != @scales.size { return :size }
   if any i in 0..scales.size { scales.at(i) != @scales.at(i) } { return :scale }
@@ -57,5 +60,26 @@ internal spec fn are_whole(changes: [Change], entries: Size) -> Bool {
 }
 
 internal spec fn Snapshot.fits(self, scales: [F64], mixing: F64) -> Bool {
-  @size() == 0 or (@scales.each() == scales and @mixing == mixing)
+  @size() == 0 or (@has_scales(scales) and @mixing == mixing)
+}
+
+internal spec fn Snapshot.first_differs_in(
+  self,
+  misfit: Misfit,
+  scales: [F64],
+  mixing: F64,
+) -> Bool {
+  match misfit {
+    :size => @scales.size != scales.size
+    :scale => @scales.size == scales.size and not @has_scales(scales)
+    :mixing => @has_scales(scales) and @mixing != mixing
+  }
+}
+
+internal spec fn Snapshot.is_from(self, scales: Scales, mixing: F64) -> Bool {
+  identical(@scales, scales) and identical(@mixing, mixing)
+}
+
+spec fn Snapshot.has_scales(self, scales: [F64]) -> Bool {
+  scales.size == @scales.size and every i in 0..scales.size { scales[i] == @scales.at(i) }
 }
