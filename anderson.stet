@@ -6,6 +6,8 @@ pub module
 
 must only panic explicitly
 
+part proofs/stale_snapshot
+
 import ./evaluation { is_mismatch, is_within, mismatch_of }
 import ./options as settings
 import ./predictor { Predictor }

@@ -43,6 +43,7 @@ pub type History {
 // that are too old or redundant for this one.
 pub fn History.new(scales: Scales, options: Options, carried: [Change] = []) -> History {
   proved require are_whole(carried, scales.size)
+  claim if carried.is_empty() { result.is_blank() }
 
   store: Store = if small.fits(scales.size, options.depth) {
     :small(Small.new(scales, options.mixing))
@@ -90,6 +91,7 @@ pub fn History.forget(edit self) { @slots.clear() }
 // Learns from a round, drops what that makes too old or redundant, and finds the round's blend.
 pub fn History.add(edit self, take round: Frozen<Evaluation>, scales: Scales) {
   require round.point.size == @entries, scales.size == @entries
+  claim if (old self).is_blank() { @size() == 0 }
 
   if @depth == 0 { return }
 
@@ -205,3 +207,6 @@ fn History.compare(edit self, round: Evaluation, scales: Scales) {
     :large(store) => store.compare(round, scales, @slots.in_use(), edit @equations)
   }
 }
+
+// It has no change, and no round to measure one from.
+pub spec fn History.is_blank(self) -> Bool { @size() == 0 and @base is none }

@@ -30,6 +30,7 @@ pub fn Predictor.after_start(
   options: Options,
 ) -> Predictor {
   require start.point.size == scales.size
+  claim result.history.depth == options.depth and result.history.entries == scales.size
 
   var predictor = Predictor.new(scales, options, carried: [])
   predictor.note_accepted(start, origin: none, scales: scales)
