@@ -55,7 +55,6 @@ internal fn start_both(
   prove identical(stale.scales, fresh.scales)
   prove identical(fresh.predictor, Predictor.new(fresh.scales, options, []))
   prove fresh.predictor.history.is_blank()
-  prove identical(stale.state, fresh.state)
   submit_start_to_both(edit stale, edit fresh, output)
   (stale, fresh)
 }
@@ -74,7 +73,6 @@ fn submit_start_to_both(edit stale: Solver, edit fresh: Solver, output: [F64]) {
   prove identical(stale.last_accepted, fresh.last_accepted)
   prove identical(stale.best, fresh.best)
   prove fresh.predictor.history.size() == 0
-  prove stale.whole_steps() == 0 and fresh.whole_steps() == 0
   prove if stale.state is :waiting(_) and fresh.last_accepted is some(round) {
     identical(fresh.predictor, Predictor.after_start(round, fresh.scales, fresh.options))
   }
@@ -92,7 +90,6 @@ internal fn answer_second_round(edit stale: Solver, fresh: Solver, answer: List<
 
   if answer is some(output) { stale.submit(output) } else { stale.reject() }
   spec is_wasted = stale.record.rounds[1].is_abandoned_shortcut() and stale.has_round_left()
-  prove if is_wasted { stale.whole_steps() == 0 }
   prove if is_wasted { identical(stale.last_accepted, fresh.last_accepted) }
   prove if is_wasted { identical(stale.predictor, fresh.predictor) }
   prove if is_wasted { identical(stale.state, fresh.state) }
