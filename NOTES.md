@@ -1,7 +1,7 @@
 # Notes
 
 ## Open questions
-- Is it all right that two kinds of old code need a small edit? Old programs are to work as written, but each round has to say how many changes were carried, and a snapshot that doesn't fit has to be a misuse. So `Round` has a new field and `Misuse` a new case. Stet then refuses a pattern `Round { step, verdict }` with no `..`, and a `match` on `Misuse` with no `else`. A printed `Round` shows the field too.
+- Should `keep_history` also keep a snapshot's changes when round 2 is an abandoned shortcut? The option is to keep the history at any abandoned shortcut, but rule 9 has the run go on as if it had had no snapshot, and kept changes would alter its later shortcuts. Rule 9 must always hold, so those changes are dropped, unless round 2 is the last allowed and no proposal follows. To keep them, rule 9 would have to be limited to runs with the option off.
 
 ## Rules that must always hold
 1. The solver never stores more history than the depth that I chose, counting carried and new changes together.
@@ -13,6 +13,8 @@
 7. A run only reports `stalled` if a halved step would change no entry, or a step of `damping` would change none and 30 have been lengthened already.
 8. A damped step is only longer than my `damping` if a step of `damping` would change no entry, or it comes from halving such a lengthened step.
 9. If round 2 is an abandoned shortcut, the snapshot has cost me exactly that round: given the same answers, every later proposal is, to the last bit, the one that I'd have had a round earlier with no snapshot.
+10. A run that abandons no shortcut has the same proposals, to the last bit, with `keep_history` on or off.
+11. An output that I gave for an abandoned shortcut never enters the history.
 
 ## Other rules
 - The first proposal is the start, and the second is a damped step, or a shortcut if carried changes give a usable prediction. If the start is rejected, the run fails with `bad_start`.
@@ -27,7 +29,10 @@
 - A damped step that fails, whole or not, is tried again at half its length. A halved step is never lengthened: if it would change no entry, the run fails with `stalled`.
 - The caller limits the rounds. If the last round that's allowed doesn't settle, the reason is `out_of_rounds`, even if the run would have stalled. A start that fails is always `bad_start`.
 - Of accepted points with the same mismatch, `best` is the earliest.
-- Abandoning a shortcut clears the history, carried changes included.
+- Abandoning a shortcut clears the history, carried changes included, unless `keep_history` is on. Then the changes stay, in their order, until `depth` or `redundancy` drops them. That's so for any verdict, and in the last round allowed. The one exception is a round 2 that isn't the last allowed, by rule 9.
+- An abandoned round adds no change. The next change is measured from the same accepted round as if that shortcut hadn't been tried.
+- The record and snapshots count kept changes like any others, and one that was carried still counts as carried.
+- `keep_history` has no bearing on the rules for a shortcut's length or for pauses, or on whether a snapshot fits.
 - A round that settles, or is the last allowed, stores no change, so a snapshot doesn't have that one.
 - Carried changes are older than the run's own, and keep their order. No change is measured between rounds of two runs.
 - A new run keeps the newest `depth` of a snapshot's changes, and then drops those that its `redundancy` rules out. It does that before its first round, so even a snapshot that's taken then has only what's left.
