@@ -430,10 +430,11 @@ fn Solver.retreat(edit self, step: Step, verdict: Verdict) {
   @record.rounds.push(Round { step, verdict, carried: @predictor.carried_behind(step) })
   if step is :shortcut(_) {
     // In round 2, only the snapshot can be at fault, so the run goes on as if it had had none.
-    if @record.rounds.size == 2 and @last_accepted is some(start) {
+    // That outranks `keep_history`, unless no round is left to go on with.
+    if @record.rounds.size == 2 and @options.max_rounds > 2 and @last_accepted is some(start) {
       @predictor = Predictor.after_start(start, @scales, @options)
     } else {
-      @predictor.note_abandoned()
+      @predictor.note_abandoned(@options.keep_history)
     }
   }
 

@@ -39,6 +39,10 @@ pub data Options {
   // in.
   forward_only: Bool = false,
 
+  // An abandoned shortcut clears the history, unless this is set. A snapshot's changes still go if
+  // round 2 is an abandoned shortcut and the run goes on.
+  keep_history: Bool = false,
+
   // They cover the whole vector, in order. With none, every entry has a scale of 1.
   blocks: List<Block> = [],
 }

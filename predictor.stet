@@ -56,8 +56,8 @@ pub fn Predictor.note_accepted(
   @history.add(round, scales)
 }
 
-pub fn Predictor.note_abandoned(edit self) {
-  @history.forget()
+pub fn Predictor.note_abandoned(edit self, keep_history: Bool) {
+  if not keep_history { @history.forget() }
   @reach.narrow()
 }
 

@@ -37,9 +37,11 @@ pub fn Predictor.note_accepted(
   @history.add(round, scales)
 }
 
-// A shortcut in round 2 came from carried changes alone, so it leaves no mark on the limit.
-pub fn Predictor.note_abandoned(edit self, round_number: Int) {
-  @history.forget()
+// A shortcut in round 2 came from carried changes alone, so it leaves no mark on the limit, and
+// those changes mustn't shape any later proposal.
+pub fn Predictor.note_abandoned(edit self, round_number: Int, options: Options) {
+  is_last = round_number == options.max_rounds
+  if not options.keep_history or (round_number == 2 and not is_last) { @history.forget() }
   if round_number == 2 { @reach = Reach.new() } else { @reach.narrow() }
 }
 

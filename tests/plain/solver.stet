@@ -131,7 +131,7 @@ fn Solver.accept(edit self, step: Step, take round: Frozen<Evaluation>) {
 // Gives up on the proposal, and goes back to the last accepted point.
 fn Solver.retreat(edit self, step: Step, verdict: Verdict) {
   @record_round(step, verdict)
-  if step is :shortcut(_) { @predictor.note_abandoned(@record.rounds.size) }
+  if step is :shortcut(_) { @predictor.note_abandoned(@record.rounds.size, @options) }
 
   @state = match @last_accepted {
     none => :gave_up(:bad_start)
