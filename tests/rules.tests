@@ -43,7 +43,12 @@ test "the rules hold whatever the caller answers" (
   depth: u8,
   damping: Fraction,
 ) {
-  expect check_answers(answers, options_with(depth, each(0.5, 2.0), damping)) succeeds
+  options = Options {
+    ..options_with(depth, each(0.5, 2.0), damping),
+    keep_history: each(false, true),
+  }
+
+  expect check_answers(answers, options) succeeds
 }
 
 // Generated lists are short and end early, so this one draws long runs that are mostly sensible.
@@ -56,7 +61,12 @@ test "the rules hold through a long run" (seed: u64, depth: u8, forward_only: Bo
     else => :contract
   })
 
-  options = Options { ..options_with(depth, each(0.5, 2.0), 0.5), forward_only }
+  options = Options {
+    ..options_with(depth, each(0.5, 2.0), 0.5),
+    forward_only,
+    keep_history: each(false, true),
+  }
+
   expect check_answers(answers, options) succeeds
 }
 
@@ -120,15 +130,20 @@ test "the rules hold for runs that each start from the last one's snapshot" (see
   }
 }
 
+// Returns the snapshot of one of the caller's runs, and moves the caller on to the next.
+fn earlier_snapshot(edit caller: Caller, start: [F64]) -> Snapshot {
+  var earlier = Solver.new(start, Options { ..caller.options, depth: 30, redundancy: 1e-6 })
+  _ = earlier.run(point => caller.answer(point)) catch Unsettled(_) {}
+  caller.move_on()
+  earlier.snapshot()
+}
+
 test "an abandoned second round costs just that round" (seed: u64, size: u8) {
   start = List.filled(1 + size % 100, 0.0)
   var caller = Caller.new(seed, start.size, max_rounds: 30)
-  var earlier = Solver.new(start, Options { ..caller.options, depth: 30, redundancy: 1e-6 })
-  _ = earlier.run(point => caller.answer(point)) catch Unsettled(_) {}
-
-  caller.move_on()
+  snapshot = earlier_snapshot(edit caller, start)
   var fresh = Solver.new(start, Options { ..caller.options, max_rounds: 30 })
-  var stale = Solver.new(start, Options { ..caller.options, max_rounds: 31 }, earlier.snapshot())
+  var stale = Solver.new(start, Options { ..caller.options, max_rounds: 31 }, snapshot)
   while fresh.proposal() is some(point) {
     if stale.record.rounds.size == 1 {
       if each(true, false) { stale.reject() } else { stale.submit(point.map(_ => F64.nan())) }
@@ -146,6 +161,51 @@ test "an abandoned second round costs just that round" (seed: u64, size: u8) {
   }
 
   expect stale.proposal() is none
+}
+
+fn Solver.answer(edit self, answer: List<F64>?) {
+  if answer is some(output) { @submit(output) } else { @reject() }
+}
+
+fn Solver.proposed_bits(self) -> List<u64>? { @proposal()?.map(x => x.bits()) }
+
+fn Solver.has_just_abandoned(self) -> Bool {
+  @record.rounds.last() is some(round) and round.is_abandoned_shortcut()
+}
+
+test "keep_history changes no proposal until a shortcut is abandoned" (seed: u64, size: u8) {
+  start = List.filled(1 + size % 100, 0.0)
+  var caller = Caller.new(seed, start.size, max_rounds: 30)
+  snapshot = if each(true, false) { earlier_snapshot(edit caller, start) } else { Snapshot.empty() }
+  var on = Solver.new(start, Options { ..caller.options, keep_history: true }, snapshot)
+  var off = Solver.new(start, Options { ..caller.options, keep_history: false }, snapshot)
+  while not off.has_just_abandoned() and off.proposal() is some(point) {
+    answer = caller.answer(point)
+    on.answer(answer)
+    off.answer(answer)
+    expect on.proposed_bits() == off.proposed_bits()
+  }
+}
+
+test "an abandoned shortcut's output makes no difference, and kept changes stay as they were" (
+  seed: u64,
+  size: u8,
+) {
+  start = List.filled(1 + size % 100, 0.0)
+  var caller = Caller.new(seed, start.size, max_rounds: 30)
+  snapshot = if each(true, false) { earlier_snapshot(edit caller, start) } else { Snapshot.empty() }
+  var told = Solver.new(start, caller.options, snapshot), untold = copy told
+  while told.proposal() is some(point) {
+    (answer, before) = (caller.answer(point), told.snapshot())
+    told.answer(answer)
+    untold.answer(if told.has_just_abandoned() { none } else { answer })
+    expect told.proposed_bits() == untold.proposed_bits()
+    if told.has_just_abandoned() {
+      starts_over = told.record.rounds.size == 2 and told.proposal() is not none
+      is_kept = caller.options.keep_history and not starts_over
+      expect if is_kept { told.snapshot() == before } else { told.snapshot().size() == 0 }
+    }
+  }
 }
 
 test "solve makes the run that the referee checked, whatever the options" (seed: u64, size: u8) {

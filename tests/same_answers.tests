@@ -54,6 +54,24 @@ test "every depth up to 20 gets the plain version's answers" {
   expect_same_ordinary_run(each(7, 40), options)
 }
 
+// An output that moves each entry as the last accepted one did brings no change, so the shortcut
+// after it is from the kept changes alone.
+test "kept changes get the plain version's answers, even if the next round adds none" {
+  start = List.filled(each(5, 63, 64, 165), 0.0)
+  chain = ordinary_chain(List.filled(start.size, 1.0))
+  options = Options { depth: each(1, 3, 12, 13), keep_history: true, max_rounds: 20 }
+  repeats = each(false, true)
+  var moves = List<F64>()
+  expect compare_run(start, options, (point, round) => {
+    if round == 5 or round == 16 { return none }
+    if repeats and round == 6 { return List.filled_by(point.size, i => point[i] + moves[i]) }
+
+    output = chain.round(point)
+    moves = List.filled_by(point.size, i => output[i] - point[i])
+    output
+  }) succeeds
+}
+
 test "a model that's large enough for several cores gets the plain version's answers" {
   seed = each(0..6)
   expect_same_random_run(u64(seed), 33_000 + 1237 * seed, 15)

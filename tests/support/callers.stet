@@ -59,6 +59,7 @@ pub fn any_options(edit rng: Rng, size: Size, max_rounds: Int) -> Options {
     redundancy: pick(edit rng, [1e-6, 1e-6, 1e-3, 0.03, 0.3, 1.0, 1e-12, 1e-200]),
     forward_only: rng.below(3) == 0,
     blocks: any_blocks(edit rng, size),
+    keep_history: rng.below(2) == 0,
   }
 }
 

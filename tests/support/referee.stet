@@ -79,7 +79,7 @@ pub fn Referee.answer(edit self, answer: List<F64>?) {
   verdict = @verdict_on(step, point, answer)
   @rounds.push(Round { step, verdict, carried })
   if step is :shortcut(_) {
-    @carried = if verdict is :accepted(_) { carried } else { 0 }
+    @carried = if @clears_history(@rounds.size - 1) { 0 } else { carried }
   }
 
   if verdict is :accepted(mismatch) and answer is some(output) {
@@ -134,14 +134,19 @@ fn Referee.can_move(self, fraction: F64) -> Bool {
     and any i in 0..last.point.size { moved(last, i, fraction) != last.point[i] }
 }
 
-// Counts the accepted rounds since the start, or since a shortcut was last abandoned.
+// Counts the accepted rounds since the start, or since the history was last cleared.
 fn Referee.changes_seen(self) -> Int {
   var count = 0
-  for round in @rounds[1..] {
-    if round.verdict is :accepted(_) { count += 1 } else if round.step is :shortcut(_) { count = 0 }
+  for i in 1..@rounds.size {
+    if @rounds[i].verdict is :accepted(_) { count += 1 } else if @clears_history(i) { count = 0 }
   }
 
   count
+}
+
+// Whether no later proposal may use the changes from before the round with this index.
+fn Referee.clears_history(self, index: Size) -> Bool {
+  @rounds[index].is_abandoned_shortcut() and (not @options.keep_history or index == 1)
 }
 
 // Says what should become of a round, going by the spec's words.
