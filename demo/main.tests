@@ -13,6 +13,15 @@ test "the wire settles, in a tenth of the rounds or fewer" {
   expect lines[2] == "Plain feedback: 2935 rounds"
 }
 
+test "the wire settles sooner if it keeps its history, and at the same temperatures" {
+  start = List.filled(segments, room_kelvins) + [0.0]
+  blocks = [Block { size: segments, scale: 300.0 }, Block { size: 1, scale: 0.02 }]
+  cleared = solve(start, heat_and_current, Options { blocks })
+  kept = solve(start, heat_and_current, Options { blocks, keep_history: true })
+  expect cleared.record.rounds.size == 125 and kept.record.rounds.size == 66
+  expect every i in 0..segments { (kept.point[i] - cleared.point[i]).abs() <= 0.01 }
+}
+
 // Solves the wire at each voltage, from the solution before, and returns the rounds in all.
 fn rounds_for(voltages: [F64], depth: Size, is_carrying: Bool) -> Int {
   blocks = [Block { size: segments, scale: 300.0 }, Block { size: 1, scale: 0.02 }]

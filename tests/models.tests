@@ -125,6 +125,13 @@ test "an answer near the edge of what the model accepts" {
   expect plain_rounds(start, tanks) > 2000 and rounds_of(solution) < 200
 }
 
+// README.md gives these numbers.
+test "keeping the history can cost rounds" {
+  start = List.filled(5, 4.0)
+  expect rounds_of(solve(start, tanks)) == 72
+  expect rounds_of(solve(start, tanks, Options { keep_history: true })) == 84
+}
+
 // Gradient descent on a convex function for which Anderson mixing goes around in a circle (Mai and
 // Johansson, 2020).
 fn circling(x: [F64]) -> List<F64> {
