@@ -295,6 +295,8 @@ pub fn Solver.submit(edit self, take output: List<F64>) fails Misuse {
     identical(@best, if is_better { @last_accepted } else { old @best })
   }
 
+  claim if succeeds and @has_just_abandoned() { @has_kept_or_cleared(old self) }
+
   :waiting(Proposal { point, step }) = @state else fail :finished
   if output.size != point.size { fail :wrong_size(point.size, output.size) }
 
@@ -317,6 +319,8 @@ pub fn Solver.reject(edit self) fails Misuse {
       and identical(@best, old @best)
       and @state is not :settled(_)
   }
+
+  claim if succeeds and @has_just_abandoned() { @has_kept_or_cleared(old self) }
 
   :waiting(Proposal { step, .. }) = @state else fail :finished
   @retreat(step, :rejected)
@@ -535,6 +539,20 @@ spec fn Solver.has_judged(self, before: Solver, asked: Proposal, output: [F64]) 
     some(:not_finite) => not is_within(asked.point, output, @scales.each(), F64.max_value())
       and identical(@last_accepted, before.last_accepted)
     some(:rejected) | none => false
+  }
+}
+
+spec fn Solver.has_just_abandoned(self) -> Bool {
+  @record.rounds.last() is some(round) and round.is_abandoned_shortcut()
+}
+
+// The history is just as it was if `keep_history` is on, unless the run goes on from round 2.
+// Otherwise it's empty.
+spec fn Solver.has_kept_or_cleared(self, before: Solver) -> Bool {
+  if @options.keep_history and not (@record.rounds.size == 2 and @state is :waiting(_)) {
+    identical(@predictor.history, before.predictor.history)
+  } else {
+    @predictor.history.size() == 0
   }
 }
 

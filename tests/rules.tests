@@ -169,7 +169,7 @@ fn Solver.answer(edit self, answer: List<F64>?) {
 
 fn Solver.proposed_bits(self) -> List<u64>? { @proposal()?.map(x => x.bits()) }
 
-fn Solver.has_just_abandoned(self) -> Bool {
+fn Solver.last_was_abandoned(self) -> Bool {
   @record.rounds.last() is some(round) and round.is_abandoned_shortcut()
 }
 
@@ -179,7 +179,7 @@ test "keep_history changes no proposal until a shortcut is abandoned" (seed: u64
   snapshot = if each(true, false) { earlier_snapshot(edit caller, start) } else { Snapshot.empty() }
   var on = Solver.new(start, Options { ..caller.options, keep_history: true }, snapshot)
   var off = Solver.new(start, Options { ..caller.options, keep_history: false }, snapshot)
-  while not off.has_just_abandoned() and off.proposal() is some(point) {
+  while not off.last_was_abandoned() and off.proposal() is some(point) {
     answer = caller.answer(point)
     on.answer(answer)
     off.answer(answer)
@@ -198,9 +198,9 @@ test "an abandoned shortcut's output makes no difference, and kept changes stay 
   while told.proposal() is some(point) {
     (answer, before) = (caller.answer(point), told.snapshot())
     told.answer(answer)
-    untold.answer(if told.has_just_abandoned() { none } else { answer })
+    untold.answer(if told.last_was_abandoned() { none } else { answer })
     expect told.proposed_bits() == untold.proposed_bits()
-    if told.has_just_abandoned() {
+    if told.last_was_abandoned() {
       starts_over = told.record.rounds.size == 2 and told.proposal() is not none
       is_kept = caller.options.keep_history and not starts_over
       expect if is_kept { told.snapshot() == before } else { told.snapshot().size() == 0 }
