@@ -383,8 +383,9 @@ simd fn add_to_target(
   simd512.enable()
   var largest = 0.0
   for i in 0..part.size {
-    // `max` keeps a NaN or an infinity, so one test at the end covers every entry.
     invariant not largest < 0.0
+
+    // `max` keeps a NaN or an infinity, so one test at the end covers every entry.
     invariant not largest.is_finite() or every done in 0..i { part[done].is_finite() }
 
     entry = round.toward_output(start + i, mixing) + share * part[i]

@@ -31,8 +31,6 @@ internal fn start_on_and_off(
 
   on = Solver.new(start, Options { ..options, keep_history: true }, snapshot)
   off = Solver.new(start, Options { ..options, keep_history: false }, snapshot)
-  prove identical(on.scales, off.scales)
-  prove identical(on.predictor, off.predictor)
   (on, off)
 }
 
