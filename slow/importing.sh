@@ -32,4 +32,13 @@ expect_release() {
 }
 
 example 1 | expect_release '9.0000 3.0000'
+
+{
+  echo 'import local/anderson { Options, Snapshot, Solver }'
+  example 3
+} | expect_release '[0-9]* rounds'
+
+# A release only proves the claims that the program reaches, so this one makes every kind of call.
+sed 's|^import anderson|import local/anderson|' "$package/slow/every_call/main.stet" |
+  expect_release '2.0000 2.0000'
 echo passed
