@@ -43,6 +43,7 @@ pub type History {
 // that are too old or redundant for this one.
 pub fn History.new(scales: Scales, options: Options, carried: [Change] = []) -> History {
   proved require are_whole(carried, scales.size)
+  claim result.depth == options.depth and result.entries == scales.size
   claim if carried.is_empty() { result.is_blank() }
 
   store: Store = if small.fits(scales.size, options.depth) {

@@ -19,6 +19,7 @@ pub type Predictor {
 
 pub fn Predictor.new(scales: Scales, options: Options, carried: [Change]) -> Predictor {
   proved require are_whole(carried, scales.size)
+  claim result.history.depth == options.depth and result.history.entries == scales.size
 
   Predictor { history: History.new(scales, options, carried) }
 }
