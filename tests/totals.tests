@@ -1,0 +1,82 @@
+// Models that conserve a total. An answer has to keep it, to 1 part in 100,000.
+
+import anderson { Options, Snapshot, Solver, solve }
+import math
+
+fn is_kept(total: F64, expected: F64) -> Bool { total.is_near(expected, 1e-5 * expected) }
+
+// Each tank passes a share of its level to the next.
+fn ring(x: [F64], rates: [F64]) -> List<F64> {
+  List.filled_by(x.size, i => {
+    before = (i + x.size - 1) % x.size
+    x[i] - rates[i] * x[i] + rates[before] * x[before]
+  })
+}
+
+// Runs a loop of time steps from 1 in every tank, and returns its last levels and its rounds.
+fn run_loop(
+  tanks: Size,
+  steps: Size,
+  options: Options,
+  model: fn([F64], [F64]) -> List<F64>,
+) -> (List<F64>, Int) {
+  var levels = List.filled(tanks, 1.0), snapshot = Snapshot.empty(), rounds = 0
+  for step in 0..steps {
+    rates = List.filled_by(tanks, i => 0.1 + 0.01 * (0.1 * F64(step) + F64(i)).sin())
+    var solver = Solver.new(levels, options, snapshot)
+    levels = solver.run(x => model(x, rates)).point
+    snapshot = solver.snapshot()
+    rounds += solver.record.rounds.size
+  }
+
+  (levels, rounds)
+}
+
+const keeping = Options { keep_history: true }
+
+test "a loop that keeps its history keeps its total, and still saves rounds" {
+  (levels, rounds) = run_loop(10, 100, keeping, ring)
+  expect is_kept(math.sum(levels), 10.0) and rounds < 900
+}
+
+test "a long loop keeps its total" {
+  (levels, _) = run_loop(5, 1000, Options {}, ring)
+  expect is_kept(math.sum(levels), 5.0)
+}
+
+test "a loop keeps a weighted total" {
+  areas = List.filled_by(10, i => 1.0 + F64(i) / 10.0)
+  (levels, _) = run_loop(10, 300, keeping, (x, rates) => List.filled_by(10, i => {
+    before = (i + 9) % 10
+    x[i] + (rates[before] * x[before] - rates[i] * x[i]) / areas[i]
+  }))
+
+  expect is_kept(math.dot(areas, levels), 14.5)
+}
+
+test "a loop keeps two totals at once" {
+  (levels, _) =
+    run_loop(10, 300, keeping, (x, rates) => ring(x[..5], rates[..5]) + ring(x[5..], rates[5..]))
+  expect is_kept(math.sum(levels[..5]), 5.0) and is_kept(math.sum(levels[5..]), 5.0)
+}
+
+fn all_in_first(size: Size) -> List<F64> {
+  List.filled_by(size, i => if i == 0 { 1.0 } else { 0.0 })
+}
+
+test "a Markov chain's probabilities add up to 1" {
+  rates = each([0.001, 0.0001, 0.0001, 0.1, 0.5, 0.2], [0.0001, 0.1, 0.0001, 0.001, 0.5, 0.0001])
+  expect is_kept(math.sum(solve(all_in_first(6), x => ring(x, rates)).point), 1.0)
+}
+
+test "they add up to 1 if negative ones are rejected" {
+  rates = [0.0001, 0.0001, 0.1, 0.002, 0.5, 0.005]
+  solution = solve(all_in_first(6), x => if x.any(p => p < 0.0) { none } else { ring(x, rates) })
+  expect is_kept(math.sum(solution.point), 1.0)
+}
+
+test "they add up to 1 with forward_only" {
+  rates = [0.5, 0.005, 0.002, 0.2]
+  solution = solve(all_in_first(4), x => ring(x, rates), Options { forward_only: true })
+  expect is_kept(math.sum(solution.point), 1.0)
+}
