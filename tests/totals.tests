@@ -2,6 +2,7 @@
 
 import anderson { Options, Snapshot, Solver, solve }
 import math
+import ./support/closed { Tanks }
 
 fn is_kept(total: F64, expected: F64) -> Bool { total.is_near(expected, 1e-5 * expected) }
 
@@ -79,4 +80,28 @@ test "they add up to 1 with forward_only" {
   rates = [0.5, 0.005, 0.002, 0.2]
   solution = solve(all_in_first(4), x => ring(x, rates), Options { forward_only: true })
   expect is_kept(math.sum(solution.point), 1.0)
+}
+
+test "any closed system keeps its totals in one run, however far apart its rates are" (
+  seed: u64,
+  size: u8,
+) {
+  var tanks = Tanks.new(seed, 2 + size % 10, decades: each(2.0, 4.0, 6.0))
+  expect tanks.worst_drift(steps: 1) <= 1e-5
+}
+
+test "any closed system keeps its totals in a loop of time steps" (seed: u64, size: u8) {
+  var tanks = Tanks.new(seed, 2 + size % 12, decades: 1.0)
+  expect tanks.worst_drift(steps: 60) <= 1e-5
+}
+
+test "any closed system keeps its totals with a snapshot from when it held far more or less" (
+  seed: u64,
+  size: u8,
+) {
+  var tanks = Tanks.new(seed, 2 + size % 20, decades: 1.0)
+  tanks.refill(1e4)
+  _ = tanks.worst_drift(steps: 2)
+  tanks.refill(each(1e-6, 1e-4, 100.0))
+  expect tanks.worst_drift(steps: 2) <= 1e-5
 }
