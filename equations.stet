@@ -73,6 +73,15 @@ pub fn Equations.cosines_of(self, slot: Size, older_slots: [Size]) -> List<F64> 
   older_slots.map(older => @cosines[slot * @width + older])
 }
 
+// Returns about the least that the other changes can leave unexplained of one that wasn't dropped.
+// A finer `redundancy` than the default assures nothing, since rounding here could pass for
+// novelty.
+pub fn Equations.novel_length(self, slot: Size) -> F64 {
+  proved require slot < @width
+
+  if @redundancy >= 1e-6 { @redundancy * @lengths[slot] } else { 0.0 }
+}
+
 // The new cosines are only four times as many as a list already holds, so no count can overflow.
 fn Equations.widen(edit self) {
   claim @width == 2 * old @width

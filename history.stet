@@ -6,6 +6,7 @@
 // by least squares, and applies the same blend to the newest target. A change in the residual is
 // kept as a length and a unit vector, which is its direction.
 
+import ./drift { Drift }
 import ./equations { Equations }
 import ./evaluation { Evaluation }
 import ./large { Large }
@@ -28,10 +29,17 @@ pub type History {
   slots: Slots = Slots.new(),
   store: Store,
   equations: Equations,
+
+  // The drift of each slot's change, and of the movement since the base.
+  drifts: List<Drift> = [],
+  drift: Drift = Drift {},
+
+  // This is false once it's clear that the model conserves no total.
+  may_conserve: Bool,
 }
   // A dropped change's memory is kept for the next one, so that counts toward the depth too.
   claim @slots.size <= @slots.limit() <= @depth
-  claim @slots.limit() <= @equations.width
+  claim @slots.limit() <= @equations.width and @slots.limit() == @drifts.size
   claim match @store {
     :small(store) => store.entries == @entries and small.fits(@entries, @depth)
     :large(store) => store.entries == @entries and store.targets.size == @slots.limit()
@@ -57,6 +65,7 @@ pub fn History.new(scales: Scales, options: Options, carried: [Change] = []) -> 
     depth: options.depth,
     store,
     equations: Equations.new(options.redundancy),
+    may_conserve: scales.size > 1,
   }
 
   for change in carried.last_items(options.depth) { history.carry(change) }
@@ -82,7 +91,7 @@ pub fn History.changes(self) -> List<Change> {
     }
 
     cosines = @equations.cosines_of(slot, slots[..i])
-    Change { direction, length: @equations.lengths[slot], target, cosines }
+    Change { direction, length: @equations.lengths[slot], target, drift: @drifts[slot], cosines }
   })
 }
 
@@ -98,6 +107,7 @@ pub fn History.add(edit self, take round: Frozen<Evaluation>, scales: Scales) {
 
   // The first round brings no change, since carried ones may come from a different model.
   base = replace(edit @base, round) else {
+    @drift.start_at(round, scales)
     if @size() > 0 {
       @compare(round, scales)
       @equations.solve(edit @slots)
@@ -118,6 +128,7 @@ pub fn History.add(edit self, take round: Frozen<Evaluation>, scales: Scales) {
   }
 
   @equations.solve(edit @slots)
+  if @may_conserve and @spans_every_direction() { @may_conserve = false }
 }
 
 // Works out the correction for the round that was added last. That's what to add to its target, to
@@ -140,6 +151,18 @@ pub fn History.correction(self) -> [F64] {
     :large(store) => store.scratch[..]
   }
 }
+
+// Returns the drift of the shortcut that a share of the correction leads to, given its length.
+pub fn History.drift_of(self, share: F64, length: F64) -> Drift {
+  distance = share.abs() * length
+  if not @may_conserve { return Drift { distance } }
+
+  weights = @equations.weights[..@slots.size]
+  @drift.of_shortcut(distance, share, @drifts, @slots.in_use(), weights)
+}
+
+// Notes that the next round to be added is a shortcut with this drift.
+pub fn History.note_shortcut(edit self, drift: Drift) { @drift.extend(drift) }
 
 // Uses up the correction, and returns the point that a share of it leads to, if that's finite.
 pub fn History.shortcut(edit self, share: F64, round: Evaluation, scales: Scales) -> List<F64>? {
@@ -170,6 +193,15 @@ fn has_length(from: Evaluation, to: Evaluation, sample: F64, scales: Scales) -> 
   length > 0.0 and length.is_finite()
 }
 
+// The weights of a conserved total are at right angles to every change in the residual, so there's
+// no such total if this is true. Carried changes may come from a different model, and don't count.
+fn History.spans_every_direction(self) -> Bool {
+  rounding = 100.0 * F64.epsilon() * @drift.magnitude
+  @size() == @entries
+    and @carried() == 0
+    and @slots.in_use().all(slot => @equations.novel_length(slot) > rounding)
+}
+
 // Stores a carried change as the newest. Nothing has been dropped yet, so the slots go by age.
 fn History.carry(edit self, change: Change) {
   proved require change.direction.size == @entries and change.target.size == @entries
@@ -183,6 +215,8 @@ fn History.carry(edit self, change: Change) {
 
   @equations.set_cosines(slot, change.cosines.last_items(slot))
   @equations.set_length(slot, change.length)
+  @drifts.push(change.drift)
+  @drift = change.drift.following()
 }
 
 inline fn History.add_change(edit self, base: Evaluation, round: Evaluation, scales: Scales) {
@@ -196,6 +230,9 @@ inline fn History.add_change(edit self, base: Evaluation, round: Evaluation, sca
   }
 
   @equations.set_length(slot, length)
+  drift = @drift.of_change(base, round)
+  @drift = drift.following()
+  if slot == @drifts.size { @drifts.push(drift) } else { @drifts[slot] = drift }
 }
 
 // Measures the stored changes against a round that brought no change of its own.

@@ -1,6 +1,7 @@
-// Decides whether to try a shortcut, and where to. Nothing here is trusted: the solver judges each
-// shortcut by what the caller makes of it.
+// Decides whether to try a shortcut, and where to. The solver judges each shortcut by what the
+// caller makes of it. That can't show whether one moved a conserved total, so that's judged here.
 
+import ./drift { Drift }
 import ./evaluation { Evaluation }
 import ./heading { has_overshot, is_backward }
 import ./history { History }
@@ -15,6 +16,9 @@ pub type Predictor {
   pub readonly history: History,
   reach: Reach = Reach.new(),
   patience: Patience = Patience.new(),
+
+  // The drift of the last shortcut that was proposed.
+  drift: Drift = Drift {},
 }
 
 pub fn Predictor.new(scales: Scales, options: Options, carried: [Change]) -> Predictor {
@@ -52,6 +56,7 @@ pub fn Predictor.note_accepted(
   @patience.note_accepted(round.mismatch, is_shortcut: origin is not none)
   if origin is some(from) {
     if has_overshot(round, from, scales) { @reach.narrow() } else { @reach.widen() }
+    @history.note_shortcut(@drift)
   }
 
   @history.add(round, scales)
@@ -87,6 +92,15 @@ pub fn Predictor.shortcut(
   share = @reach.allow(length, from.mismatch)
   is_reversed =
     options.forward_only and is_backward(from, options.mixing, @history.correction(), scales)
-  point = try @history.shortcut(if is_reversed { -share } else { share }, from, scales)
+  signed_share = if is_reversed { -share } else { share }
+
+  // The errors are in the stored changes, so later shortcuts from those would be no better.
+  @drift = @history.drift_of(signed_share, length)
+  if not @drift.is_harmless() {
+    @history.forget()
+    return none
+  }
+
+  point = try @history.shortcut(signed_share, from, scales)
   if point != from.point { point } else { none }
 }

@@ -1,6 +1,7 @@
 // The changes that a run had stored, for another run to start from. They're laid out plainly, since
 // the other run's depth may call for the other kind of store.
 
+import ./drift { Drift }
 import ./scales { Scales }
 
 // The difference between two rounds.
@@ -9,6 +10,7 @@ internal data Change {
   direction: List<F64>,
   length: F64,
   target: List<F64>,
+  drift: Drift,
 
   // The dot product of `direction` with that of each older change, from the oldest.
   cosines: List<F64>,

@@ -47,5 +47,5 @@ test "snapshots save rounds as the voltage creeps up, and save most with a deep 
 test "snapshots can cost rounds when the voltage jumps" {
   voltages = List.filled_by(20, k => if k % 2 == 0 { 1.5 } else { 4.5 })
   expect rounds_for(voltages, depth: 5, is_carrying: false) == 3467
-  expect rounds_for(voltages, depth: 5, is_carrying: true) == 4112
+  expect rounds_for(voltages, depth: 5, is_carrying: true) == 4427
 }

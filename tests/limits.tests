@@ -73,11 +73,11 @@ test "forward_only can run far from the answer, unless such points are rejected"
 
 // The first entry grows forever, so there's no true fixed point.
 fn clock(x: [F64]) -> List<F64> {
-  [x[0] + 1e-4 * (1.0 + x[1].abs()), x[1] + 1e-7 * (1.0 - x[1])]
+  [x[0] + 1e-4 * (1.0 + x[1].abs()), x[1] + 1e-9 * (1.0 - x[1])]
 }
 
 test "forward_only can settle where rounding hides a step, unless such points are rejected" {
-  start = [0.0, 10.0]
+  start = [0.0, 1e6]
   options = Options { forward_only: true }
   expect solve(start, x => clock(x), options).point[0] > 1e12
   expect solve(start, x => clock(x)) fails Unsettled { .. }

@@ -2,6 +2,7 @@
 
 import anderson { Options, Snapshot, Solver, solve }
 import math
+import random
 import ./support/closed { Tanks }
 
 fn is_kept(total: F64, expected: F64) -> Bool { total.is_near(expected, 1e-5 * expected) }
@@ -104,4 +105,37 @@ test "any closed system keeps its totals with a snapshot from when it held far m
   _ = tanks.worst_drift(steps: 2)
   tanks.refill(each(1e-6, 1e-4, 100.0))
   expect tanks.worst_drift(steps: 2) <= 1e-5
+}
+
+// Their mismatch stays the same to the last bit for many rounds, in which the changes' errors
+// mustn't be taken for the same.
+test "closed systems that barely move keep their totals" {
+  seed = each(10, 39, 499)
+  var tanks = Tanks.new(u64(seed), 2 + seed % 11, decades: 9.0)
+  expect tanks.worst_drift(steps: 1) <= 1e-5
+}
+
+// Guarding a total mustn't cost the shortcuts that these models depend on.
+
+test "a small model that conserves nothing settles quickly, however far apart its rates are" {
+  var rng = random.new(u64(each(0..200)))
+  rates = List.filled_by(2 + rng.below(9), _ => 0.5 * 10.0.pow(-4.0 * rng.float()))
+  solution = solve(List.filled(rates.size, 1.0), x => {
+    var next = ring(x, rates)
+    next[0] += 0.3 * rates[0] * (2.0 - x[0])
+    next
+  })
+
+  expect solution.record.rounds.size < 200
+}
+
+test "two tanks that would take tens of millions of rounds settle quickly, and keep their total" {
+  solution = solve([100.0, 0.0], x => ring(x, [1e-7, 3e-7]), Options { tolerance: 1e-12 })
+  expect is_kept(math.sum(solution.point), 100.0) and solution.point[0].is_near(75.0, 0.001)
+  expect solution.record.rounds.size < 100
+}
+
+test "a single entry has no total to keep, however slowly it moves" {
+  solution = solve([0.0], x => [x[0] + 1e-9 * (100.0 - x[0])], Options { tolerance: 1e-12 })
+  expect solution.point[0].is_near(100.0, 0.001) and solution.record.rounds.size < 50
 }

@@ -10,9 +10,10 @@
 // harmless once the redundant changes are dropped.
 
 import math
+import ./drift { Drift }
 import ./evaluation { Evaluation }
 import /options { Options }
-import ./vectors { Triangle, add_multiple, length_of }
+import ./vectors { Triangle, add_multiple, largest_scaled, length_of }
 
 // The difference between two rounds.
 pub data Change {
@@ -20,6 +21,7 @@ pub data Change {
   direction: List<F64>,
   length: F64,
   target: List<F64>,
+  drift: Drift = Drift {},
 
   // The dot product of `direction` with that of each newer change, the newest first.
   cosines: List<F64> = [],
@@ -40,14 +42,19 @@ pub type History {
 
   // The Cholesky factor of the changes' cosines.
   factor: Triangle = Triangle.new(),
+
+  // The drift of the movement since the base.
+  moved: Drift = Drift {},
+  conserves_nothing: Bool = false,
 }
 
 pub fn History.new(entries: Size, options: Options, carried: [Change]) -> History {
   var changes =
     carried.first_items(options.depth).map(change => Change { ..change, is_carried: true })
+  moved = Drift { seed: if changes.first() is some(newest) { newest.drift.seed + 1 } else { 0 } }
   factor = drop_redundant(edit changes, options.redundancy)
   Options { depth, mixing, redundancy, .. } = options
-  History { entries, depth, mixing, redundancy, changes, factor }
+  History { entries, depth, mixing, redundancy, changes, factor, moved }
 }
 
 // Returns the number of changes that are stored.
@@ -59,13 +66,22 @@ pub fn History.forget(edit self) {
   @factor = Triangle.new()
 }
 
-// Learns from a round, and drops what that makes too old or redundant.
-pub fn History.add(edit self, take round: Frozen<Evaluation>, scales: [F64]) {
+pub fn History.restart_seeds(edit self) { @moved.seed = 0 }
+
+// Learns from a round, and drops what that makes too old or redundant. If the round was a shortcut,
+// its drift is given.
+pub fn History.add(edit self, take round: Frozen<Evaluation>, shortcut: Drift?, scales: [F64]) {
   require round.point.size == @entries, scales.size == @entries
 
   if @depth == 0 { return }
 
+  if shortcut is some(drift) {
+    add_multiple(edit @moved.errors, 1.0, drift.errors)
+    @moved.distance += drift.distance
+  }
+
   base = @base else {
+    @moved.magnitude = max(round.mismatch, largest_scaled(round.point, scales) else F64.infinity())
     @base = round
     return
   }
@@ -75,28 +91,59 @@ pub fn History.add(edit self, take round: Frozen<Evaluation>, scales: [F64]) {
   if not round.differs_clearly(base) { return }
 
   measured = change_between(base, round, scales, @mixing)
+  own_step = max(base.mismatch, round.mismatch)
   @base = round
-  change = measured else return
+  var change = measured else return
+
+  @moved.add_rounding(1.0)
+  @moved.distance += own_step
+  @moved.magnitude = max(@moved.magnitude, @moved.distance)
+  change.drift = @moved
+  @moved = Drift { magnitude: @moved.magnitude, seed: @moved.seed + 1 }
 
   @changes.truncate(@depth - 1)
   add_newest(edit @changes, change)
   @factor = drop_redundant(edit @changes, @redundancy)
+
+  // With a change of its own for each entry, all clear of rounding, no total is left to conserve.
+  rounding = 100.0 * F64.epsilon() * @moved.magnitude
+  clear = @changes.count(kept => not kept.is_carried and @redundancy * kept.length > rounding)
+  if @redundancy >= 1e-6 and clear == @entries == @size() { @conserves_nothing = true }
 }
 
-// Returns what to add to a round's target, to reach the predicted fixed point.
-pub fn History.correction(self, round: Evaluation, scales: [F64]) -> List<F64> {
+// Returns the multiple of each change that best cancels a round's residual.
+pub fn History.weights(self, round: Evaluation, scales: [F64]) -> List<F64> {
   require round.point.size == @entries, scales.size == @entries
 
   residual = List.filled_by(scales.size, i => round.residual(i) / scales[i])
   overlaps = @changes.map(change => math.dot(change.direction, residual))
-  weights = @factor.solve_transposed(@factor.solve(overlaps))
+  shares = @factor.solve_transposed(@factor.solve(overlaps))
+  List.filled_by(shares.size, i => -shares[i] / @changes[i].length)
+}
 
-  var correction = List.filled(scales.size, 0.0)
+// Returns what to add to that round's target, to reach the predicted fixed point.
+pub fn History.correction(self, weights: [F64]) -> List<F64> {
+  var correction = List.filled(@entries, 0.0)
+  for i, change in @changes { add_multiple(edit correction, weights[i], change.target) }
+  correction
+}
+
+// Returns the drift of a shortcut that goes this far, by these multiples of the changes.
+pub fn History.drift_of(self, weights: [F64], distance: F64) -> Drift {
+  if @conserves_nothing or @entries == 1 { return Drift { distance } }
+
+  var drift = Drift { distance, magnitude: max(@moved.magnitude, distance), seed: @moved.seed }
+  var squares = 0.0
   for i, change in @changes {
-    add_multiple(edit correction, -weights[i] / change.length, change.target)
+    is_coarser = change.drift.magnitude > drift.magnitude
+    factor = if is_coarser { change.drift.magnitude / drift.magnitude } else { 1.0 }
+    add_multiple(edit drift.errors, weights[i] * factor, change.drift.errors)
+    term = weights[i] * (change.drift.distance / drift.magnitude)
+    squares += term * term
   }
 
-  correction
+  drift.add_rounding(squares.sqrt())
+  drift
 }
 
 // Returns none if the residual didn't change, or its change overflows.

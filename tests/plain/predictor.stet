@@ -1,6 +1,6 @@
-// Decides whether to try a shortcut, and where to. Nothing here is trusted: the solver judges each
-// shortcut by what the caller makes of it.
+// Decides whether to try a shortcut, and where to.
 
+import ./drift { Drift }
 import ./evaluation { Evaluation }
 import ./history { Change, History }
 import /options { Options }
@@ -12,6 +12,7 @@ pub type Predictor {
   pub readonly history: History,
   reach: Reach = Reach.new(),
   patience: Patience = Patience.new(),
+  last_drift: Drift? = none,
 }
 
 pub fn Predictor.new(entries: Size, options: Options, carried: [Change]) -> Predictor {
@@ -34,7 +35,7 @@ pub fn Predictor.note_accepted(
   }
 
   @patience.note_accepted(round.mismatch, is_shortcut: origin is not none)
-  @history.add(round, scales)
+  @history.add(round, if origin is none { none } else { @last_drift }, scales)
 }
 
 // A shortcut in round 2 came from carried changes alone, so it leaves no mark on the limit, and
@@ -42,7 +43,12 @@ pub fn Predictor.note_accepted(
 pub fn Predictor.note_abandoned(edit self, round_number: Int, options: Options) {
   is_last = round_number == options.max_rounds
   if not options.keep_history or (round_number == 2 and not is_last) { @history.forget() }
-  if round_number == 2 { @reach = Reach.new() } else { @reach.narrow() }
+  if round_number == 2 {
+    @reach = Reach.new()
+    if not is_last { @history.restart_seeds() }
+  } else {
+    @reach.narrow()
+  }
 }
 
 // Returns none if there's no prediction that's worth a round.
@@ -56,10 +62,21 @@ pub fn Predictor.shortcut(
 
   if @history.size() == 0 or @patience.is_paused() { return none }
 
-  correction = @history.correction(from, scales)
-  share = @reach.allow(try largest_scaled(correction, scales), from.mismatch)
+  weights = @history.weights(from, scales)
+  correction = @history.correction(weights)
+  length = try largest_scaled(correction, scales)
+  share = @reach.allow(length, from.mismatch)
   is_reversed = options.forward_only and from.is_backward(options.mixing, correction, scales)
+  factor = if is_reversed { -share } else { share }
+
+  drift = @history.drift_of(weights.map(weight => factor * weight), share * length)
+  if drift.is_too_large() {
+    @history.forget()
+    return none
+  }
+
+  @last_drift = drift
   var point = from.damped_step(options.mixing)
-  add_multiple(edit point, if is_reversed { -share } else { share }, correction)
+  add_multiple(edit point, factor, correction)
   if point.all(x => x.is_finite()) and point != from.point { point } else { none }
 }

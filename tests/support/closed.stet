@@ -47,7 +47,9 @@ fn any_ring(edit rng: Rng, first: Size, end: Size, decades: F64) -> List<Pipe> {
   for tank in first..end {
     next = if tank + 1 == end { first } else { tank + 1 }
     pipes.push(Pipe { from: tank, to: next, rate: any_rate(edit rng, decades) })
-    if is_two_way { pipes.push(Pipe { from: next, to: tank, rate: any_rate(edit rng, decades) }) }
+    if is_two_way {
+      pipes.push(Pipe { from: next, to: tank, rate: any_rate(edit rng, decades) })
+    }
   }
 
   pipes
@@ -102,13 +104,16 @@ fn Tanks.volumes(self) -> [F64; 2] {
 }
 
 fn Tanks.flow(self, x: [F64], step: Size, bound: F64) -> List<F64>? {
-  if x.any(level => level.abs() > bound or (@rejects_negative and level < 0.0)) {
-    return none
-  }
+  if x.any(level => level.abs() > bound or (@rejects_negative and level < 0.0)) { return none }
 
   var next = copy x
   for i, pipe in @pipes {
-    head = if @is_saturating { x[pipe.from] / (1.0 + x[pipe.from].abs() / bound) } else { x[pipe.from] }
+    head = if @is_saturating {
+      x[pipe.from] / (1.0 + x[pipe.from].abs() / bound)
+    } else {
+      x[pipe.from]
+    }
+
     volume = pipe.rate * (1.0 + @sway * (0.1 * F64(step) + F64(i)).sin()) * head
     next[pipe.from] -= volume / @areas[pipe.from]
     next[pipe.to] += volume / @areas[pipe.to]

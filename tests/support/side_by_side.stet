@@ -58,6 +58,10 @@ fn are_alike(fast: Snapshot, slow: plain.Snapshot) -> Bool {
     bits_of(change.direction) == bits_of(expected[i].direction)
       and bits_of(change.target) == bits_of(expected[i].target)
       and change.length == expected[i].length
+      and bits_of(change.drift.errors) == bits_of(expected[i].drift.errors)
+      and change.drift.distance == expected[i].drift.distance
+      and change.drift.magnitude == expected[i].drift.magnitude
+      and change.drift.seed == expected[i].drift.seed
       and change.cosines == expected[..i].map(older => older.cosines[expected.size - 1 - i])
   }
 }
