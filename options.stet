@@ -36,7 +36,7 @@ pub data Options {
 
   // A prediction may head for a fixed point that plain feedback moves away from. With this, one
   // that goes against the model's own movement is turned around. It slows down a model that spirals
-  // in.
+  // in. Without it, that's only done if the limit on length cut the prediction to under a tenth.
   forward_only: Bool = false,
 
   // An abandoned shortcut clears the history, unless this is set. A snapshot's changes still go if

@@ -12,6 +12,10 @@ import ./record { Step }
 import ./scales { Scales }
 import ./snapshot { Change, are_whole }
 
+// A prediction that's cut to less than this share comes from a model that's nearly flat there. It
+// says little about where the answer is, so it isn't followed against the model's own movement.
+const least_trusted_share = 0.1
+
 pub type Predictor {
   pub readonly history: History,
   reach: Reach = Reach.new(),
@@ -90,8 +94,8 @@ pub fn Predictor.shortcut(
   if not length.is_finite() { return none }
 
   share = @reach.allow(length, from.mismatch)
-  is_reversed =
-    options.forward_only and is_backward(from, options.mixing, @history.correction(), scales)
+  is_reversed = (options.forward_only or share < least_trusted_share)
+    and is_backward(from, options.mixing, @history.correction(), scales)
   signed_share = if is_reversed { -share } else { share }
 
   // The errors are in the stored changes, so later shortcuts from those would be no better.

@@ -40,7 +40,7 @@ test "snapshots save rounds as the voltage creeps up, and save most with a deep 
   voltages = List.filled_by(20, k => 1.5 + 0.01 * F64(k))
   expect rounds_for(voltages, depth: 30, is_carrying: false) == 571
   expect rounds_for(voltages, depth: 30, is_carrying: true) == 201
-  expect rounds_for(voltages, depth: 10, is_carrying: false) == 990
+  expect rounds_for(voltages, depth: 10, is_carrying: false) == 964
   expect rounds_for(voltages, depth: 10, is_carrying: true) == 727
 }
 

@@ -9,10 +9,10 @@ stet build bench/load/main.stet -o "$folder/load"
 "$folder/load" > "$folder/answers"
 
 diff - "$folder/answers" <<END
-plate: 2 runs, 1940 rounds, 6 abandoned, 2d1b7b0ca8b67bcc
-small: 100000 runs, 4226903 rounds, 4316 abandoned, c551fbe4e408ac90
+plate: 2 runs, 2066 rounds, 6 abandoned, b0b229bcb21592f6
+small: 100000 runs, 4226799 rounds, 4317 abandoned, f20c48743a324e36
 tiny: 1000000 runs, 5781446 rounds, 0 abandoned, f70bfb1b6ef83a22
 medium: 400 runs, 42455 rounds, 0 abandoned, 47cefa845d049f06
-deep: 200 runs, 28053 rounds, 17 abandoned, 4abca8fc643d03ff
-rejecting: 2000 runs, 141166 rounds, 24002 abandoned, b3b89b890f1ab390
+deep: 200 runs, 28107 rounds, 19 abandoned, 9b4c0ad323a9f94f
+rejecting: 2000 runs, 138554 rounds, 24187 abandoned, 5fc6d1f28583aa64
 END

@@ -128,8 +128,8 @@ test "an answer near the edge of what the model accepts" {
 // README.md gives these numbers.
 test "keeping the history can cost rounds" {
   start = List.filled(5, 4.0)
-  expect rounds_of(solve(start, tanks)) == 72
-  expect rounds_of(solve(start, tanks, Options { keep_history: true })) == 84
+  expect rounds_of(solve(start, tanks)) == 70
+  expect rounds_of(solve(start, tanks, Options { keep_history: true })) == 78
 }
 
 // Gradient descent on a convex function for which Anderson mixing goes around in a circle (Mai and

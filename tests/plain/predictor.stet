@@ -66,7 +66,8 @@ pub fn Predictor.shortcut(
   correction = @history.correction(weights)
   length = try largest_scaled(correction, scales)
   share = @reach.allow(length, from.mismatch)
-  is_reversed = options.forward_only and from.is_backward(options.mixing, correction, scales)
+  is_reversed =
+    (options.forward_only or share < 0.1) and from.is_backward(options.mixing, correction, scales)
   factor = if is_reversed { -share } else { share }
 
   drift = @history.drift_of(weights.map(weight => factor * weight), share * length)
