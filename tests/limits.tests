@@ -1,7 +1,7 @@
 // README.md warns of models that the solver handles badly. These check that each warning is still
 // true, and that its advice works.
 
-import anderson { Block, Options, Unsettled, solve }
+import anderson { Block, Options, Snapshot, Solver, Unsettled, solve }
 
 // Two accounts that feed each other. Plain feedback settles exactly, in 661 rounds.
 fn accounts(x: [F64]) -> List<F64> { [0.95 * x[1] + 1e9, 0.95 * x[0]] }
@@ -90,4 +90,57 @@ test "forward_only can settle where rounding hides a step, unless such points ar
     x => if is_plausible(x, 1e6) { clock(x) } else { none },
     options,
   ) fails Unsettled { .. }
+}
+
+fn snapshot_of(start: [F64], model: fn([F64]) -> List<F64>?) -> Snapshot {
+  var solver = Solver.new(start)
+  _ = solver.run(model)
+  solver.snapshot()
+}
+
+fn are_near(xs: [F64], expected: [F64]) -> Bool {
+  every i, x in xs { x.is_near(expected[i], 0.001) }
+}
+
+// Each entry flees the next, at a limited speed.
+fn chase(x: [F64], push: F64 = 0.0) -> List<F64> {
+  List.filled_by(x.size, i => x[i] + 0.5 * (push - 0.9 * x[(i + 1) % x.size] - x[i]).atan())
+}
+
+// Plain feedback settles in 218 rounds.
+test "a step that levels off can lead a run astray with the default options" {
+  expect solve([-10.0, -80.0, -90.0], x => chase(x)) fails Unsettled { reason: :out_of_rounds, .. }
+}
+
+test "a snapshot can lead such a run astray, though the model has barely changed" {
+  start = [-50.0, -60.0, 50.0]
+  expect solve(start, x => chase(x)).record.rounds.size < 100
+
+  snapshot = snapshot_of(start, x => chase(x, push: 0.1))
+  expect solve(start, x => chase(x), snapshot: snapshot) fails Unsettled {
+    reason: :out_of_rounds,
+    ..,
+  }
+}
+
+// Three tanks in a row, with a valve before the last.
+fn row(x: [F64], valve: F64) -> List<F64> {
+  (first, second) = (0.1 * (x[0] - x[1]), valve * (x[1] - x[2]))
+  [x[0] - first, x[1] + first - second, x[2] + second]
+}
+
+test "a snapshot from when a valve was open lets water through it" {
+  start = [10.0, 0.0, 0.0]
+  open = snapshot_of(start, x => row(x, valve: 0.1))
+  expect are_near(solve(start, x => row(x, valve: 0.0), snapshot: open).point, [3.333; 3])
+  expect are_near(solve(start, x => row(x, valve: 0.0)).point, [5.0, 5.0, 0.0])
+}
+
+fn shortest_paths(x: [F64]) -> List<F64> { [min(x[0], 1.0), min(x[1], x[0] + 1.0)] }
+
+test "a model that only lowers its entries keeps an overshoot" {
+  start = [10.0, 10.0]
+  expect are_near(solve(start, x => shortest_paths(x)).point, [1.0, 0.918])
+  expect solve(start, x => shortest_paths(x), Options { depth: 0, damping: 1.0 }).point
+    == [1.0, 2.0]
 }

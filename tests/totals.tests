@@ -1,6 +1,6 @@
 // Models that conserve a total. An answer has to keep it, to 1 part in 100,000.
 
-import anderson { Options, Snapshot, Solver, solve }
+import anderson { Block, Options, Snapshot, Solver, Unsettled, solve }
 import math
 import random
 import ./support/closed { Tanks }
@@ -117,16 +117,17 @@ test "closed systems that barely move keep their totals" {
 
 // Guarding a total mustn't cost the shortcuts that these models depend on.
 
-test "a small model that conserves nothing settles quickly, however far apart its rates are" {
+// Its first tank also trades with the outside, so it conserves nothing.
+fn open_ring(x: [F64], rates: [F64]) -> List<F64> {
+  var next = ring(x, rates)
+  next[0] += 0.3 * rates[0] * (2.0 - x[0])
+  next
+}
+
+test "a small model that conserves nothing settles quickly, with rates 10,000 times apart" {
   var rng = random.new(u64(each(0..200)))
   rates = List.filled_by(2 + rng.below(9), _ => 0.5 * 10.0.pow(-4.0 * rng.float()))
-  solution = solve(List.filled(rates.size, 1.0), x => {
-    var next = ring(x, rates)
-    next[0] += 0.3 * rates[0] * (2.0 - x[0])
-    next
-  })
-
-  expect solution.record.rounds.size < 200
+  expect solve(List.filled(rates.size, 1.0), x => open_ring(x, rates)).record.rounds.size < 200
 }
 
 test "two tanks that would take tens of millions of rounds settle quickly, and keep their total" {
@@ -138,4 +139,45 @@ test "two tanks that would take tens of millions of rounds settle quickly, and k
 test "a single entry has no total to keep, however slowly it moves" {
   solution = solve([0.0], x => [x[0] + 1e-9 * (100.0 - x[0])], Options { tolerance: 1e-12 })
   expect solution.point[0].is_near(100.0, 0.001) and solution.record.rounds.size < 50
+}
+
+// README.md warns of these. They check that each warning is still true, and that its advice works.
+
+test "a run that strays to huge values can lose a total, unless they're rejected" {
+  rates = [0.0001, 0.0001, 0.5, 0.5, 0.2, 0.005, 0.005]
+  (start, options) = (all_in_first(7), Options { forward_only: true })
+  expect not is_kept(math.sum(solve(start, x => ring(x, rates), options).point), 1.0)
+
+  solution =
+    solve(start, x => if x.any(p => p.abs() > 10.0) { none } else { ring(x, rates) }, options)
+  expect is_kept(math.sum(solution.point), 1.0)
+}
+
+test "a far larger entry can cost a total some digits, unless it's given a scale" {
+  rates = [0.0001, 0.1, 0.0001, 0.1, 0.005, 0.002, 0.5, 0.002]
+  has_scale = each(false, true)
+  blocks = [
+    Block { size: 8, scale: 1.0 },
+    Block { size: 1, scale: if has_scale { 1e6 } else { 1.0 } },
+  ]
+  solution = solve(all_in_first(8) + [1e6], x => ring(x[..8], rates) + [x[8]], Options { blocks })
+  total = math.sum(solution.point[..8])
+  expect is_kept(total, 1.0) == has_scale and total.is_near(1.0, 0.001)
+}
+
+test "rates that are a million times apart can use up the rounds" {
+  is_open = each(false, true)
+  var rng = random.new(5), failed = 0
+  for _ in 0..200 {
+    rates = List.filled_by(8, _ => 0.5 * 10.0.pow(-6.0 * rng.float()))
+    _ = solve([1.0; 8], x => if is_open {
+      open_ring(x, rates)
+    } else {
+      ring(x, rates)
+    }) catch Unsettled(_) {
+      failed += 1
+    }
+  }
+
+  expect failed == if is_open { 48 } else { 8 }
 }
