@@ -1,7 +1,7 @@
 # Notes
 
 ## Open questions
-- Should `keep_history` also keep a snapshot's changes when round 2 is an abandoned shortcut? The option is to keep the history at any abandoned shortcut, but rule 9 has the run go on as if it had had no snapshot, and kept changes would alter its later shortcuts. Rule 9 must always hold, so those changes are dropped, unless round 2 is the last allowed and no proposal follows. To keep them, rule 9 would have to be limited to runs with the option off.
+None.
 
 ## Rules that must always hold
 1. The solver never stores more history than the depth that I chose, counting carried and new changes together.
@@ -15,6 +15,8 @@
 9. If round 2 is an abandoned shortcut, the snapshot has cost me exactly that round: given the same answers, every later proposal is, to the last bit, the one that I'd have had a round earlier with no snapshot.
 10. A run that abandons no shortcut has the same proposals, to the last bit, with `keep_history` on or off.
 11. An output that I gave for an abandoned shortcut never enters the history.
+12. A program that imports the package can be released.
+13. Shortcuts don't blow rounding up into a change of a total that my model conserves, beyond the limit that README.md gives.
 
 ## Other rules
 - The first proposal is the start, and the second is a damped step, or a shortcut if carried changes give a usable prediction. If the start is rejected, the run fails with `bad_start`.
@@ -29,7 +31,7 @@
 - A damped step that fails, whole or not, is tried again at half its length. A halved step is never lengthened: if it would change no entry, the run fails with `stalled`.
 - The caller limits the rounds. If the last round that's allowed doesn't settle, the reason is `out_of_rounds`, even if the run would have stalled. A start that fails is always `bad_start`.
 - Of accepted points with the same mismatch, `best` is the earliest.
-- Abandoning a shortcut clears the history, carried changes included, unless `keep_history` is on. Then the changes stay, in their order, until `depth` or `redundancy` drops them. That's so for any verdict, and in the last round allowed. The one exception is a round 2 that isn't the last allowed, by rule 9.
+- Abandoning a shortcut clears the history, carried changes included, unless `keep_history` is on. Then the changes stay, in their order, until `depth`, `redundancy` or rule 13 drops them. That's so for any verdict, and in the last round allowed. The one exception is a round 2 that isn't the last allowed, by rule 9.
 - An abandoned round adds no change. The next change is measured from the same accepted round as if that shortcut hadn't been tried.
 - The record and snapshots count kept changes like any others, and one that was carried still counts as carried.
 - `keep_history` has no bearing on the rules for a shortcut's length or for pauses, or on whether a snapshot fits.
@@ -41,4 +43,8 @@
 - The share of a change that `redundancy` allows to be left unexplained grows with the size of the blend that explains the rest, since rounding does. At 1, no change is kept, so every step is damped.
 - A shortcut's predicted part is limited in length. The limit starts at 1,000 times the mismatch, and grows by half with each accepted shortcut that it cut. It falls to a quarter of a shortcut that's abandoned after round 2, or that overshoots and gains under 10%. It always stays between 1 and 1e9 times the mismatch.
 - After ten accepted shortcuts in which the mismatch hasn't fallen by 10%, damped steps take their place: one at first, and twice as many each time up to 16, until it has. Only accepted steps count toward a pause's length.
+- A shortcut that's turned around has its predicted part reversed, after that's been cut. One that's cut to exactly a tenth isn't turned unless `forward_only` is on.
+- A shortcut that's estimated to multiply rounding by over 1e8 isn't proposed or recorded. The history is cleared, carried changes included, and a damped step takes its place. That leaves the limit on length and the pauses as they were, and can happen in round 2.
+- The estimate goes with each change into a snapshot. It counts for more in a run whose start is smaller than the points that the change was measured at.
+- No shortcut is refused for its rounding if the model has one entry, or once the run has stored a change of its own for each entry at the same time, since no total can then be conserved. Those changes have to be well clear of rounding, and `redundancy` at least its default.
 - A prediction that isn't finite, or is the last accepted point itself, is replaced by a damped step, and isn't recorded.

@@ -40,7 +40,8 @@ pub data Options {
   forward_only: Bool = false,
 
   // An abandoned shortcut clears the history, unless this is set. A snapshot's changes still go if
-  // round 2 is an abandoned shortcut and the run goes on.
+  // round 2 is an abandoned shortcut and the run goes on, and any go if they'd move a total that
+  // the model may conserve.
   keep_history: Bool = false,
 
   // They cover the whole vector, in order. With none, every entry has a scale of 1.
