@@ -7,7 +7,6 @@
 // The totals aren't known, so their errors can't be measured. But they all grow in the same way,
 // whatever their weights. So some made-up errors are put through the same blends in their place.
 
-import arrays
 import ./evaluation { Evaluation }
 import ./scales { Scales }
 import ./slots { are_below }
@@ -109,5 +108,8 @@ pub fn Drift.of_change(self, base: Evaluation, round: Evaluation) -> Drift {
 fn made_up_errors(seed: u64) -> Errors {
   var hash = (seed +% 1) *% 0x9e3779b97f4a7c15
   hash = (hash ^ (hash >> 32)) *% 0xbf58476d1ce4e5b9
-  arrays.map((hash ^ (hash >> 29)).le_bytes(), byte => (F64(byte) - 127.5) * (1.0 / 74.0))
+  bytes = (hash ^ (hash >> 29)).le_bytes()
+  var errors = [0.0; samples]
+  for k in 0..samples { errors[k] = (F64(bytes[k]) - 127.5) * (1.0 / 74.0) }
+  errors
 }
