@@ -40,9 +40,12 @@ pub data Options {
   forward_only: Bool = false,
 
   // An abandoned shortcut clears the history, unless this is set. A snapshot's changes still go if
-  // round 2 is an abandoned shortcut and the run goes on, and any go if they'd move a total that
-  // the model may conserve.
+  // round 2 is an abandoned shortcut and the run goes on, and `keep_totals` can still clear any.
   keep_history: Bool = false,
+
+  // A shortcut that could move a total that the model may conserve is refused, and the history is
+  // cleared. That can cost most of the speed, so turn it off if the model conserves nothing.
+  keep_totals: Bool = true,
 
   // They cover the whole vector, in order. With none, every entry has a scale of 1.
   blocks: List<Block> = [],
