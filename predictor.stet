@@ -87,6 +87,7 @@ pub fn Predictor.shortcut(
 ) -> List<F64>? {
   require from.point.size == @history.entries, scales.size == @history.entries
   claim if result is some(point) { point.size == scales.size and point.all(x => x.is_finite()) }
+  claim if not options.keep_totals { @history.size() == old @history.size() }
 
   if @history.size() == 0 or @patience.is_paused() { return none }
 

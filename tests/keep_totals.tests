@@ -1,6 +1,8 @@
 // Turning `keep_totals` off, for a model that conserves nothing.
 
-import anderson { Options, Solution, solve }
+import anderson { Options, Solution, Solver, solve }
+import random
+import ./support/callers { any_options }
 
 const unguarded = Options { keep_totals: false }
 
@@ -41,4 +43,30 @@ test "it settles far sooner with a deep history" {
 test "so does one whose rates are 1,000 times apart" {
   solution = solve_network(30, decades: 3.0, options: Options { ..unguarded, depth: 30 })
   expect solution.record.rounds.size < 100 and solution.point[0].is_near(1.0, 1e-4)
+}
+
+test "any such network settles quickly with the option off, given a change for each tank" (
+  size: u8,
+  spread: u8,
+) {
+  tanks = 2 + Int(size) % 40
+  options = Options { ..unguarded, depth: tanks }
+  solution = solve_network(tanks, decades: 3.0 * F64(spread) / 255.0, options: options)
+  expect solution.record.rounds.size < 300 and solution.point[0].is_near(1.0, 1e-4)
+}
+
+test "with the option off, only an abandoned shortcut ever clears the history" (
+  seed: u64,
+  size: u8,
+) {
+  var rng = random.new(seed)
+  rates = network_rates(2 + size % 80, decades: 6.0 * rng.float())
+  options = Options { ..any_options(edit rng, rates.size, max_rounds: 150), keep_totals: false }
+  var solver = Solver.new(List.filled(rates.size, 0.0), options)
+  while solver.proposal() is some(point) {
+    had_changes = solver.snapshot().size() > 0
+    solver.submit(leaky_network(point, rates))
+    is_abandoned = solver.record.rounds.last() is some(round) and round.is_abandoned_shortcut()
+    if had_changes and not is_abandoned { expect solver.snapshot().size() > 0 }
+  }
 }

@@ -71,7 +71,7 @@ pub fn Predictor.shortcut(
   factor = if is_reversed { -share } else { share }
 
   drift = @history.drift_of(weights.map(weight => factor * weight), share * length)
-  if drift.is_too_large() {
+  if options.keep_totals and drift.is_too_large() {
     @history.forget()
     return none
   }

@@ -60,6 +60,7 @@ pub fn any_options(edit rng: Rng, size: Size, max_rounds: Int) -> Options {
     forward_only: rng.below(3) == 0,
     blocks: any_blocks(edit rng, size),
     keep_history: rng.below(2) == 0,
+    keep_totals: rng.below(2) == 0,
   }
 }
 
