@@ -98,7 +98,10 @@ pub fn Drift.extend(edit self, shortcut: Drift) {
 // Returns the drift of the change between two rounds, which is this movement and the model's own.
 pub fn Drift.of_change(self, base: Evaluation, round: Evaluation) -> Drift {
   var errors = made_up_errors(@seed)
-  for k in 0..samples { errors[k] += @errors[k] }
+  for k in 0..samples {
+    // With `keep_totals` off, these can overflow. A NaN would make a snapshot unequal to itself.
+    errors[k] += if @errors[k].is_nan() { F64.infinity() } else { @errors[k] }
+  }
 
   distance = @distance + max(base.mismatch, round.mismatch)
   Drift { errors, distance, magnitude: max(@magnitude, distance), seed: @seed }

@@ -99,9 +99,10 @@ pub fn Predictor.shortcut(
     and is_backward(from, options.mixing, @history.correction(), scales)
   signed_share = if is_reversed { -share } else { share }
 
-  // The errors are in the stored changes, so later shortcuts from those would be no better.
+  // It's estimated even with `keep_totals` off, since a run with it on may get these changes.
   @drift = @history.drift_of(signed_share, length)
-  if not @drift.is_harmless() {
+  if options.keep_totals and not @drift.is_harmless() {
+    // The errors are in the stored changes, so later shortcuts from those would be no better.
     @history.forget()
     return none
   }

@@ -1,6 +1,6 @@
 // Turning `keep_totals` off, for a model that conserves nothing.
 
-import anderson { Options, Solution, Solver, solve }
+import anderson { Options, Solution, Solver, Unsettled, solve }
 import random
 import ./support/callers { any_options }
 
@@ -69,4 +69,22 @@ test "with the option off, only an abandoned shortcut ever clears the history" (
     is_abandoned = solver.record.rounds.last() is some(round) and round.is_abandoned_shortcut()
     if had_changes and not is_abandoned { expect solver.snapshot().size() > 0 }
   }
+}
+
+// With the option off, nothing stops the estimate of rounding from growing.
+test "a snapshot whose estimate has overflowed equals itself, and isn't trusted with totals" {
+  rates = network_rates(10, decades: 1.0)
+  start = List.filled(rates.size, 0.0)
+  var solver = Solver.new(start, Options { ..unguarded, max_rounds: 12 }), rounds = 0
+  expect solver.run(x => {
+    rounds += 1
+    output = leaky_network(x, rates)
+    if rounds == 2 { [1.7e308] + output[1..] } else { output }
+  }) fails Unsettled { .. }
+
+  snapshot = solver.snapshot()
+  expect snapshot.size() > 0 and snapshot == solver.snapshot()
+
+  next = solve(start, x => leaky_network(x, rates), Options {}, snapshot)
+  expect next.record.rounds.all(round => round.carried == 0)
 }

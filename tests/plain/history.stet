@@ -96,6 +96,7 @@ pub fn History.add(edit self, take round: Frozen<Evaluation>, shortcut: Drift?, 
   var change = measured else return
 
   @moved.add_rounding(1.0)
+  @moved.errors = @moved.errors.map(error => if error.is_nan() { F64.infinity() } else { error })
   @moved.distance += own_step
   @moved.magnitude = max(@moved.magnitude, @moved.distance)
   change.drift = @moved
