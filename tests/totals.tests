@@ -15,6 +15,10 @@ fn ring(x: [F64], rates: [F64]) -> List<F64> {
   })
 }
 
+fn swaying_rates(tanks: Size, step: Size) -> List<F64> {
+  List.filled_by(tanks, i => 0.1 + 0.01 * (0.1 * F64(step) + F64(i)).sin())
+}
+
 // Runs a loop of time steps from 1 in every tank, and returns its last levels and its rounds.
 fn run_loop(
   tanks: Size,
@@ -24,7 +28,7 @@ fn run_loop(
 ) -> (List<F64>, Int) {
   var levels = List.filled(tanks, 1.0), snapshot = Snapshot.empty(), rounds = 0
   for step in 0..steps {
-    rates = List.filled_by(tanks, i => 0.1 + 0.01 * (0.1 * F64(step) + F64(i)).sin())
+    rates = swaying_rates(tanks, step)
     var solver = Solver.new(levels, options, snapshot)
     levels = solver.run(x => model(x, rates)).point
     snapshot = solver.snapshot()
@@ -113,6 +117,39 @@ test "closed systems that barely move keep their totals" {
   seed = each(10, 39, 499)
   var tanks = Tanks.new(u64(seed), 2 + seed % 11, decades: 9.0)
   expect tanks.worst_drift(steps: 1) <= 1e-5
+}
+
+// A run with `keep_totals` off may lose a total, but its snapshot mustn't lose another run's.
+
+test "a ring that keeps its total by default loses it with keep_totals off" {
+  rates = [0.0001, 0.1, 0.0001, 0.001, 0.5, 0.0001]
+  keep_totals = each(true, false)
+  solution = solve(all_in_first(6), x => ring(x, rates), Options { keep_totals })
+  expect is_kept(math.sum(solution.point), 1.0) == keep_totals
+}
+
+test "a loop keeps its total with the snapshot of one that had keep_totals off, and lost its own" {
+  var snapshot = Snapshot.empty()
+  for (first, end, keep_totals) in [(0, 300, false), (300, 400, true)] {
+    var levels = List.filled(10, 1.0)
+    for step in first..end {
+      var solver = Solver.new(levels, Options { keep_history: true, keep_totals }, snapshot)
+      levels = solver.run(x => ring(x, swaying_rates(10, step))).point
+      snapshot = solver.snapshot()
+    }
+
+    expect is_kept(math.sum(levels), 10.0) == keep_totals and snapshot.size() > 0
+  }
+}
+
+test "any closed system keeps its totals with a snapshot from runs that had keep_totals off" (
+  seed: u64,
+  size: u8,
+) {
+  (decades, steps) = each((1.0, 60), (4.0, 3))
+  var tanks = Tanks.new(seed, 2 + size % 12, decades)
+  tanks.rehearse(steps, keep_totals: false)
+  expect tanks.worst_drift(steps: 2) <= 1e-5
 }
 
 // Guarding a total mustn't cost the shortcuts that these models depend on.

@@ -4,7 +4,8 @@
 import parallel
 import /tests/support/closed { Tanks }
 
-data Trial { systems: Size, most_tanks: Size, decades: F64, steps: Size }
+// The first step's snapshot comes from `steps_off` steps with `keep_totals` off.
+data Trial { systems: Size, most_tanks: Size, decades: F64, steps: Size, steps_off: Size = 0 }
 
 const trials = [
   Trial { systems: 100_000, most_tanks: 12, decades: 4.0, steps: 1 },
@@ -13,13 +14,20 @@ const trials = [
   Trial { systems: 1000, most_tanks: 12, decades: 1.0, steps: 1000 },
   Trial { systems: 200, most_tanks: 12, decades: 4.0, steps: 1000 },
   Trial { systems: 20, most_tanks: 8, decades: 1.0, steps: 100_000 },
+  Trial { systems: 10_000, most_tanks: 12, decades: 4.0, steps: 1, steps_off: 10 },
+  Trial { systems: 1000, most_tanks: 12, decades: 1.0, steps: 100, steps_off: 300 },
 ]
 
 data TotalLost {}
 
 fn Trial.drift(self, seed: Size) -> F64 {
   var tanks = Tanks.new(u64(seed), 2 + seed % (@most_tanks - 1), @decades)
-  tanks.worst_drift(@steps) catch misuse { panic("{misuse}") }
+  {
+    tanks.rehearse(@steps_off, keep_totals: false)
+    tanks.worst_drift(@steps)
+  } catch misuse {
+    panic("{misuse}")
+  }
 }
 
 fn main() {

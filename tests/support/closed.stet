@@ -76,6 +76,14 @@ pub fn Tanks.refill(edit self, factor: F64) {
   for edit level in @levels { level *= factor }
 }
 
+// Takes the snapshot that these time steps would end with, and leaves the levels as they are.
+pub fn Tanks.rehearse(edit self, steps: Size, keep_totals: Bool) {
+  var rehearsal = copy self
+  rehearsal.options.keep_totals = keep_totals
+  _ = rehearsal.worst_drift(steps)
+  @snapshot = rehearsal.snapshot
+}
+
 // Runs time steps, each from the last one's point and snapshot. Returns the largest share of a
 // ring's volume that any of them had gained or lost. A run that fails goes on from its best point.
 pub fn Tanks.worst_drift(edit self, steps: Size) -> F64 {
