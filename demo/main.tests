@@ -22,6 +22,26 @@ test "the wire settles sooner if it keeps its history, and at the same temperatu
   expect every i in 0..segments { (kept.point[i] - cleared.point[i]).abs() <= 0.01 }
 }
 
+test "the wire gets the same proposals with keep_totals on or off" {
+  start = List.filled(segments, room_kelvins) + [0.0]
+  blocks = [Block { size: segments, scale: 300.0 }, Block { size: 1, scale: 0.02 }]
+  [on, off] = [true, false].map(keep_totals => {
+    var proposals = List<List<u64>>()
+    _ = solve(
+      start,
+      point => {
+        proposals.push(point.map(x => x.bits()))
+        heat_and_current(point)
+      },
+      Options { blocks, keep_totals },
+    )
+
+    proposals
+  }) else never
+
+  expect on.size == 125 and off == on
+}
+
 // Solves the wire at each voltage, from the solution before, and returns the rounds in all.
 fn rounds_for(voltages: [F64], depth: Size, is_carrying: Bool) -> Int {
   blocks = [Block { size: segments, scale: 300.0 }, Block { size: 1, scale: 0.02 }]

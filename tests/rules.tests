@@ -187,6 +187,26 @@ test "keep_history changes no proposal until a shortcut is abandoned" (seed: u64
   }
 }
 
+test "keep_totals changes no proposal until a shortcut is refused for a total" (
+  seed: u64,
+  size: u8,
+) {
+  start = List.filled(1 + size % 100, 0.0)
+  var caller = Caller.new(seed, start.size, max_rounds: 30)
+  snapshot = if each(true, false) { earlier_snapshot(edit caller, start) } else { Snapshot.empty() }
+  var on = Solver.new(start, Options { ..caller.options, keep_totals: true }, snapshot)
+  var off = Solver.new(start, Options { ..caller.options, keep_totals: false }, snapshot)
+  while off.proposal() is some(point) {
+    answer = caller.answer(point)
+    on.answer(answer)
+    off.answer(answer)
+
+    // A refusal shows as a history that only one of them has cleared.
+    if on.snapshot().size() == 0 and off.snapshot().size() > 0 { return }
+    expect on.proposed_bits() == off.proposed_bits() and on.snapshot() == off.snapshot()
+  }
+}
+
 test "an abandoned shortcut's output makes no difference, and kept changes stay as they were" (
   seed: u64,
   size: u8,
