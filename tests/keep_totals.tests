@@ -35,6 +35,15 @@ test "a leaky network whose rates are under 100 times apart settles with the opt
   expect solution.record.rounds.size < 1500 and solution.point[0].is_near(1.0, 1e-4)
 }
 
+test "README.md's counts for that network are true, with the option on and off" {
+  expect solve_network(40, decades: 2.0, options: unguarded).record.rounds.size == 417
+  expect solve_network(40, decades: 2.0, options: Options {}) fails Unsettled {
+    reason: :out_of_rounds,
+    best: some(best),
+    ..,
+  } and best.point[0].is_near(0.7, 0.05)
+}
+
 test "it settles far sooner with a deep history" {
   solution = solve_network(40, decades: 2.0, options: Options { ..unguarded, depth: 40 })
   expect solution.record.rounds.size < 150

@@ -190,6 +190,12 @@ test "a run that strays to huge values can lose a total, unless they're rejected
   expect is_kept(math.sum(solution.point), 1.0)
 }
 
+test "a rare run with forward_only misses the limit a little, even if huge values are rejected" {
+  var tanks = Tanks.new(88_658, 11, decades: 4.0)
+  tanks.rehearse(steps: 1, keep_totals: true)
+  expect 1e-5 < tanks.worst_drift(steps: 1) < 2e-5
+}
+
 test "a far larger entry can cost a total some digits, unless it's given a scale" {
   rates = [0.0001, 0.1, 0.0001, 0.1, 0.005, 0.002, 0.5, 0.002]
   has_scale = each(false, true)
