@@ -1,7 +1,7 @@
 # Notes
 
 ## Open questions
-None.
+- With `forward_only` and `keep_totals` on, a rare run misses rule 13's 1 part in 100,000 a little, even if its model rejects huge values. Should such runs be guarded more tightly? That would change proposals and cost rounds, so for now README.md warns of it.
 
 ## Rules that must always hold
 1. The solver never stores more history than the depth that I chose, counting carried and new changes together.
@@ -16,7 +16,8 @@ None.
 10. A run that abandons no shortcut has the same proposals, to the last bit, with `keep_history` on or off.
 11. An output that I gave for an abandoned shortcut never enters the history.
 12. A program that imports the package can be released.
-13. Shortcuts don't blow rounding up into a change of a total that my model conserves, beyond the limit that README.md gives.
+13. With `keep_totals` on, shortcuts don't blow rounding up into a change of a total that my model conserves, beyond the limit that README.md gives. That holds with the snapshot of a run that had it off too, if both models conserve the same totals.
+14. Until a shortcut is refused for the sake of a total, a run makes the same proposals with `keep_totals` on or off, to the last bit.
 
 ## Other rules
 - The first proposal is the start, and the second is a damped step, or a shortcut if carried changes give a usable prediction. If the start is rejected, the run fails with `bad_start`.
@@ -44,7 +45,7 @@ None.
 - A shortcut's predicted part is limited in length. The limit starts at 1,000 times the mismatch, and grows by half with each accepted shortcut that it cut. It falls to a quarter of a shortcut that's abandoned after round 2, or that overshoots and gains under 10%. It always stays between 1 and 1e9 times the mismatch.
 - After ten accepted shortcuts in which the mismatch hasn't fallen by 10%, damped steps take their place: one at first, and twice as many each time up to 16, until it has. Only accepted steps count toward a pause's length.
 - A shortcut that's turned around has its predicted part reversed, after that's been cut. One that's cut to exactly a tenth isn't turned unless `forward_only` is on.
-- A shortcut that's estimated to multiply rounding by over 1e8 isn't proposed or recorded. The history is cleared, carried changes included, and a damped step takes its place. That leaves the limit on length and the pauses as they were, and can happen in round 2.
-- The estimate goes with each change into a snapshot. It counts for more in a run whose start is smaller than the points that the change was measured at.
+- With `keep_totals` on, a shortcut that's estimated to multiply rounding by over 1e8 isn't proposed or recorded. The history is cleared, carried changes included, and a damped step takes its place. That leaves the limit on length and the pauses as they were, and can happen in round 2.
+- The estimate is made with `keep_totals` on or off, and goes with each change into a snapshot. It counts for more in a run whose start is smaller than the points that the change was measured at.
 - No shortcut is refused for its rounding if the model has one entry, or once the run has stored a change of its own for each entry at the same time, since no total can then be conserved. Those changes have to be well clear of rounding, and `redundancy` at least its default.
 - A prediction that isn't finite, or is the last accepted point itself, is replaced by a damped step, and isn't recorded.
