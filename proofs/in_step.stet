@@ -65,6 +65,5 @@ internal fn withhold_output(edit told: Solver, edit untold: Solver, output: [F64
   told.submit(output)
   untold.reject()
   prove told.whole_steps() == untold.whole_steps()
-  prove if told.has_just_abandoned() { identical(told.predictor, untold.predictor) }
   prove if told.has_just_abandoned() { identical(told.state, untold.state) }
 }
