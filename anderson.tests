@@ -99,6 +99,48 @@ test "a misuse is refused, and changes nothing" {
   expect solver.solution().record.rounds.size == 1
 }
 
+test "a solution that's asked for too soon is refused in words, and so is a late answer" {
+  waiting = "a proposal is still waiting for its answer"
+  var solver = Solver.new([1.0])
+  expect solver.solution() fails Unsettled(at_once)
+    and "{at_once}" == "not settled after 0 rounds: {waiting}"
+
+  solver.submit([3.0])
+  expect solver.solution() fails Unsettled(later)
+    and "{later}" == "not settled after 1 round: {waiting} (the least mismatch was 2)"
+
+  expect_proposal(solver, [2.0])
+  solver.submit([2.0])
+  expect solver.reject() fails Misuse(misuse)
+    and "{misuse}" == "the solver has finished, so there's no proposal to answer"
+  expect solver.solution().point == [2.0] and solver.solution().record.rounds.size == 2
+}
+
+test "a start that's refused is told its first bad entry, or that its blocks don't fit" {
+  expect Solver.new([1.0, F64.infinity(), F64.nan()]) fails Misuse(entry)
+    and "{entry}" == "entry 1 of the start isn't finite"
+
+  options = Options { blocks: [Block { size: 2, scale: 1.0 }] }
+  expect Solver.new([1.0, 2.0, 3.0], options) fails Misuse(blocks)
+    and "{blocks}" == "the sizes of the blocks don't add up to the size of the start"
+}
+
+test "a computed scale can be tested before it's used" {
+  expect (Scale.of(each(0.0, -1.0, F64.infinity())) else 1.0) == 1.0
+  expect (Scale.of(300.0) else 1.0) == 300.0
+}
+
+test "README.md's first example gives what it shows" {
+  solution = solve(
+    [1.0, 1.0],
+    x => if x[0] < 0.0 { none } else { [x[0] + 0.01 * (x[1] - x[0].sqrt()), 0.99 * x[1] + 0.03] },
+    Options { tolerance: 1e-10 },
+  )
+
+  expect solution.point.map(x => x.to_fixed(4)) == ["9.0000", "3.0000"]
+  expect "{solution.record}" == "9 rounds, 7 shortcuts accepted and 0 abandoned"
+}
+
 test "solve finds the number that is its own cosine" {
   solution = solve([1.0], x => [x[0].cos()], Options { tolerance: 1e-13 })
   expect solution.point[0].is_near(0.7390851332151607, 1e-12)

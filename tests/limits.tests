@@ -136,6 +136,19 @@ test "a snapshot from when a valve was open lets water through it" {
   expect are_near(solve(start, x => row(x, valve: 0.0)).point, [5.0, 5.0, 0.0])
 }
 
+// Two tanks that share a pipe. The second is `width` times as wide as the first.
+fn pair(x: [F64], width: F64) -> List<F64> {
+  flow = 0.1 * (x[0] - x[1])
+  [x[0] - flow, x[1] + flow / width]
+}
+
+test "a snapshot from a model that conserved something else changes the answer" {
+  start = [10.0, 0.0]
+  narrow = snapshot_of(start, x => pair(x, width: 1.0))
+  expect are_near(solve(start, x => pair(x, width: 2.0), snapshot: narrow).point, [4.667; 2])
+  expect are_near(solve(start, x => pair(x, width: 2.0)).point, [3.333; 2])
+}
+
 fn shortest_paths(x: [F64]) -> List<F64> { [min(x[0], 1.0), min(x[1], x[0] + 1.0)] }
 
 test "a model that only lowers its entries keeps an overshoot" {

@@ -75,6 +75,16 @@ test "a Markov chain's probabilities add up to 1" {
   expect is_kept(math.sum(solve(all_in_first(6), x => ring(x, rates)).point), 1.0)
 }
 
+test "a shortcut that's refused for a total clears the history, and isn't counted as abandoned" {
+  rates = [0.0001, 0.1, 0.0001, 0.001, 0.5, 0.0001]
+  on = solve(all_in_first(6), x => ring(x, rates)).record
+  expect on.rounds[12..15].map(round => round.step) == [:shortcut(5), :damped(0.5), :shortcut(1)]
+  expect on.rounds[12].is_accepted_shortcut() and on.abandoned_shortcuts() == 0
+
+  off = solve(all_in_first(6), x => ring(x, rates), Options { keep_totals: false }).record
+  expect off.rounds[13].step == :shortcut(5)
+}
+
 test "they add up to 1 if negative ones are rejected" {
   rates = [0.0001, 0.0001, 0.1, 0.002, 0.5, 0.005]
   solution = solve(all_in_first(6), x => if x.any(p => p < 0.0) { none } else { ring(x, rates) })
@@ -223,4 +233,16 @@ test "rates that are a million times apart can use up the rounds" {
   }
 
   expect failed == if is_open { 48 } else { 8 }
+}
+
+test "a model that closes a billionth of its gap is slowed down, unless it has just one entry" {
+  (size, keep_totals) = (each(1, 2), each(true, false))
+  solution = solve(
+    List.filled(size, 0.0),
+    point => point.map(x => x + 1e-9 * (100.0 - x)),
+    Options { tolerance: 1e-12, keep_totals },
+  )
+
+  expect solution.record.rounds.size == if size == 2 and keep_totals { 921 } else { 38 }
+  expect solution.point.all(x => x.is_near(100.0, 0.001))
 }
