@@ -414,7 +414,7 @@ fn Solver.accept(edit self, take output: List<F64>, mismatch: F64) {
       origin: if step is :shortcut(_) { previous } else { none },
       scales: @scales,
     )
-    @state = match @predictor.shortcut(round, @scales, @options) {
+    @state = match @predictor.shortcut_or_clear(round, @scales, @options) {
       some(next) => :waiting(Proposal { point: next, step: :shortcut(@predictor.history.size()) })
       none => propose_fresh_step(round, @options.damping, @record)
     }

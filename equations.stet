@@ -10,7 +10,7 @@ import ./unrolled { is_surely_novel, max_changes }
 import ./vectors { Triangle }
 
 pub type Equations {
-  redundancy: F64,
+  pub readonly redundancy: F64,
 
   // There's room for this many slots.
   pub readonly width: Size = max_changes,
@@ -71,15 +71,6 @@ pub fn Equations.cosines_of(self, slot: Size, older_slots: [Size]) -> List<F64> 
   proved require slot < @width and are_below(older_slots, @width)
 
   older_slots.map(older => @cosines[slot * @width + older])
-}
-
-// Returns about the least that the other changes can leave unexplained of one that wasn't dropped.
-// A finer `redundancy` than the default assures nothing, since rounding here could pass for
-// novelty.
-pub fn Equations.novel_length(self, slot: Size) -> F64 {
-  proved require slot < @width
-
-  if @redundancy >= 1e-6 { @redundancy * @lengths[slot] } else { 0.0 }
 }
 
 // The new cosines are only four times as many as a list already holds, so no count can overflow.

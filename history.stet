@@ -6,7 +6,6 @@
 // by least squares, and applies the same blend to the newest target. A change in the residual is
 // kept as a length and a unit vector, which is its direction.
 
-import ./drift { Drift }
 import ./equations { Equations }
 import ./evaluation { Evaluation }
 import ./large { Large }
@@ -15,6 +14,7 @@ import ./scales { Scales }
 import ./slots { Slots }
 import ./small { Small }
 import ./snapshot { Change, are_whole }
+import ./totals_guard { TotalsGuard }
 import ./vectors { length_of }
 
 // The two give the same answers, and differ only in how they lay out the changes.
@@ -29,17 +29,11 @@ pub type History {
   slots: Slots = Slots.new(),
   store: Store,
   equations: Equations,
-
-  // The drift of each slot's change, and of the movement since the base.
-  drifts: List<Drift> = [],
-  drift: Drift = Drift {},
-
-  // This is false once it's clear that the model conserves no total.
-  may_conserve: Bool,
+  pub readonly guard: TotalsGuard,
 }
   // A dropped change's memory is kept for the next one, so that counts toward the depth too.
   claim @slots.size <= @slots.limit() <= @depth
-  claim @slots.limit() <= @equations.width and @slots.limit() == @drifts.size
+  claim @slots.limit() <= @equations.width and @slots.limit() == @guard.drifts.size
   claim match @store {
     :small(store) => store.entries == @entries and small.fits(@entries, @depth)
     :large(store) => store.entries == @entries and store.targets.size == @slots.limit()
@@ -65,7 +59,7 @@ pub fn History.new(scales: Scales, options: Options, carried: [Change] = []) -> 
     depth: options.depth,
     store,
     equations: Equations.new(options.redundancy),
-    may_conserve: scales.size > 1,
+    guard: TotalsGuard.new(scales.size),
   }
 
   for change in carried.last_items(options.depth) { history.carry(change) }
@@ -91,7 +85,8 @@ pub fn History.changes(self) -> List<Change> {
     }
 
     cosines = @equations.cosines_of(slot, slots[..i])
-    Change { direction, length: @equations.lengths[slot], target, drift: @drifts[slot], cosines }
+    drift = @guard.drifts[slot]
+    Change { direction, length: @equations.lengths[slot], target, drift, cosines }
   })
 }
 
@@ -107,7 +102,7 @@ pub fn History.add(edit self, take round: Frozen<Evaluation>, scales: Scales) {
 
   // The first round brings no change, since carried ones may come from a different model.
   base = replace(edit @base, round) else {
-    @drift.start_at(round, scales)
+    @guard.note_start(round, scales)
     if @size() > 0 {
       @compare(round, scales)
       @equations.solve(edit @slots)
@@ -128,7 +123,7 @@ pub fn History.add(edit self, take round: Frozen<Evaluation>, scales: Scales) {
   }
 
   @equations.solve(edit @slots)
-  if @may_conserve and @spans_every_direction() { @may_conserve = false }
+  @guard.note_span(@entries, @slots, @equations)
 }
 
 // Works out the correction for the round that was added last. That's what to add to its target, to
@@ -152,17 +147,13 @@ pub fn History.correction(self) -> [F64] {
   }
 }
 
-// Returns the drift of the shortcut that a share of the correction leads to, given its length.
-pub fn History.drift_of(self, share: F64, length: F64) -> Drift {
-  distance = share.abs() * length
-  if not @may_conserve { return Drift { distance } }
-
-  weights = @equations.weights[..@slots.size]
-  @drift.of_shortcut(distance, share, @drifts, @slots.in_use(), weights)
+// Has the guard estimate the shortcut that a share of the correction leads to, given its length.
+pub fn History.estimate_shortcut(edit self, share: F64, length: F64) {
+  @guard.estimate_shortcut(share, length, @slots.in_use(), @equations.weights[..@slots.size])
 }
 
-// Notes that the next round to be added is a shortcut with this drift.
-pub fn History.note_shortcut(edit self, drift: Drift) { @drift.extend(drift) }
+// Notes that the next round to be added is that shortcut.
+pub fn History.note_accepted_shortcut(edit self) { @guard.note_accepted_shortcut() }
 
 // Uses up the correction, and returns the point that a share of it leads to, if that's finite.
 pub fn History.shortcut(edit self, share: F64, round: Evaluation, scales: Scales) -> List<F64>? {
@@ -193,15 +184,6 @@ fn has_length(from: Evaluation, to: Evaluation, sample: F64, scales: Scales) -> 
   length > 0.0 and length.is_finite()
 }
 
-// The weights of a conserved total are at right angles to every change in the residual, so there's
-// no such total if this is true. Carried changes may come from a different model, and don't count.
-fn History.spans_every_direction(self) -> Bool {
-  rounding = 100.0 * F64.epsilon() * @drift.magnitude
-  @size() == @entries
-    and @carried() == 0
-    and @slots.in_use().all(slot => @equations.novel_length(slot) > rounding)
-}
-
 // Stores a carried change as the newest. Nothing has been dropped yet, so the slots go by age.
 fn History.carry(edit self, change: Change) {
   proved require change.direction.size == @entries and change.target.size == @entries
@@ -215,8 +197,7 @@ fn History.carry(edit self, change: Change) {
 
   @equations.set_cosines(slot, change.cosines.last_items(slot))
   @equations.set_length(slot, change.length)
-  @drifts.push(change.drift)
-  @drift = change.drift.following()
+  @guard.note_carried(change.drift)
 }
 
 inline fn History.add_change(edit self, base: Evaluation, round: Evaluation, scales: Scales) {
@@ -230,9 +211,7 @@ inline fn History.add_change(edit self, base: Evaluation, round: Evaluation, sca
   }
 
   @equations.set_length(slot, length)
-  drift = @drift.of_change(base, round)
-  @drift = drift.following()
-  if slot == @drifts.size { @drifts.push(drift) } else { @drifts[slot] = drift }
+  @guard.note_change(slot, base, round)
 }
 
 // Measures the stored changes against a round that brought no change of its own.

@@ -6,6 +6,8 @@ pub type Safeguard = F64 where it > 0.0
 pub type RoundLimit = Int where it >= 1
 pub type Scale = F64 where it > 0.0 and it.is_finite()
 
+pub const default_redundancy = 1e-6
+
 // A run of neighboring entries that share a unit. A change of `scale` in one of them counts as a
 // mismatch of 1, so a typical value makes a good scale.
 pub data Block { size: Size, scale: Scale }
@@ -32,7 +34,7 @@ pub data Options {
   mixing: Fraction = 1.0,
 
   // A stored change is dropped when newer ones explain all but about this share of it.
-  redundancy: Fraction = 1e-6,
+  redundancy: Fraction = default_redundancy,
 
   // A prediction may head for a fixed point that plain feedback moves away from. With this, one
   // that goes against the model's own movement is turned around. It slows down a model that spirals

@@ -1,7 +1,7 @@
 // Decides whether to try a shortcut, and where to. The solver judges each shortcut by what the
-// caller makes of it. That can't show whether one moved a conserved total, so that's judged here.
+// caller makes of it. That can't show whether one moved a conserved total, so the guard in
+// totals_guard.stet is asked first.
 
-import ./drift { Drift }
 import ./evaluation { Evaluation }
 import ./heading { has_overshot, is_backward }
 import ./history { History }
@@ -20,9 +20,6 @@ pub type Predictor {
   pub readonly history: History,
   reach: Reach = Reach.new(),
   patience: Patience = Patience.new(),
-
-  // The drift of the last shortcut that was proposed.
-  drift: Drift = Drift {},
 }
 
 pub fn Predictor.new(scales: Scales, options: Options, carried: [Change]) -> Predictor {
@@ -60,7 +57,7 @@ pub fn Predictor.note_accepted(
   @patience.note_accepted(round.mismatch, is_shortcut: origin is not none)
   if origin is some(from) {
     if has_overshot(round, from, scales) { @reach.narrow() } else { @reach.widen() }
-    @history.note_shortcut(@drift)
+    @history.note_accepted_shortcut()
   }
 
   @history.add(round, scales)
@@ -78,8 +75,9 @@ pub fn Predictor.carried_behind(self, step: Step) -> Size {
 
 pub fn Predictor.recycle(edit self, take round: Frozen<Evaluation>) { @history.recycle(round) }
 
-// Returns none if there's no prediction that's worth a round.
-pub fn Predictor.shortcut(
+// Returns none if there's no prediction that's worth a round. If that's because the guard on totals
+// refuses it, this also clears the history.
+pub fn Predictor.shortcut_or_clear(
   edit self,
   from: Evaluation,
   scales: Scales,
@@ -99,10 +97,8 @@ pub fn Predictor.shortcut(
     and is_backward(from, options.mixing, @history.correction(), scales)
   signed_share = if is_reversed { -share } else { share }
 
-  // It's estimated even with `keep_totals` off, since a run with it on may get these changes.
-  @drift = @history.drift_of(signed_share, length)
-  if options.keep_totals and not @drift.is_harmless() {
-    // The errors are in the stored changes, so later shortcuts from those would be no better.
+  @history.estimate_shortcut(signed_share, length)
+  if @history.guard.refuses_shortcut(options) {
     @history.forget()
     return none
   }

@@ -1,8 +1,8 @@
 // The changes that a run had stored, for another run to start from. They're laid out plainly, since
 // the other run's depth may call for the other kind of store.
 
-import ./drift { Drift }
 import ./scales { Scales }
+import ./totals_guard { Drift }
 
 // The difference between two rounds.
 internal data Change {
