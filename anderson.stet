@@ -6,7 +6,7 @@ pub module
 
 must only panic explicitly
 
-part proofs/in_step, proofs/stale_snapshot, proofs/unguarded
+part proofs/two_runs
 
 import ./evaluation { is_mismatch, is_within, mismatch_of }
 import ./options as settings
