@@ -1,9 +1,11 @@
-// This file is only here for its proofs, which are about a whole run. It has no "pub module" line,
-// so the package's users can't import it.
+// The proofs about a whole run. Stet starts proving from any file with this name. It has no
+// "pub module" line, so the package's users can't import it.
 
-import ./anderson { Misuse, Options, Record, Snapshot, Solution, Solver, Unsettled, Verdict, solve }
-import ./evaluation { is_mismatch, is_within }
-import ./options as settings
+import ../anderson {
+  Misuse, Options, Record, Snapshot, Solution, Solver, Unsettled, Verdict, solve,
+}
+import ../evaluation { is_mismatch, is_within }
+import ../options as settings
 
 // It stands for any model at all, even one that answers differently each time.
 pub port Model {
