@@ -115,14 +115,12 @@ pub type Solver {
   predictor: Predictor,
   pub readonly record: Record = Record {},
 }
-  // The stored history never exceeds the chosen depth.
+  // SPEC.md's first rule: the stored history never exceeds the chosen depth.
   claim @predictor.history.size() <= @predictor.history.depth == @options.depth
   claim if @state is :waiting(proposal) and proposal.step is :shortcut(used) {
     1 <= used == @predictor.history.size()
   }
 
-  // A shortcut's count includes its carried changes, and is within the depth. No other step has
-  // any.
   claim every round in @record.rounds {
     if round.step is :shortcut(used) {
       round.carried <= used <= @options.depth
@@ -131,12 +129,9 @@ pub type Solver {
     }
   }
 
-  // Every vector has the size of the start.
-  claim @predictor.history.entries == @scales.size
-  claim if @state is :waiting(proposal) { proposal.point.size == @scales.size }
-  claim if @last_accepted is some(last) { last.point.size == @scales.size }
-
-  // A shortcut that's abandoned is followed by a damped step, both in the record and now.
+  // SPEC.md's second rule: an abandoned shortcut is followed by a damped step from the last
+  // accepted point. That's so all through the record, and now after a failed step of any kind. The
+  // run only ends instead if it has no round left, or no damped step to take.
   claim every i in 1..@record.rounds.size {
     if @record.rounds[i - 1].is_abandoned_shortcut() {
       @record.rounds[i].step == :damped(@options.damping) or @record.rounds[i].step == :damped(1.0)
@@ -145,70 +140,36 @@ pub type Solver {
 
   claim if @state is :waiting(proposal)
       and @record.rounds.last() is some(round)
-      and round.is_abandoned_shortcut() {
-        @last_accepted is some(last)
-          and proposal.step
-            == :damped(if last.is_moved_by(@options.damping) { @options.damping } else { 1.0 })
-      }
-
-  // Whatever kind of step has just failed, no shortcut follows it.
-  claim if @state is :waiting(proposal)
-      and @record.rounds.last() is some(round)
       and round.verdict is not :accepted(_) {
         proposal.step is :damped(_)
       }
 
-  // A damped step sets out from the last accepted point, and only the start comes before that.
-  claim if @state is :waiting(proposal) and proposal.step is :damped(fraction) {
-    @last_accepted is some(last) and last.is_damped_step(proposal.point, fraction)
+  claim if @has_just_abandoned() and @record.rounds.size < @options.max_rounds {
+    @last_accepted is some(last)
+      and (@state is :waiting(_))
+        == (last.is_moved_by(@options.damping) or @lengthened_steps() < 30)
   }
 
-  claim if @state is :waiting(proposal) { (proposal.step is :start) == (@last_accepted is none) }
-
-  // No proposal holds a NaN or an infinity.
-  claim if @state is :waiting(proposal) { is_finite(proposal.point) }
-  claim if @last_accepted is some(last) { is_finite(last.point) and is_finite(last.output) }
-
-  // There's no proposal beyond the limit on rounds.
-  claim @record.rounds.size + Int(@state is :waiting(_)) <= @options.max_rounds
-
-  // A damped step has the length that's due, and is only proposed if it changes an entry.
+  // Every damped step sets out from the last accepted point, has the length that's due, and changes
+  // an entry. It never goes past the output, and only past `damping` if that would change no entry.
   claim if @state is :waiting(proposal) and proposal.step is :damped(fraction) {
     @last_accepted is some(last)
+      and last.is_damped_step(proposal.point, fraction)
       and identical(fraction, @due_fraction(last))
       and last.is_moved_by(fraction)
-  }
-
-  // A step never goes past the output, and only past `damping` if that would change no entry.
-  claim if @state is :waiting(proposal) and proposal.step is :damped(fraction) {
-    0.0 <= fraction <= 1.0
-      and @last_accepted is some(last)
+      and 0.0 <= fraction <= 1.0
       and (fraction <= @options.damping or not last.is_moved_by(@options.damping))
   }
 
-  // At most 30 steps are lengthened, counting one that's waiting for its answer.
+  // At most 30 of them are lengthened, counting one that's waiting for its answer.
   claim @lengthened_steps() <= 30
   claim if @state is :waiting(proposal) and proposal.step.is_lengthened(@options.damping) {
     @lengthened_steps() < 30
   }
 
-  // The first round is the start, and there's a point to go on from exactly if that was accepted.
-  claim if @state is :waiting(proposal) { (proposal.step is :start) == @record.rounds.is_empty() }
-  claim (@last_accepted is not none) == @record.has_accepted_start()
-
-  // A run only gives up for a reason that's true.
-  claim if @state is :gave_up(reason) { @is_true_reason(reason) }
-
-  // An abandoned shortcut never ends a run that has a round left and a damped step to take.
-  claim if @record.rounds.last() is some(round)
-      and round.is_abandoned_shortcut()
-      and @record.rounds.size < @options.max_rounds {
-        @last_accepted is some(last)
-          and (@state is :waiting(_))
-            == (last.is_moved_by(@options.damping) or @lengthened_steps() < 30)
-      }
-
-  // A settled point is the last round's, and has its true mismatch, which is within the tolerance.
+  // SPEC.md's third rule: convergence is declared only at a point that the caller evaluated. It's
+  // the last round's, and has its true mismatch, which is within the tolerance. `submit` claims
+  // that the point and its output are the caller's own.
   claim if @state is :settled(found) {
     @is_measured(found)
       and found.mismatch <= @options.tolerance
@@ -216,19 +177,31 @@ pub type Solver {
       and identical(mismatch, found.mismatch)
   }
 
-  // The best point has its true mismatch, which is the least of any accepted round.
+  // How a run begins: the first round is the start, and there's a point to go on from exactly if
+  // that was accepted.
+  claim if @state is :waiting(proposal) { (proposal.step is :start) == @record.rounds.is_empty() }
+  claim if @state is :waiting(proposal) { (proposal.step is :start) == (@last_accepted is none) }
+  claim (@last_accepted is not none) == @record.has_accepted_start()
+
+  // How a run ends: it settles once it accepts a point within the tolerance, makes no proposal
+  // beyond the limit on rounds, and only gives up for a reason that's true.
+  claim if @best is some(best) and best.mismatch <= @options.tolerance { @state is :settled(_) }
+  claim @record.rounds.size + Int(@state is :waiting(_)) <= @options.max_rounds
+  claim if @state is :gave_up(reason) { @is_true_reason(reason) }
+
+  // The best point: it has its true mismatch, which is the least of any accepted round.
   claim (@best is none) == (@last_accepted is none)
   claim if @best is some(best) { @is_measured(best) and @record.has_accepted(best.mismatch) }
   claim every round in @record.rounds {
     if round.verdict is :accepted(mismatch) { @best is some(best) and best.mismatch <= mismatch }
   }
 
-  // A run that has accepted a point within the tolerance has settled.
-  claim if @best is some(best) and best.mismatch <= @options.tolerance { @state is :settled(_) }
-
-spec fn is_finite(xs: [F64]) -> Bool {
-  every x in xs { x.is_finite() }
-}
+  // The vectors: each has the size of the start, and none holds a NaN or an infinity.
+  claim @predictor.history.entries == @scales.size
+  claim if @state is :waiting(proposal) { proposal.point.size == @scales.size }
+  claim if @last_accepted is some(last) { last.point.size == @scales.size }
+  claim if @state is :waiting(proposal) { is_finite(proposal.point) }
+  claim if @last_accepted is some(last) { is_finite(last.point) and is_finite(last.output) }
 
 pub fn Solver.new(
   start: [F64],
@@ -480,6 +453,10 @@ fn propose_damped(from: Evaluation, fraction: F64) -> State {
 
 // The claims are written in terms of these definitions.
 
+spec fn is_finite(xs: [F64]) -> Bool {
+  every x in xs { x.is_finite() }
+}
+
 spec fn Solver.last_verdict(self) -> Verdict? { @record.rounds.last()?.verdict }
 
 spec fn Solver.is_measured(self, round: Evaluation) -> Bool {
@@ -504,7 +481,8 @@ spec fn Solver.is_true_reason(self, reason: Reason) -> Bool {
   }
 }
 
-// How far a damped step from this point would go now.
+// How far a damped step from this point would go now: half as far as one that has just failed, or
+// else `damping`, or the whole way if that would change no entry.
 spec fn Solver.due_fraction(self, from: Evaluation) -> F64 {
   @record.halved_fraction()
     else if from.is_moved_by(@options.damping) { @options.damping } else { 1.0 }

@@ -98,7 +98,7 @@ pub fn Predictor.shortcut_or_clear(
   signed_share = if is_reversed { -share } else { share }
 
   @history.estimate_shortcut(signed_share, length)
-  if @history.guard.refuses_shortcut(options) {
+  if @history.guard.refuses_shortcut(options.keep_totals) {
     @history.forget()
     return none
   }

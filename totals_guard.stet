@@ -19,7 +19,7 @@
 
 import ./equations { Equations }
 import ./evaluation { Evaluation }
-import ./options { Options, default_redundancy }
+import ./options { default_redundancy }
 import ./scales { Scales }
 import ./slots { Slots, are_below }
 
@@ -133,15 +133,9 @@ pub inline fn TotalsGuard.estimate_shortcut(
   @shortcut = Movement { errors, distance }
 }
 
-// Whether the shortcut that was just estimated mustn't be proposed. A NaN counts as too large.
-pub fn TotalsGuard.refuses_shortcut(self, options: Options) -> Bool {
-  claim if result { options.keep_totals }
-
-  if not options.keep_totals { return false }
-
-  var squares = 0.0
-  for error in @shortcut.errors { squares += error * error }
-  not squares <= F64(samples) * max_roundings * max_roundings
+// Whether the shortcut that was just estimated mustn't be proposed.
+pub fn TotalsGuard.refuses_shortcut(self, keep_totals: Bool) -> Bool {
+  keep_totals and not @shortcut.is_harmless()
 }
 
 pub fn TotalsGuard.note_accepted_shortcut(edit self) {
@@ -195,6 +189,13 @@ simd fn TotalsGuard.blend(
   own = made_up_errors(@seed)
   for k in 0..samples { errors[k] += squares.sqrt() * own[k] }
   errors
+}
+
+// Whether it would keep the totals. A NaN isn't harmless.
+fn Movement.is_harmless(self) -> Bool {
+  var squares = 0.0
+  for error in @errors { squares += error * error }
+  squares <= F64(samples) * max_roundings * max_roundings
 }
 
 // A random byte's mean, and its standard deviation, which is about 256 over the square root of 12.

@@ -67,10 +67,13 @@ spec fn Solver.whole_steps(self) -> Int {
 
 spec fn Solver.has_round_left(self) -> Bool { @record.rounds.size < @options.max_rounds }
 
+spec fn Solver.awaits_shortcut(self) -> Bool {
+  @state is :waiting(proposal) and proposal.step is :shortcut(_)
+}
+
 // It can no longer abandon a shortcut in round 2.
 spec fn Solver.is_past_carried_shortcut(self) -> Bool {
-  @record.rounds.size
-    > if @state is :waiting(proposal) and proposal.step is :shortcut(_) { 1 } else { 0 }
+  @record.rounds.size > if @awaits_shortcut() { 1 } else { 0 }
 }
 
 // Each answer keeps two runs in step.
@@ -97,7 +100,7 @@ internal fn submit_to_both(
   one.submit(output)
   other.submit(output)
   prove identical(one.last_verdict(), other.last_verdict())
-  round = one.record.rounds.last() else never
+  round = one.record.rounds.last() else panic("an answer adds a round")
   if round.verdict is :accepted(mismatch) {
     accept_in_both(edit one_copy, edit other_copy, difference, output, mismatch)
     prove identical(one, one_copy) and identical(other, other_copy)
@@ -136,8 +139,11 @@ fn accept_in_both(
   other.accept(output, mismatch)
   prove one.has_same_points(other)
   prove one.last_verdict() is some(:accepted(_))
-  prove identical(one.predictor, other.predictor) or one.has_parted_from(other, difference)
-  prove identical(one.state, other.state) or one.has_parted_from(other, difference)
+  spec is_together = not one.has_parted_from(other, difference)
+  prove if is_together { identical(one.predictor, other.predictor) }
+  prove if is_together { one.awaits_shortcut() == other.awaits_shortcut() }
+  prove if is_together and one.awaits_shortcut() { identical(one.state, other.state) }
+  prove if is_together and not one.awaits_shortcut() { identical(one.state, other.state) }
 }
 
 spec fn Solver.can_accept(self, output: [F64], mismatch: F64) -> Bool {
