@@ -36,7 +36,7 @@ pub type History {
   claim @slots.limit() <= @equations.width and @slots.limit() == @guard.drifts.size
   claim match @store {
     :small(store) => store.entries == @entries and small.fits(@entries, @depth)
-    :large(store) => store.entries == @entries and store.targets.size == @slots.limit()
+    :large(store) => store.entries == @entries and store.target_changes.size == @slots.limit()
   }
 
   claim if @base is some(base) { base.point.size == @entries }
@@ -79,14 +79,14 @@ pub fn History.changes(self) -> List<Change> {
   slots = @slots.in_use().reversed()
   List.filled_by(slots.size, i => {
     slot = slots[i]
-    (direction, target) = match @store {
-      :small(store) => (store.direction_in(slot), store.target_in(slot))
-      :large(store) => (store.direction_in(slot), copy store.targets[slot])
+    (direction, target_change) = match @store {
+      :small(store) => (store.direction_in(slot), store.target_change_in(slot))
+      :large(store) => (store.direction_in(slot), copy store.target_changes[slot])
     }
 
     cosines = @equations.cosines_of(slot, slots[..i])
     drift = @guard.drifts[slot]
-    Change { direction, length: @equations.lengths[slot], target, drift, cosines }
+    Change { direction, length: @equations.lengths[slot], target_change, drift, cosines }
   })
 }
 
@@ -186,7 +186,7 @@ fn has_length(from: Evaluation, to: Evaluation, sample: F64, scales: Scales) -> 
 
 // Stores a carried change as the newest. Nothing has been dropped yet, so the slots go by age.
 fn History.carry(edit self, change: Change) {
-  proved require change.direction.size == @entries and change.target.size == @entries
+  proved require change.direction.size == @entries and change.target_change.size == @entries
   proved require @slots.limit() == @size() < @depth and @size() <= change.cosines.size
 
   slot = @slots.add(@depth)

@@ -6,10 +6,11 @@ import ./dot_order { dot_up_to, is_sum, partial_sum, product, running_sum, zero_
 // With more, `math.dot`'s 32 running sums would each have several entries.
 pub const max_entries = 63
 
-pub const lanes = 12
+// Every row has this many slots, whether they're in use or not.
+pub const slot_count = 12
 
-pub type Row = [F64; lanes]
-pub data Sums { cosines: Row = [0.0; lanes], overlaps: Row = [0.0; lanes] }
+pub type Row = [F64; slot_count]
+pub data Sums { cosines: Row = [0.0; slot_count], overlaps: Row = [0.0; slot_count] }
 
 data Terms { rows: [Row], newest: [F64], residual: [F64] }
   where newest.size == rows.size and residual.size == rows.size
@@ -85,13 +86,13 @@ inline fn Terms.at(self, index: Size) -> Sums {
   claim @has(result, :product(index))
 
   var term = Sums {}
-  for lane in 0..lanes { term.cosines[lane] = @rows[index][lane] * @newest[index] }
-  for lane in 0..lanes { term.overlaps[lane] = @rows[index][lane] * @residual[index] }
+  for slot in 0..slot_count { term.cosines[slot] = @rows[index][slot] * @newest[index] }
+  for slot in 0..slot_count { term.overlaps[slot] = @rows[index][slot] * @residual[index] }
   term
 }
 
 inline fn plus(a: Sums, b: Sums) -> Sums {
-  claim every slot in 0..lanes {
+  claim every slot in 0..slot_count {
     is_sum(result.cosines[slot], a.cosines[slot], b.cosines[slot])
       and is_sum(result.overlaps[slot], a.overlaps[slot], b.overlaps[slot])
   } by {
@@ -101,8 +102,8 @@ inline fn plus(a: Sums, b: Sums) -> Sums {
   }
 
   var total = Sums {}
-  for lane in 0..lanes { total.cosines[lane] = a.cosines[lane] + b.cosines[lane] }
-  for lane in 0..lanes { total.overlaps[lane] = a.overlaps[lane] + b.overlaps[lane] }
+  for slot in 0..slot_count { total.cosines[slot] = a.cosines[slot] + b.cosines[slot] }
+  for slot in 0..slot_count { total.overlaps[slot] = a.overlaps[slot] + b.overlaps[slot] }
   total
 }
 
@@ -112,7 +113,7 @@ spec type Stage = product(Int) | running(Int, Int) | partial(Int, Int) | half | 
 
 // Each slot's two dot products have got to this stage.
 spec fn Terms.has(self, sums: Sums, stage: Stage) -> Bool {
-  every slot in 0..lanes {
+  every slot in 0..slot_count {
     direction = direction_in(@rows, slot)
     is_at(stage, sums.cosines[slot], direction, @newest)
       and is_at(stage, sums.overlaps[slot], direction, @residual)

@@ -19,29 +19,29 @@ pub type Large {
 
   // Each slot's direction, and its change in the target.
   directions: List<Direction> = [],
-  pub readonly targets: List<List<F64>> = [],
+  pub readonly target_changes: List<List<F64>> = [],
 
   // It holds the newest residual, until `correct` puts the correction in its place.
   pub readonly scratch: List<F64> = [],
 }
-  claim @directions.size == @targets.size
+  claim @directions.size == @target_changes.size
   claim every direction in @directions { direction.holds(@entries) }
-  claim every target in @targets { target.size == @entries }
+  claim every change in @target_changes { change.size == @entries }
 
 pub fn Large.new(entries: Size, mixing: F64) -> Large { Large { entries, mixing } }
 
 pub fn Large.direction_in(self, slot: Size) -> List<F64> {
-  require slot < @targets.size
+  require slot < @target_changes.size
 
   @directions[slot].to_list(@entries)
 }
 
 // Stores a change from another run in a new slot.
 pub fn Large.carry(edit self, change: Change) {
-  require change.direction.size == @entries, change.target.size == @entries
+  require change.direction.size == @entries, change.target_change.size == @entries
 
   @directions.push(Direction.of(change.direction))
-  @targets.push(change.target)
+  @target_changes.push(change.target_change)
 }
 
 // Stores the change between two rounds in `slots[0]`, and returns its length.
@@ -54,24 +54,26 @@ pub fn Large.add(
   edit equations: Equations,
 ) -> F64 {
   require base.point.size == @entries, round.point.size == @entries, scales.size == @entries
-  proved require slots.size > 0 and are_distinct(slots) and slots[0] <= @targets.size
-  proved require are_below(slots, max(@targets.size, slots[0] + 1))
-  claim equations.width >= @targets.size == max(old @targets.size, slots[0] + 1)
+  proved require slots.size > 0 and are_distinct(slots) and slots[0] <= @target_changes.size
+  proved require are_below(slots, max(@target_changes.size, slots[0] + 1))
+  claim equations.width >= @target_changes.size == max(old @target_changes.size, slots[0] + 1)
   claim every i in 0..@entries {
-    identical(@targets[slots[0]][i], round.target_shift(base, i, @mixing))
+    identical(@target_changes[slots[0]][i], round.target_shift(base, i, @mixing))
   }
 
-  claim every slot, target in old @targets { slot == slots[0] or identical(@targets[slot], target) }
+  claim every slot, change in old @target_changes {
+    slot == slots[0] or identical(@target_changes[slot], change)
+  }
 
   slot = slots[0]
-  if slot == @targets.size {
+  if slot == @target_changes.size {
     @directions.push(Direction.new(scales.size))
-    @targets.push(List.filled(scales.size, 0.0))
+    @target_changes.push(List.filled(scales.size, 0.0))
   }
 
   @restore_scratch()
   pair = Pair { base, round, mixing: @mixing }
-  pair.measure(scales, edit @targets[slot], edit @scratch, edit @directions[slot])
+  pair.measure(scales, edit @target_changes[slot], edit @scratch, edit @directions[slot])
   squares = @directions[slot].sum_of_squares(scales.size)
   length = if is_ordinary_square(squares) {
     squares.sqrt()
@@ -92,8 +94,8 @@ pub fn Large.compare(
   edit equations: Equations,
 ) {
   require round.point.size == @entries, scales.size == @entries
-  proved require slots.size > 0 and are_distinct(slots) and are_below(slots, @targets.size)
-  claim equations.width >= @targets.size
+  proved require slots.size > 0 and are_distinct(slots) and are_below(slots, @target_changes.size)
+  claim equations.width >= @target_changes.size
 
   @scratch = scales.divide(i => round.residual(i))
   striped.multiply(edit @directions, slots, 1.0, @scratch, edit equations)
@@ -102,22 +104,22 @@ pub fn Large.compare(
 // Blends the changes into a correction, and returns its length.
 pub fn Large.correct(edit self, scales: Scales, slots: [Size], weights: [F64]) -> F64 {
   require scales.size == @entries, weights.size == slots.size
-  proved require are_below(slots, @targets.size)
+  proved require are_below(slots, @target_changes.size)
   claim @scratch.size == @entries
-  claim is_blend(@scratch, 0, @targets, slots, weights)
+  claim is_blend(@scratch, 0, @target_changes, slots, weights)
 
   @restore_scratch()
-  targets = @targets[..]
+  target_changes = @target_changes[..]
   scales.edit_pieces(edit @scratch, (number, edit part) => {
     invariant is_blend(
       @scratch[..min(number * piece_size, @scratch.size)],
       0,
-      targets,
+      target_changes,
       slots,
       weights,
     )
 
-    blend(edit part, scales.pieces[number], targets, slots, weights)
+    blend(edit part, scales.pieces[number], target_changes, slots, weights)
   })
 }
 
@@ -184,26 +186,26 @@ inline fn Pair.target_change(self, index: Size) -> F64 {
 fn Pair.measure(
   self,
   scales: Scales,
-  edit target: [F64],
+  edit target_change: [F64],
   edit residual: [F64],
-  edit change: Direction,
+  edit residual_change: Direction,
 ) {
-  require target.size == scales.size, residual.size == scales.size
-  proved require @holds(scales.size) and change.holds(scales.size)
-  claim change.holds(scales.size)
-  claim @is_target_change(target, 0)
+  require target_change.size == scales.size, residual.size == scales.size
+  proved require @holds(scales.size) and residual_change.holds(scales.size)
+  claim residual_change.holds(scales.size)
+  claim @is_target_change(target_change, 0)
 
-  tail_start = scales.size - change.tail.size
+  tail_start = scales.size - residual_change.tail.size
   for i in tail_start..scales.size {
-    target[i] = @target_change(i)
+    target_change[i] = @target_change(i)
     residual[i] = @round.residual(i) / scales.at(i)
-    change.tail[i - tail_start] = @residual_change(i) / scales.at(i)
+    residual_change.tail[i - tail_start] = @residual_change(i) / scales.at(i)
   }
 
-  edit stripes = change.stripes
+  edit stripes = residual_change.stripes
   @measure_stripes(
     scales,
-    edit target,
+    edit target_change,
     edit residual,
     edit stripes[0],
     edit stripes[1],
@@ -216,19 +218,19 @@ fn Pair.measure(
 fn Pair.measure_stripes(
   self,
   scales: Scales,
-  edit target: [F64],
+  edit target_change: [F64],
   edit residual: [F64],
   edit first: [Tile],
   edit second: [Tile],
   edit third: [Tile],
   edit fourth: [Tile],
 ) {
-  require target.size == scales.size, residual.size == scales.size
+  require target_change.size == scales.size, residual.size == scales.size
   require first.size == second.size == third.size == fourth.size == tiles_for(scales.size)
   proved require @holds(scales.size)
-  spec tail_start = target.size - target.size % running_sums
-  claim @is_target_change(target[..tail_start], 0)
-  claim identical(target[tail_start..], (old target)[tail_start..])
+  spec tail_start = target_change.size - target_change.size % running_sums
+  claim @is_target_change(target_change[..tail_start], 0)
+  claim identical(target_change[tail_start..], (old target_change)[tail_start..])
 
   tiles = piece_size / tile_span
   if is_worth_sharing(scales.size) {
@@ -236,7 +238,7 @@ fn Pair.measure_stripes(
       scales.pieces.size,
       k => @measure_piece(
         scales.pieces[k],
-        edit target.chunk_up_to(k, piece_size),
+        edit target_change.chunk_up_to(k, piece_size),
         edit residual.chunk_up_to(k, piece_size),
         edit first.chunk_up_to(k, tiles),
         edit second.chunk_up_to(k, tiles),
@@ -248,7 +250,7 @@ fn Pair.measure_stripes(
     for k in 0..scales.pieces.size {
       @measure_piece(
         scales.pieces[k],
-        edit target.chunk_up_to(k, piece_size),
+        edit target_change.chunk_up_to(k, piece_size),
         edit residual.chunk_up_to(k, piece_size),
         edit first.chunk_up_to(k, tiles),
         edit second.chunk_up_to(k, tiles),
@@ -262,27 +264,27 @@ fn Pair.measure_stripes(
 simd fn Pair.measure_piece(
   self,
   piece: Piece,
-  edit target: [F64],
+  edit target_change: [F64],
   edit residual: [F64],
   edit first: [Tile],
   edit second: [Tile],
   edit third: [Tile],
   edit fourth: [Tile],
 ) {
-  require target.size == piece.size, residual.size == piece.size
+  require target_change.size == piece.size, residual.size == piece.size
   require first.size == second.size == third.size == fourth.size == tiles_for(piece.size)
   require piece.end() <= @base.point.size == @round.point.size
-  spec tail_start = target.size - target.size % running_sums
-  claim @is_target_change(target[..tail_start], piece.start)
-  claim identical(target[tail_start..], (old target)[tail_start..])
+  spec tail_start = target_change.size - target_change.size % running_sums
+  claim @is_target_change(target_change[..tail_start], piece.start)
+  claim identical(target_change[tail_start..], (old target_change)[tail_start..])
 
   simd512.enable()
   for number in 0..piece.size / running_sums {
     (at, tile, row) = (number * running_sums, number / tile_rows, number % tile_rows)
-    first[tile][row] = @measure_row(piece, at, edit target, edit residual)
-    second[tile][row] = @measure_row(piece, at + lanes, edit target, edit residual)
-    third[tile][row] = @measure_row(piece, at + 2 * lanes, edit target, edit residual)
-    fourth[tile][row] = @measure_row(piece, at + 3 * lanes, edit target, edit residual)
+    first[tile][row] = @measure_row(piece, at, edit target_change, edit residual)
+    second[tile][row] = @measure_row(piece, at + lanes, edit target_change, edit residual)
+    third[tile][row] = @measure_row(piece, at + 2 * lanes, edit target_change, edit residual)
+    fourth[tile][row] = @measure_row(piece, at + 3 * lanes, edit target_change, edit residual)
   }
 }
 
@@ -290,44 +292,44 @@ inline fn Pair.measure_row(
   self,
   piece: Piece,
   at: Size,
-  edit target: [F64],
+  edit target_change: [F64],
   edit residual: [F64],
 ) -> Row {
-  var steps = [0.0; lanes], residuals = [0.0; lanes], changes = [0.0; lanes]
+  var target_changes = [0.0; lanes], residuals = [0.0; lanes], residual_changes = [0.0; lanes]
   for lane in 0..lanes {
     index = piece.start + at + lane
-    steps[lane] = @target_change(index)
+    target_changes[lane] = @target_change(index)
     residuals[lane] = @round.residual(index)
-    changes[lane] = @residual_change(index)
+    residual_changes[lane] = @residual_change(index)
   }
 
   piece.divide_row(at, edit residuals)
-  piece.divide_row(at, edit changes)
-  for lane in 0..lanes { target[at + lane] = steps[lane] }
+  piece.divide_row(at, edit residual_changes)
+  for lane in 0..lanes { target_change[at + lane] = target_changes[lane] }
   for lane in 0..lanes { residual[at + lane] = residuals[lane] }
-  changes
+  residual_changes
 }
 
-// Writes one piece of the blend of the targets' changes, and returns that piece's length.
+// Writes one piece of the blend of the changes in the target, and returns that piece's length.
 simd fn blend(
   edit part: [F64],
   piece: Piece,
-  targets: [List<F64>],
+  target_changes: [List<F64>],
   slots: [Size],
   weights: [F64],
 ) -> F64 {
   require part.size == piece.size, weights.size == slots.size
-  proved require are_below(slots, targets.size)
-  proved require every target in targets { piece.end() <= target.size }
-  claim is_blend(part, piece.start, targets, slots, weights)
+  proved require are_below(slots, target_changes.size)
+  proved require every change in target_changes { piece.end() <= change.size }
+  claim is_blend(part, piece.start, target_changes, slots, weights)
 
   simd512.enable()
   if part.size >= 32 {
-    blend_by<32>(edit part, piece.start, targets, slots, weights)
+    blend_by<32>(edit part, piece.start, target_changes, slots, weights)
   } else if part.size >= 8 {
-    blend_by<8>(edit part, piece.start, targets, slots, weights)
+    blend_by<8>(edit part, piece.start, target_changes, slots, weights)
   } else {
-    blend_by<1>(edit part, piece.start, targets, slots, weights)
+    blend_by<1>(edit part, piece.start, target_changes, slots, weights)
   }
 
   piece.largest_scaled(i => part[i])
@@ -337,30 +339,33 @@ simd fn blend(
 inline fn blend_by<width>(
   edit part: [F64],
   start: Size,
-  targets: [List<F64>],
+  target_changes: [List<F64>],
   slots: [Size],
   weights: [F64],
 ) {
   proved require weights.size == slots.size and width <= max(part.size, 1)
-  proved require are_below(slots, targets.size)
-  proved require every target in targets { start + part.size <= target.size }
+  proved require are_below(slots, target_changes.size)
+  proved require every change in target_changes { start + part.size <= change.size }
 
   for group in 0..part.size.ceil_div(width) {
-    invariant is_blend(part[..min(group * width, part.size)], start, targets, slots, weights)
+    invariant is_blend(part[..min(group * width, part.size)], start, target_changes, slots, weights)
 
     at = min(group * width, part.size - width)
     var sums = [0.0; width]
     for age, slot in slots {
       invariant every i in 0..width {
-        identical(sums[i], weighted_sum(weights, entries_at(targets, slots, start + at + i), age))
+        identical(
+          sums[i],
+          weighted_sum(weights, entries_at(target_changes, slots, start + at + i), age),
+        )
       }
 
       for line in 0..width / lanes {
-        targets[slot].prefetch(start + at + entries_fetched_ahead + line * lanes)
+        target_changes[slot].prefetch(start + at + entries_fetched_ahead + line * lanes)
       }
 
-      target = targets[slot][start + at..start + at + width]
-      for i in 0..width { sums[i] += weights[age] * target[i] }
+      change = target_changes[slot][start + at..start + at + width]
+      for i in 0..width { sums[i] += weights[age] * change[i] }
     }
 
     for i in 0..width { part[at + i] = sums[i] }
@@ -402,15 +407,18 @@ simd fn add_to_target(
 spec fn is_blend(
   part: [F64],
   start: Int,
-  targets: [List<F64>],
+  target_changes: [List<F64>],
   slots: [Size],
   weights: [F64],
 ) -> Bool {
   weights.size == slots.size and every i in 0..part.size {
-    identical(part[i], weighted_sum(weights, entries_at(targets, slots, start + i), slots.size))
+    identical(
+      part[i],
+      weighted_sum(weights, entries_at(target_changes, slots, start + i), slots.size),
+    )
   }
 }
 
-spec fn entries_at(targets: [List<F64>], slots: [Size], index: Int) -> [F64] {
-  slots.map(slot => targets.get(slot)?.get(index) else 0.0)
+spec fn entries_at(target_changes: [List<F64>], slots: [Size], index: Int) -> [F64] {
+  slots.map(slot => target_changes.get(slot)?.get(index) else 0.0)
 }

@@ -5,7 +5,7 @@ import math
 import cpu/simd512
 import ./equations { Equations }
 import ./evaluation { Evaluation, part_way }
-import ./interleaved { Row, lanes }
+import ./interleaved { Row, slot_count }
 import ./scales { Scales }
 import ./slots { are_below }
 import ./snapshot { Change }
@@ -19,7 +19,7 @@ const capacity = 64
 
 type Group = [F64; group_size]
 type Padded = [F64; capacity]
-type Changes = [[F64; blend_size]; lanes]
+type TargetChanges = [[F64; blend_size]; slot_count]
 
 pub type Small {
   mixing: F64,
@@ -29,9 +29,9 @@ pub type Small {
   directions: List<Row>,
 
   // Each slot's change in the target, for `blend_size` entries at a time.
-  targets: List<Changes>,
+  target_changes: List<TargetChanges>,
 
-  // The newest change's. That one is only dropped along with all the others.
+  // The newest change's direction. That change is only dropped along with all the others.
   direction: Padded = [0.0; capacity],
 
   // These are the newest round's.
@@ -41,11 +41,11 @@ pub type Small {
 }
   where entries < capacity
     and directions.size == entries
-    and targets.size * blend_size >= entries
-    and targets.size * blend_size <= capacity
+    and target_changes.size * blend_size >= entries
+    and target_changes.size * blend_size <= capacity
 
 pub fn fits(entries: Size, depth: Size) -> Bool {
-  entries <= interleaved.max_entries and depth <= lanes
+  entries <= interleaved.max_entries and depth <= slot_count
 }
 
 pub fn Small.new(scales: Scales, mixing: F64) -> Box<Small> {
@@ -54,8 +54,8 @@ pub fn Small.new(scales: Scales, mixing: F64) -> Box<Small> {
   var small = Box.of(Small {
     mixing,
     entries: scales.size,
-    directions: List.filled(scales.size, [0.0; lanes]),
-    targets: List.filled(scales.size.ceil_div(blend_size), [[0.0; blend_size]; lanes]),
+    directions: List.filled(scales.size, [0.0; slot_count]),
+    target_changes: List.filled(scales.size.ceil_div(blend_size), [[0.0; blend_size]; slot_count]),
   })
 
   if scales.pieces.any(piece => piece.common_scale() != 1.0) {
@@ -69,20 +69,22 @@ pub fn Small.new(scales: Scales, mixing: F64) -> Box<Small> {
 }
 
 pub fn Small.direction_in(self, slot: Size) -> List<F64> {
-  require slot < lanes
+  require slot < slot_count
 
   @directions.map(row => row[slot])
 }
 
-pub fn Small.target_in(self, slot: Size) -> List<F64> {
-  require slot < lanes
+pub fn Small.target_change_in(self, slot: Size) -> List<F64> {
+  require slot < slot_count
 
-  List.filled_by(@entries, i => @targets[i / blend_size][slot][i % blend_size])
+  List.filled_by(@entries, i => @target_changes[i / blend_size][slot][i % blend_size])
 }
 
 // Stores a change from another run in a slot, as the newest. It's padded just as `add` pads one.
 pub fn Small.carry(edit self, slot: Size, change: Change) {
-  require change.direction.size == @entries, change.target.size == @entries, slot < lanes
+  require change.direction.size == @entries,
+    change.target_change.size == @entries,
+    slot < slot_count
 
   for i, entry in change.direction {
     @direction[i] = entry
@@ -90,7 +92,8 @@ pub fn Small.carry(edit self, slot: Size, change: Change) {
   }
 
   for i in 0..@entries.round_up(group_size) {
-    @targets[i / blend_size][slot][i % blend_size] = change.target[min(i, @entries - 1)]
+    @target_changes[i / blend_size][slot][i % blend_size] =
+      change.target_change[min(i, @entries - 1)]
   }
 }
 
@@ -102,7 +105,7 @@ pub simd fn Small.add(
   slot: Size,
   edit equations: Equations,
 ) -> F64 {
-  require base.point.size == @entries, round.point.size == @entries, slot < lanes
+  require base.point.size == @entries, round.point.size == @entries, slot < slot_count
   claim @has_measured(@entries, base, round, slot)
 
   simd512.enable()
@@ -144,27 +147,27 @@ inline fn Small.measure(
   output = load(round.output, index_of)
 
   var residual = [0.0; group_size]
-  var change = [0.0; group_size]
+  var residual_change = [0.0; group_size]
   var target = [0.0; group_size]
-  var step = [0.0; group_size]
+  var target_change = [0.0; group_size]
   for lane in 0..group_size {
     residual[lane] = output[lane] - point[lane]
-    change[lane] = residual[lane] - (old_output[lane] - old_point[lane])
+    residual_change[lane] = residual[lane] - (old_output[lane] - old_point[lane])
     target[lane] = part_way(point[lane], output[lane], @mixing)
-    step[lane] = target[lane] - part_way(old_point[lane], old_output[lane], @mixing)
+    target_change[lane] = target[lane] - part_way(old_point[lane], old_output[lane], @mixing)
   }
 
   if @has_scales {
     for lane in 0..group_size {
-      change[lane] /= @scales[at + lane]
+      residual_change[lane] /= @scales[at + lane]
       residual[lane] /= @scales[at + lane]
     }
   }
 
-  store(edit @direction, at, change)
+  store(edit @direction, at, residual_change)
   store(edit @residual, at, residual)
   store(edit @target, at, target)
-  store(edit @targets[at / blend_size][slot], at % blend_size, step)
+  store(edit @target_changes[at / blend_size][slot], at % blend_size, target_change)
 }
 
 inline fn load(vector: [F64], index_of: fn(Int) -> Int) -> Group {
@@ -179,7 +182,7 @@ inline fn store(edit vector: [F64], at: Size, group: Group) {
 
 // Measures the stored changes against a round that brought no change of its own.
 pub fn Small.compare(edit self, round: Evaluation, newest_slot: Size, edit equations: Equations) {
-  require round.point.size == @entries, newest_slot < lanes
+  require round.point.size == @entries, newest_slot < slot_count
   claim round.is_damped_step(@target[..@entries], @mixing)
 
   for i in 0..@entries.round_up(group_size) {
@@ -199,19 +202,25 @@ inline fn Small.report(self, newest_slot: Size, edit equations: Equations) {
 // Blends the changes into a correction, and returns its length.
 pub simd fn Small.correct(edit self, slots: [Size], weights: [F64]) -> F64 {
   require weights.size == slots.size
-  proved require are_below(slots, lanes)
+  proved require are_below(slots, slot_count)
   claim every i in 0..@entries {
-    identical(@correction[i], weighted_sum(weights, entries_at(@targets, slots, i), slots.size))
+    identical(
+      @correction[i],
+      weighted_sum(weights, entries_at(@target_changes, slots, i), slots.size),
+    )
   }
 
   simd512.enable()
   var largest = [0.0; blend_size]
-  for number, changes in @targets {
+  for number, changes in @target_changes {
     at = number * blend_size
     var sums = [0.0; blend_size]
     for age, slot in slots {
       invariant every lane in 0..blend_size {
-        identical(sums[lane], weighted_sum(weights, entries_at(@targets, slots, at + lane), age))
+        identical(
+          sums[lane],
+          weighted_sum(weights, entries_at(@target_changes, slots, at + lane), age),
+        )
       }
 
       for lane in 0..blend_size { sums[lane] += weights[age] * changes[slot][lane] }
@@ -256,18 +265,20 @@ spec fn Small.has_measured(
   round: Evaluation,
   slot: Size,
 ) -> Bool {
-  require base.point.size == @entries, round.point.size == @entries, slot < lanes
+  require base.point.size == @entries, round.point.size == @entries, slot < slot_count
 
   count <= @entries and every i in 0..count {
     identical(@target[i], round.toward_output(i, @mixing))
       and identical(
-        @targets[i / blend_size][slot][i % blend_size],
+        @target_changes[i / blend_size][slot][i % blend_size],
         round.target_shift(base, i, @mixing),
       )
   }
 }
 
 // One entry of each of these slots' changes in the target.
-spec fn entries_at(targets: [Changes], slots: [Size], index: Int) -> [F64] {
-  slots.map(slot => targets.get(index / blend_size)?.get(slot)?.get(index % blend_size) else 0.0)
+spec fn entries_at(target_changes: [TargetChanges], slots: [Size], index: Int) -> [F64] {
+  slots.map(
+    slot => target_changes.get(index / blend_size)?.get(slot)?.get(index % blend_size) else 0.0
+  )
 }

@@ -9,7 +9,7 @@ internal data Change {
   // The change in the residual is `length` times this unit vector.
   direction: List<F64>,
   length: F64,
-  target: List<F64>,
+  target_change: List<F64>,
   drift: Drift,
 
   // The dot product of `direction` with that of each older change, from the oldest.
@@ -57,7 +57,9 @@ internal fn Snapshot.misfit(self, scales: Scales, mixing: F64) -> Misfit? {
 // Each change has this many entries, and a cosine for each older one.
 internal spec fn are_whole(changes: [Change], entries: Size) -> Bool {
   every i, change in changes {
-    change.direction.size == entries and change.target.size == entries and change.cosines.size == i
+    change.direction.size == entries
+      and change.target_change.size == entries
+      and change.cosines.size == i
   }
 }
 

@@ -20,7 +20,7 @@ pub data Change {
   // The change in the residual is `length` times this unit vector.
   direction: List<F64>,
   length: F64,
-  target: List<F64>,
+  target_change: List<F64>,
   drift: Drift = Drift {},
 
   // The dot product of `direction` with that of each newer change, the newest first.
@@ -125,7 +125,10 @@ pub fn History.weights(self, round: Evaluation, scales: [F64]) -> List<F64> {
 // Returns what to add to that round's target, to reach the predicted fixed point.
 pub fn History.correction(self, weights: [F64]) -> List<F64> {
   var correction = List.filled(@entries, 0.0)
-  for i, change in @changes { add_multiple(edit correction, weights[i], change.target) }
+  for i, change in @changes {
+    add_multiple(edit correction, weights[i], change.target_change)
+  }
+
   correction
 }
 
@@ -156,9 +159,9 @@ fn change_between(from: Evaluation, to: Evaluation, scales: [F64], mixing: F64) 
   if length == 0.0 or not length.is_finite() { return none }
 
   for edit entry in direction { entry /= length }
-  target =
+  target_change =
     List.filled_by(scales.size, i => to.toward_output(i, mixing) - from.toward_output(i, mixing))
-  Change { direction, length, target }
+  Change { direction, length, target_change }
 }
 
 // Drops each change that's nearly a blend of newer ones, since a newer one says more about where

@@ -56,7 +56,7 @@ fn are_alike(fast: Snapshot, slow: plain.Snapshot) -> Bool {
   expected = slow.changes.reversed()
   fast.size() == expected.size and every i, change in fast.changes {
     bits_of(change.direction) == bits_of(expected[i].direction)
-      and bits_of(change.target) == bits_of(expected[i].target)
+      and bits_of(change.target_change) == bits_of(expected[i].target_change)
       and change.length == expected[i].length
       and bits_of(change.drift.errors) == bits_of(expected[i].drift.errors)
       and change.drift.distance == expected[i].drift.distance
