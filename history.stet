@@ -143,7 +143,7 @@ pub fn History.correct(edit self, scales: Scales) -> F64 {
 pub fn History.correction(self) -> [F64] {
   match @store {
     :small(store) => store.correction[..@entries]
-    :large(store) => store.scratch[..]
+    :large(store) => store.correction[..]
   }
 }
 

@@ -21,8 +21,12 @@ pub type Large {
   directions: List<Direction> = [],
   pub readonly target_changes: List<List<F64>> = [],
 
-  // It holds the newest residual, until `correct` puts the correction in its place.
-  pub readonly scratch: List<F64> = [],
+  // What `correct` worked out. It's empty once its memory has gone to something else.
+  pub readonly correction: List<F64> = [],
+
+  // Memory whose contents mean nothing. One vector's worth serves a round's residual, then its
+  // correction, and then the next point, so this is empty while `correction` isn't.
+  spare: List<F64> = [],
 }
   claim @directions.size == @target_changes.size
   claim every direction in @directions { direction.holds(@entries) }
@@ -71,9 +75,9 @@ pub fn Large.add(
     @target_changes.push(List.filled(scales.size, 0.0))
   }
 
-  @restore_scratch()
+  var residual = @take_spare()
   pair = Pair { base, round, mixing: @mixing }
-  pair.measure(scales, edit @target_changes[slot], edit @scratch, edit @directions[slot])
+  pair.measure(scales, edit @target_changes[slot], edit residual, edit @directions[slot])
   squares = @directions[slot].sum_of_squares(scales.size)
   length = if is_ordinary_square(squares) {
     squares.sqrt()
@@ -81,7 +85,8 @@ pub fn Large.add(
     extreme_length(scales.divide(i => pair.residual_change(i)))
   }
 
-  striped.multiply(edit @directions, slots, length, @scratch, edit equations)
+  striped.multiply(edit @directions, slots, length, residual, edit equations)
+  @spare = residual
   length
 }
 
@@ -97,22 +102,24 @@ pub fn Large.compare(
   proved require slots.size > 0 and are_distinct(slots) and are_below(slots, @target_changes.size)
   claim equations.width >= @target_changes.size
 
-  @scratch = scales.divide(i => round.residual(i))
-  striped.multiply(edit @directions, slots, 1.0, @scratch, edit equations)
+  residual = scales.divide(i => round.residual(i))
+  striped.multiply(edit @directions, slots, 1.0, residual, edit equations)
+  @correction = []
+  @spare = residual
 }
 
 // Blends the changes into a correction, and returns its length.
 pub fn Large.correct(edit self, scales: Scales, slots: [Size], weights: [F64]) -> F64 {
   require scales.size == @entries, weights.size == slots.size
   proved require are_below(slots, @target_changes.size)
-  claim @scratch.size == @entries
-  claim is_blend(@scratch, 0, @target_changes, slots, weights)
+  claim @correction.size == @entries
+  claim is_blend(@correction, 0, @target_changes, slots, weights)
 
-  @restore_scratch()
+  @correction = @take_spare()
   target_changes = @target_changes[..]
-  scales.edit_pieces(edit @scratch, (number, edit part) => {
+  scales.edit_pieces(edit @correction, (number, edit part) => {
     invariant is_blend(
-      @scratch[..min(number * piece_size, @scratch.size)],
+      @correction[..min(number * piece_size, @correction.size)],
       0,
       target_changes,
       slots,
@@ -123,13 +130,13 @@ pub fn Large.correct(edit self, scales: Scales, slots: [Size], weights: [F64]) -
   })
 }
 
-// Returns the point that a share of the correction leads to, if it's finite.
+// Turns the correction into the point that a share of it leads to, and returns that if it's finite.
 pub fn Large.shortcut(edit self, share: F64, round: Evaluation, scales: Scales) -> List<F64>? {
-  require @scratch.size == scales.size, round.point.size == scales.size
+  require @correction.size == scales.size, round.point.size == scales.size
   claim if result is some(point) { point.size == scales.size and point.all(x => x.is_finite()) }
-  claim if result is some(point) { round.is_shortcut(point, 0, @mixing, share, old @scratch) }
+  claim if result is some(point) { round.is_shortcut(point, 0, @mixing, share, old @correction) }
 
-  var point = replace(edit @scratch, [])
+  var point = replace(edit @correction, [])
   if not is_worth_sharing(point.size) {
     return if add_to_target(edit point, 0, share, round, @mixing) { point } else { none }
   }
@@ -149,13 +156,16 @@ pub fn Large.shortcut(edit self, share: F64, round: Evaluation, scales: Scales) 
 
 // Takes a round's point in place of the list that became a shortcut, to save clearing a new one.
 pub fn Large.recycle(edit self, take round: Frozen<Evaluation>) {
-  if @scratch.is_empty() { @scratch = round.into_owned().point }
+  if @spare.is_empty() and @correction.is_empty() { @spare = round.into_owned().point }
 }
 
-fn Large.restore_scratch(edit self) {
-  claim @scratch.size == @entries
+// Returns a vector to be overwritten. It's only new if there's no memory to use again.
+fn Large.take_spare(edit self) -> List<F64> {
+  claim result.size == @entries
 
-  if @scratch.size != @entries { @scratch = List.filled(@entries, 0.0) }
+  if @spare.is_empty() { swap(edit @spare, edit @correction) }
+  spare = replace(edit @spare, [])
+  if spare.size == @entries { spare } else { List.filled(@entries, 0.0) }
 }
 
 // The two rounds that a change is between.
