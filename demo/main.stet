@@ -8,6 +8,10 @@ import math
 const segments = 40
 const room_kelvins = 293.0
 
+// The wire starts cold, with no current.
+const start = List.filled(segments, room_kelvins) + [0.0]
+const blocks = [Block { size: segments, scale: 300.0 }, Block { size: 1, scale: 0.02 }]
+
 // The heat that passes between neighboring segments, in watts for each kelvin of difference.
 const conductance = 2e-4
 
@@ -30,9 +34,6 @@ fn heat_and_current(state: [F64], volts: F64 = 1.5) -> List<F64>? {
 }
 
 fn main() {
-  start = List.filled(segments, room_kelvins) + [0.0]
-  blocks = [Block { size: segments, scale: 300.0 }, Block { size: 1, scale: 0.02 }]
-
   solution = solve(start, heat_and_current, Options { blocks })
   hottest = solution.point[segments / 2].to_fixed(1)
   milliamperes = (solution.point[segments] * 1000.0).to_fixed(2)

@@ -14,8 +14,6 @@ test "the wire settles, in a tenth of the rounds or fewer" {
 }
 
 test "the wire settles sooner if it keeps its history, and at the same temperatures" {
-  start = List.filled(segments, room_kelvins) + [0.0]
-  blocks = [Block { size: segments, scale: 300.0 }, Block { size: 1, scale: 0.02 }]
   cleared = solve(start, heat_and_current, Options { blocks })
   kept = solve(start, heat_and_current, Options { blocks, keep_history: true })
   expect cleared.record.rounds.size == 125 and kept.record.rounds.size == 66
@@ -23,8 +21,6 @@ test "the wire settles sooner if it keeps its history, and at the same temperatu
 }
 
 test "the wire gets the same proposals with keep_totals on or off" {
-  start = List.filled(segments, room_kelvins) + [0.0]
-  blocks = [Block { size: segments, scale: 300.0 }, Block { size: 1, scale: 0.02 }]
   [on, off] = [true, false].map(keep_totals => {
     var proposals = List<List<u64>>()
     _ = solve(
@@ -44,8 +40,7 @@ test "the wire gets the same proposals with keep_totals on or off" {
 
 // Solves the wire at each voltage, from the solution before, and returns the rounds in all.
 fn rounds_for(voltages: [F64], depth: Size, is_carrying: Bool) -> Int {
-  blocks = [Block { size: segments, scale: 300.0 }, Block { size: 1, scale: 0.02 }]
-  var state = List.filled(segments, room_kelvins) + [0.0], snapshot = Snapshot.empty(), rounds = 0
+  var state = copy start, snapshot = Snapshot.empty(), rounds = 0
   for volts in voltages {
     var solver = Solver.new(state, Options { blocks, depth }, snapshot)
     state = solver.run(point => heat_and_current(point, volts)).point

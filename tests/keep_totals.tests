@@ -7,8 +7,8 @@ import ./support/callers { any_options }
 const unguarded = Options { keep_totals: false }
 
 // The rates of a network of tanks, which are spread over this many powers of ten.
-fn network_rates(tanks: Size, decades: F64) -> List<F64> {
-  List.filled_by(tanks, i => 0.2 * 10.0.pow(-decades * F64(7 * i % tanks) / F64(tanks)))
+fn network_rates(size: Size, decades: F64) -> List<F64> {
+  List.filled_by(size, i => 0.2 * 10.0.pow(-decades * F64(7 * i % size) / F64(size)))
 }
 
 // Each tank feeds two others. The first also trades with the outside, and holds 1 at the answer.
@@ -25,9 +25,9 @@ fn leaky_network(x: [F64], rates: [F64]) -> List<F64> {
   next
 }
 
-fn solve_network(tanks: Size, decades: F64, options: Options) -> Solution {
-  rates = network_rates(tanks, decades)
-  solve(List.filled(tanks, 0.0), x => leaky_network(x, rates), options)
+fn solve_network(size: Size, decades: F64, options: Options) -> Solution {
+  rates = network_rates(size, decades)
+  solve(List.filled(size, 0.0), x => leaky_network(x, rates), options)
 }
 
 test "a leaky network whose rates are under 100 times apart settles with the option off" {
@@ -58,9 +58,9 @@ test "any such network settles quickly with the option off, given a change for e
   size: u8,
   spread: u8,
 ) {
-  tanks = 2 + Int(size) % 40
-  options = Options { ..unguarded, depth: tanks }
-  solution = solve_network(tanks, decades: 3.0 * F64(spread) / 255.0, options: options)
+  tank_count = 2 + Int(size) % 40
+  options = Options { ..unguarded, depth: tank_count }
+  solution = solve_network(tank_count, decades: 3.0 * F64(spread) / 255.0, options: options)
   expect solution.record.rounds.size < 300 and solution.point[0].is_near(1.0, 1e-4)
 }
 

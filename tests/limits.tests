@@ -2,16 +2,17 @@
 // true, and that its advice works.
 
 import anderson { Block, Options, Snapshot, Solver, Unsettled, solve }
+import ./support/samples { accounts, are_near, steady_drift }
 
-// Two accounts that feed each other. Plain feedback settles exactly, in 661 rounds.
-fn accounts(x: [F64]) -> List<F64> { [0.95 * x[1] + 1e9, 0.95 * x[0]] }
-
+// Plain feedback settles exactly, in 661 rounds.
 test "large values can stall a run, unless they're given a scale" {
-  expect solve([0.0, 0.0], x => accounts(x)) fails Unsettled { reason: :stalled, .. }
+  (share, income) = (0.95, 1e9)
+  expect solve([0.0, 0.0], x => accounts(x, share, income)) fails Unsettled { reason: :stalled, .. }
 
   // The tolerance then allows a step of 10, and a round closes a twentieth of the gap.
   options = Options { blocks: [Block { size: 2, scale: 1e9 }] }
-  expect solve([0.0, 0.0], x => accounts(x), options).point[0].is_near(1e9 / 0.0975, 200.0)
+  expect solve([0.0, 0.0], x => accounts(x, share, income), options).point[0]
+    .is_near(1e9 / 0.0975, 200.0)
 }
 
 // Three trades that buy from each other. Plain feedback settles exactly, in 341 rounds.
@@ -33,11 +34,9 @@ test "a settled point can be many tolerances from the answer" {
   expect 1.0 - solution.point[0] > 800.0 * 1e-8
 }
 
-fn drift(x: [F64]) -> List<F64> { [x[0] - 0.01 * x[0].clamp(-1.0, 1.0)] }
-
 test "a drift goes at half the pace of plain feedback, unless its steps are whole" {
-  expect solve([60.0], x => drift(x)) fails Unsettled { reason: :out_of_rounds, .. }
-  expect solve([60.0], x => drift(x), Options { damping: 1.0 }).record.rounds.size < 6000
+  expect solve([60.0], x => steady_drift(x)) fails Unsettled { reason: :out_of_rounds, .. }
+  expect solve([60.0], x => steady_drift(x), Options { damping: 1.0 }).record.rounds.size < 6000
 }
 
 // A species that spreads along a row of cells. Plain feedback fills 50 in 541 rounds, and 80
@@ -60,7 +59,7 @@ test "a front is slower than by plain feedback, and about as fast if its steps a
 }
 
 // Each entry follows the next, at a limited speed. Plain feedback settles at 0, in 439 rounds.
-fn ring(x: [F64]) -> List<F64> {
+fn followers(x: [F64]) -> List<F64> {
   List.filled_by(x.size, i => x[i] + 0.5 * (0.9 * x[(i + 1) % x.size] - x[i]).atan())
 }
 
@@ -69,9 +68,9 @@ fn is_plausible(x: [F64], bound: F64) -> Bool { x.all(entry => entry.abs() <= bo
 test "forward_only can run far from the answer, unless such points are rejected" {
   start = [10.0, 0.0, -30.0, -70.0]
   options = Options { forward_only: true }
-  expect solve(start, x => ring(x), options) fails Unsettled { reason: :out_of_rounds, .. }
+  expect solve(start, x => followers(x), options) fails Unsettled { reason: :out_of_rounds, .. }
 
-  solution = solve(start, x => if is_plausible(x, 100.0) { ring(x) } else { none }, options)
+  solution = solve(start, x => if is_plausible(x, 100.0) { followers(x) } else { none }, options)
   expect is_plausible(solution.point, 1e-6)
 }
 
@@ -96,10 +95,6 @@ fn snapshot_of(start: [F64], model: fn([F64]) -> List<F64>?) -> Snapshot {
   var solver = Solver.new(start)
   _ = solver.run(model)
   solver.snapshot()
-}
-
-fn are_near(xs: [F64], expected: [F64]) -> Bool {
-  every i, x in xs { x.is_near(expected[i], 0.001) }
 }
 
 // Each entry flees the next, at a limited speed.
@@ -132,8 +127,8 @@ fn row(x: [F64], valve: F64) -> List<F64> {
 test "a snapshot from when a valve was open lets water through it" {
   start = [10.0, 0.0, 0.0]
   open = snapshot_of(start, x => row(x, valve: 0.1))
-  expect are_near(solve(start, x => row(x, valve: 0.0), snapshot: open).point, [3.333; 3])
-  expect are_near(solve(start, x => row(x, valve: 0.0)).point, [5.0, 5.0, 0.0])
+  expect are_near(solve(start, x => row(x, valve: 0.0), snapshot: open).point, [3.333; 3], 0.001)
+  expect are_near(solve(start, x => row(x, valve: 0.0)).point, [5.0, 5.0, 0.0], 0.001)
 }
 
 // Two tanks that share a pipe. The second is `width` times as wide as the first.
@@ -145,15 +140,15 @@ fn pair(x: [F64], width: F64) -> List<F64> {
 test "a snapshot from a model that conserved something else changes the answer" {
   start = [10.0, 0.0]
   narrow = snapshot_of(start, x => pair(x, width: 1.0))
-  expect are_near(solve(start, x => pair(x, width: 2.0), snapshot: narrow).point, [4.667; 2])
-  expect are_near(solve(start, x => pair(x, width: 2.0)).point, [3.333; 2])
+  expect are_near(solve(start, x => pair(x, width: 2.0), snapshot: narrow).point, [4.667; 2], 0.001)
+  expect are_near(solve(start, x => pair(x, width: 2.0)).point, [3.333; 2], 0.001)
 }
 
 fn shortest_paths(x: [F64]) -> List<F64> { [min(x[0], 1.0), min(x[1], x[0] + 1.0)] }
 
 test "a model that only lowers its entries keeps an overshoot" {
   start = [10.0, 10.0]
-  expect are_near(solve(start, x => shortest_paths(x)).point, [1.0, 0.918])
+  expect are_near(solve(start, x => shortest_paths(x)).point, [1.0, 0.918], 0.001)
   expect solve(start, x => shortest_paths(x), Options { depth: 0, damping: 1.0 }).point
     == [1.0, 2.0]
 }

@@ -2,20 +2,17 @@
 
 import anderson { Block, Options, Solution, Unsettled, solve }
 import math
+import ./support/samples { accounts, are_near, steady_drift }
 
 // Returns the rounds that feeding the model its own output takes to reach the default tolerance.
 fn plain_rounds(start: [F64], model: fn([F64]) -> List<F64>?) -> Int {
   var point = copy start, rounds = 1
   loop {
     output = model(point) else panic("the model rejected its own output")
-    if is_within(point, output, 1e-8) { return rounds }
+    if are_near(point, output, 1e-8) { return rounds }
     point = output
     rounds += 1
   }
-}
-
-fn is_within(a: [F64], b: [F64], distance: F64) -> Bool {
-  every i in 0..a.size { (a[i] - b[i]).abs() <= distance }
 }
 
 fn rounds_of(solution: Solution) -> Int { solution.record.rounds.size }
@@ -31,7 +28,7 @@ fn rod(heat: [F64]) -> List<F64> {
 test "heat in a rod" {
   start = List.filled(30, 0.0)
   solution = solve(start, x => rod(x))
-  expect is_within(solution.point, List.filled_by(30, i => F64(i + 1)), 1e-5)
+  expect are_near(solution.point, List.filled_by(30, i => F64(i + 1)), 1e-5)
   expect plain_rounds(start, x => rod(x)) > 3000 and rounds_of(solution) < 300
 }
 
@@ -84,13 +81,13 @@ fn poisson_mixture(x: [F64]) -> List<F64>? {
 test "a Poisson mixture reaches its published estimates" {
   start = [0.3, 1.0, 2.5]
   solution = solve(start, poisson_mixture)
-  expect is_within(solution.point, [0.3599, 1.2561, 2.6634], 1e-4)
+  expect are_near(solution.point, [0.3599, 1.2561, 2.6634], 1e-4)
   expect plain_rounds(start, poisson_mixture) > 2000 and rounds_of(solution) < 60
 }
 
 test "a model that plain feedback can't solve" {
   solution = solve([0.0, 0.0], x => [8.0 - 7.0 * x[0], x[0] - 3.0 * x[1]])
-  expect is_within(solution.point, [1.0, 0.25], 1e-8) and rounds_of(solution) < 10
+  expect are_near(solution.point, [1.0, 0.25], 1e-8) and rounds_of(solution) < 10
 }
 
 // Powers of two change no digits, so the two runs have to agree exactly.
@@ -112,24 +109,24 @@ test "with blocks to match, a change of units changes no round" {
 
 // Tanks that drain by Torricelli's law. They settle nearly empty, and predictions overshoot to
 // levels below 0.
-fn tanks(levels: [F64]) -> List<F64>? {
+fn draining_tanks(levels: [F64]) -> List<F64>? {
   if levels.any(level => level < 0.0) { return none }
   List.filled_by(levels.size, i => levels[i] + 0.002 * (0.01 * F64(i + 1) - levels[i].sqrt()))
 }
 
 test "an answer near the edge of what the model accepts" {
   start = List.filled(5, 4.0)
-  solution = solve(start, tanks)
-  expect is_within(solution.point, [1e-4, 4e-4, 9e-4, 16e-4, 25e-4], 1e-6)
+  solution = solve(start, draining_tanks)
+  expect are_near(solution.point, [1e-4, 4e-4, 9e-4, 16e-4, 25e-4], 1e-6)
   expect solution.record.abandoned_shortcuts() > 0
-  expect plain_rounds(start, tanks) > 2000 and rounds_of(solution) < 200
+  expect plain_rounds(start, draining_tanks) > 2000 and rounds_of(solution) < 200
 }
 
 // README.md gives these numbers.
 test "keeping the history can cost rounds" {
   start = List.filled(5, 4.0)
-  expect rounds_of(solve(start, tanks)) == 70
-  expect rounds_of(solve(start, tanks, Options { keep_history: true })) == 78
+  expect rounds_of(solve(start, draining_tanks)) == 70
+  expect rounds_of(solve(start, draining_tanks, Options { keep_history: true })) == 78
 }
 
 // Gradient descent on a convex function for which Anderson mixing goes around in a circle (Mai and
@@ -148,14 +145,14 @@ test "shortcuts that pass the safeguard but get nowhere give way to damped steps
 
 test "rounding in a steady drift isn't taken for a trend" {
   start = [each(7.0, 31.7, 32.1)]
-  expect solve(start, x => [x[0] - 0.01 * x[0].clamp(-1.0, 1.0)]).point[0].abs() < 1e-6
+  expect solve(start, x => steady_drift(x)).point[0].abs() < 1e-6
   expect solve(start, x => [x[0] + 0.1]) fails Unsettled { reason: :out_of_rounds, .. }
 }
 
 test "a mismatch that levels off far from the answer doesn't lead the shortcuts away" {
   start = [each(3.0, 13.0, 31.7), 3.0, -8.0]
   solution = solve(start, x => x.map(entry => entry - 0.01 * entry.atan()))
-  expect is_within(solution.point, [0.0; 3], 1e-5) and rounds_of(solution) < 500
+  expect are_near(solution.point, [0.0; 3], 1e-5) and rounds_of(solution) < 500
 }
 
 test "a model with no fixed point isn't followed out to where rounding hides its step" {
@@ -167,7 +164,7 @@ test "a model with no fixed point isn't followed out to where rounding hides its
 
 test "a model that would take hundreds of millions of rounds" {
   solution = solve([0.0], x => [x[0] + 1e-7 * (100.0 - x[0])], Options { tolerance: 1e-12 })
-  expect is_within(solution.point, [100.0], 1e-5) and rounds_of(solution) < 30
+  expect are_near(solution.point, [100.0], 1e-5) and rounds_of(solution) < 30
 }
 
 test "twenty entries that each close from a millionth to all of their gap" {
@@ -179,7 +176,7 @@ test "twenty entries that each close from a millionth to all of their gap" {
   )
 
   // The slowest entry may be a million tolerances from its answer.
-  expect is_within(solution.point, List.filled(20, 1.0), 0.01)
+  expect are_near(solution.point, List.filled(20, 1.0), 0.01)
 }
 
 // A population that grows from a few individuals to its capacity of 1. Extinction is a fixed point
@@ -187,9 +184,9 @@ test "twenty entries that each close from a millionth to all of their gap" {
 fn growth(x: [F64]) -> List<F64> { [x[0] + 0.01 * x[0] * (1.0 - x[0])] }
 
 test "forward_only leaves a fixed point that repels" {
-  expect is_within(solve([0.01], x => growth(x)).point, [0.0], 1e-5)
+  expect are_near(solve([0.01], x => growth(x)).point, [0.0], 1e-5)
   solution = solve([0.01], x => growth(x), Options { forward_only: true })
-  expect is_within(solution.point, [1.0], 1e-5) and rounds_of(solution) < 40
+  expect are_near(solution.point, [1.0], 1e-5) and rounds_of(solution) < 40
 }
 
 test "forward_only keeps a mixture from collapsing into one part" {
@@ -199,10 +196,8 @@ test "forward_only keeps a mixture from collapsing into one part" {
   expect rounds_of(solution) < 200
 }
 
-// Two accounts that feed each other. Plain feedback settles exactly, in 163 rounds.
-fn accounts(x: [F64]) -> List<F64> { [0.8 * x[1] + 1e8, 0.8 * x[0]] }
-
+// Plain feedback settles exactly, in 163 rounds.
 test "large values with no scale don't stall one step from the answer" {
-  solution = solve([0.0, 0.0], x => accounts(x))
-  expect is_within(solution.point, [1e8 / 0.36, 8e7 / 0.36], 1e-6) and rounds_of(solution) < 100
+  solution = solve([0.0, 0.0], x => accounts(x, share: 0.8, income: 1e8))
+  expect are_near(solution.point, [1e8 / 0.36, 8e7 / 0.36], 1e-6) and rounds_of(solution) < 100
 }

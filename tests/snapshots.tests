@@ -1,10 +1,11 @@
 // Taking a snapshot of a run's history, and starting other runs from it.
 
 import anderson { Block, Misuse, Options, Round, Snapshot, Solver, Unsettled, solve }
+import ./support/samples { empty_loop, snapshot_of_loop, tank_loop }
 
 fn line(slope: F64, offset: F64, x: [F64]) -> List<F64> { [slope * x[0] + offset] }
 
-// The ticket calls it A.
+// It holds one change, which is all that it takes to solve any line of the same slope.
 fn snapshot_of_line() -> Snapshot {
   var solver = Solver.new([0.0])
   solution = solver.run(x => line(0.5, 1.0, x))
@@ -17,26 +18,21 @@ test "a snapshot says how many changes it holds" {
   expect Snapshot.empty().size() == 0
 }
 
-// A loop of eight tanks, each of which feeds the next.
-fn tanks(feed: F64, returned: F64, x: [F64]) -> List<F64> { [feed + returned * x[7]] + x[..7] }
-
-const empty_tanks = [0.0; 8]
-
 test "a snapshot can be taken between any two rounds, and the one that settles stores no change" {
-  var solver = Solver.new(empty_tanks, Options { depth: each(10, 1000) })
+  var solver = Solver.new(empty_loop, Options { depth: each(10, 1000) })
   var snapshots: List<Snapshot> = [solver.snapshot()]
   while solver.proposal() is some(point) {
-    solver.submit(tanks(1.0, 0.9, point))
+    solver.submit(tank_loop(point))
     snapshots.push(solver.snapshot())
   }
 
   expect snapshots.map(snapshot => snapshot.size()) == [0, 0, 1, 2, 3, 4, 5, 6, 7, 8, 8]
-  expect solver.solution() == solve(empty_tanks, x => tanks(1.0, 0.9, x))
+  expect solver.solution() == solve(empty_loop, x => tank_loop(x))
 }
 
 test "a run that's out of rounds has a snapshot, without a change for its last round" {
-  var solver = Solver.new(empty_tanks, Options { max_rounds: 5 })
-  expect solver.run(x => tanks(1.0, 0.9, x)) fails Unsettled { reason: :out_of_rounds, .. }
+  var solver = Solver.new(empty_loop, Options { max_rounds: 5 })
+  expect solver.run(x => tank_loop(x)) fails Unsettled { reason: :out_of_rounds, .. }
   expect solver.snapshot().size() == 3
 }
 
@@ -152,35 +148,29 @@ test "each entry's scale has to match, however the blocks are split" {
   )
 }
 
-fn snapshot_of_tanks() -> Snapshot {
-  var solver = Solver.new(empty_tanks)
-  expect solver.run(x => tanks(1.0, 0.9, x)).record.rounds.size == 10
-  expect solver.snapshot().size() == 8
-  solver.snapshot()
-}
-
 test "the tanks settle in two rounds once their loop is known" {
   options = Options { depth: each(10, 1000) }
-  solution = solve(empty_tanks, x => tanks(2.0, 0.9, x), options, snapshot_of_tanks())
+  solution = solve(empty_loop, x => tank_loop(x, feed: 2.0), options, snapshot_of_loop())
   expect solution.record.rounds.size == 2
   expect solution.point.all(level => (level - 20.0).abs() <= 1e-6)
 }
 
 test "the new run's depth and redundancy apply before its first round" {
-  expect Solver.new(empty_tanks, Options { depth: 3 }, snapshot_of_tanks()).snapshot().size() == 3
+  expect Solver.new(empty_loop, Options { depth: 3 }, snapshot_of_loop()).snapshot().size() == 3
 
   var solver = Solver.new(
-    empty_tanks,
+    empty_loop,
     each(Options { depth: 0 }, Options { redundancy: 1.0 }),
-    snapshot_of_tanks(),
+    snapshot_of_loop(),
   )
   expect solver.snapshot().size() == 0
-  record = solver.run(x => tanks(2.0, 0.9, x)).record
+  record = solver.run(x => tank_loop(x, feed: 2.0)).record
   expect record.rounds[1..].all(round => round.step == :damped(0.5))
 }
 
 test "carried changes count toward the depth, and make way for the run's own" {
-  solution = solve(empty_tanks, x => tanks(2.0, 0.9, x), Options { depth: 3 }, snapshot_of_tanks())
+  solution =
+    solve(empty_loop, x => tank_loop(x, feed: 2.0), Options { depth: 3 }, snapshot_of_loop())
   rounds = solution.record.rounds[1..5]
   expect rounds.all(round => round.step == :shortcut(3))
   expect rounds.map(round => Int(round.carried)) == [3, 2, 1, 0]
@@ -247,7 +237,7 @@ test "snapshots save two thirds of the rounds in a loop of time steps" {
   for step in 0..30 {
     (feed, returned) = (1.0 + 0.1 * (0.3 * F64(step)).sin(), 0.9 + 0.001 * F64(step))
     var solver = Solver.new(levels, Options {}, snapshot)
-    levels = solver.run(x => tanks(feed, returned, x)).point
+    levels = solver.run(x => tank_loop(x, feed, returned)).point
     rounds += solver.record.rounds.size
     if is_carrying { snapshot = solver.snapshot() }
   }

@@ -3,7 +3,7 @@
 import anderson { Block, Options, Snapshot, Solver, Unsettled, solve }
 import math
 import random
-import ./support/closed { Tanks }
+import ./support/closed { ClosedSystem }
 
 fn is_kept(total: F64, expected: F64) -> Bool { total.is_near(expected, 1e-5 * expected) }
 
@@ -15,20 +15,20 @@ fn ring(x: [F64], rates: [F64]) -> List<F64> {
   })
 }
 
-fn swaying_rates(tanks: Size, step: Size) -> List<F64> {
-  List.filled_by(tanks, i => 0.1 + 0.01 * (0.1 * F64(step) + F64(i)).sin())
+fn swaying_rates(size: Size, step: Size) -> List<F64> {
+  List.filled_by(size, i => 0.1 + 0.01 * (0.1 * F64(step) + F64(i)).sin())
 }
 
 // Runs a loop of time steps from 1 in every tank, and returns its last levels and its rounds.
 fn run_loop(
-  tanks: Size,
+  size: Size,
   steps: Size,
   options: Options,
   model: fn([F64], [F64]) -> List<F64>,
 ) -> (List<F64>, Int) {
-  var levels = List.filled(tanks, 1.0), snapshot = Snapshot.empty(), rounds = 0
+  var levels = List.filled(size, 1.0), snapshot = Snapshot.empty(), rounds = 0
   for step in 0..steps {
-    rates = swaying_rates(tanks, step)
+    rates = swaying_rates(size, step)
     var solver = Solver.new(levels, options, snapshot)
     levels = solver.run(x => model(x, rates)).point
     snapshot = solver.snapshot()
@@ -101,32 +101,32 @@ test "any closed system keeps its totals in one run, however far apart its rates
   seed: u64,
   size: u8,
 ) {
-  var tanks = Tanks.new(seed, 2 + size % 10, decades: each(2.0, 4.0, 6.0))
-  expect tanks.worst_drift(steps: 1) <= 1e-5
+  var system = ClosedSystem.new(seed, 2 + size % 10, decades: each(2.0, 4.0, 6.0))
+  expect system.worst_drift(steps: 1) <= 1e-5
 }
 
 test "any closed system keeps its totals in a loop of time steps" (seed: u64, size: u8) {
-  var tanks = Tanks.new(seed, 2 + size % 12, decades: 1.0)
-  expect tanks.worst_drift(steps: 60) <= 1e-5
+  var system = ClosedSystem.new(seed, 2 + size % 12, decades: 1.0)
+  expect system.worst_drift(steps: 60) <= 1e-5
 }
 
 test "any closed system keeps its totals with a snapshot from when it held far more or less" (
   seed: u64,
   size: u8,
 ) {
-  var tanks = Tanks.new(seed, 2 + size % 20, decades: 1.0)
-  tanks.refill(1e4)
-  _ = tanks.worst_drift(steps: 2)
-  tanks.refill(each(1e-6, 1e-4, 100.0))
-  expect tanks.worst_drift(steps: 2) <= 1e-5
+  var system = ClosedSystem.new(seed, 2 + size % 20, decades: 1.0)
+  system.refill(1e4)
+  _ = system.worst_drift(steps: 2)
+  system.refill(each(1e-6, 1e-4, 100.0))
+  expect system.worst_drift(steps: 2) <= 1e-5
 }
 
 // Their mismatch stays the same to the last bit for many rounds, in which the changes' errors
 // mustn't be taken for the same.
 test "closed systems that barely move keep their totals" {
   seed = each(10, 39, 499)
-  var tanks = Tanks.new(u64(seed), 2 + seed % 11, decades: 9.0)
-  expect tanks.worst_drift(steps: 1) <= 1e-5
+  var system = ClosedSystem.new(u64(seed), 2 + seed % 11, decades: 9.0)
+  expect system.worst_drift(steps: 1) <= 1e-5
 }
 
 // A run with `keep_totals` off may lose a total, but its snapshot mustn't lose another run's.
@@ -157,9 +157,9 @@ test "any closed system keeps its totals with a snapshot from runs that had keep
   size: u8,
 ) {
   (decades, steps) = each((1.0, 60), (4.0, 3))
-  var tanks = Tanks.new(seed, 2 + size % 12, decades)
-  tanks.rehearse(steps, keep_totals: false)
-  expect tanks.worst_drift(steps: 2) <= 1e-5
+  var system = ClosedSystem.new(seed, 2 + size % 12, decades)
+  system.rehearse(steps, keep_totals: false)
+  expect system.worst_drift(steps: 2) <= 1e-5
 }
 
 // Guarding a total mustn't cost the shortcuts that these models depend on.
@@ -201,9 +201,9 @@ test "a run that strays to huge values can lose a total, unless they're rejected
 }
 
 test "a rare run with forward_only misses the limit a little, even if huge values are rejected" {
-  var tanks = Tanks.new(88_658, 11, decades: 4.0)
-  tanks.rehearse(steps: 1, keep_totals: true)
-  expect 1e-5 < tanks.worst_drift(steps: 1) < 2e-5
+  var system = ClosedSystem.new(88_658, 11, decades: 4.0)
+  system.rehearse(steps: 1, keep_totals: true)
+  expect 1e-5 < system.worst_drift(steps: 1) < 2e-5
 }
 
 test "a far larger entry can cost a total some digits, unless it's given a scale" {

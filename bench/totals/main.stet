@@ -2,7 +2,7 @@
 // is off by more than the limit that README.md gives.
 
 import parallel
-import /tests/support/closed { Tanks }
+import /tests/support/closed { ClosedSystem }
 
 // The first step's snapshot comes from `steps_off` steps with `keep_totals` off.
 data Trial { systems: Size, most_tanks: Size, decades: F64, steps: Size, steps_off: Size = 0 }
@@ -21,10 +21,10 @@ const trials = [
 data TotalLost {}
 
 fn Trial.drift(self, seed: Size) -> F64 {
-  var tanks = Tanks.new(u64(seed), 2 + seed % (@most_tanks - 1), @decades)
+  var system = ClosedSystem.new(u64(seed), 2 + seed % (@most_tanks - 1), @decades)
   {
-    tanks.rehearse(@steps_off, keep_totals: false)
-    tanks.worst_drift(@steps)
+    system.rehearse(@steps_off, keep_totals: false)
+    system.worst_drift(@steps)
   } catch misuse {
     panic("{misuse}")
   }

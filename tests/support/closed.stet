@@ -10,7 +10,7 @@ data Pipe { from: Size, to: Size, rate: F64 }
 
 // The tanks below `split` are one ring, and the others another. Each ring conserves its volume,
 // which is the sum of its tanks' levels times their areas.
-pub type Tanks {
+pub type ClosedSystem {
   areas: List<F64>,
   split: Size,
   pipes: List<Pipe>,
@@ -23,25 +23,26 @@ pub type Tanks {
 }
 
 // The rates are spread over this many powers of ten.
-pub fn Tanks.new(seed: u64, size: Size, decades: F64) -> Tanks {
+pub fn ClosedSystem.new(seed: u64, size: Size, decades: F64) -> ClosedSystem {
   var rng = random.new(seed)
   split = if size >= 4 and rng.below(3) == 0 { 2 + rng.below(size - 3) } else { size }
   widest = pick(edit rng, [0.0, 1.0, 10.0])
   is_spread = rng.below(2) == 0
-  Tanks {
+  ClosedSystem {
     areas: List.filled_by(size, _ => 1.0 + widest * rng.float()),
     split,
-    pipes: any_ring(edit rng, 0, split, decades) + any_ring(edit rng, split, size, decades),
+    pipes: any_ring_of_pipes(edit rng, 0, split, decades)
+      + any_ring_of_pipes(edit rng, split, size, decades),
     sway: pick(edit rng, [0.01, 0.1, 0.5]),
     is_saturating: rng.below(4) == 0,
     rejects_negative: rng.below(2) == 0,
-    options: any_options(edit rng, size),
+    options: any_usual_options(edit rng, size),
     levels: List.filled_by(size, i => if is_spread or i == 0 or i == split { 1.0 } else { 0.0 }),
   }
 }
 
 // Half of the rings also flow backward.
-fn any_ring(edit rng: Rng, first: Size, end: Size, decades: F64) -> List<Pipe> {
+fn any_ring_of_pipes(edit rng: Rng, first: Size, end: Size, decades: F64) -> List<Pipe> {
   var pipes = List<Pipe>()
   is_two_way = rng.below(2) == 0
   for tank in first..end {
@@ -57,7 +58,8 @@ fn any_ring(edit rng: Rng, first: Size, end: Size, decades: F64) -> List<Pipe> {
 
 fn any_rate(edit rng: Rng, decades: F64) -> F64 { 0.3 * 10.0.pow(-decades * rng.float()) }
 
-fn any_options(edit rng: Rng, size: Size) -> Options {
+// Unlike `any_options` in callers.stet, it leaves out extreme values, and keeps totals.
+fn any_usual_options(edit rng: Rng, size: Size) -> Options {
   Options {
     tolerance: pick(edit rng, [1e-8, 1e-8, 1e-12]),
     max_rounds: 1000,
@@ -72,12 +74,12 @@ fn any_options(edit rng: Rng, size: Size) -> Options {
 }
 
 // Multiplies every level, and keeps the snapshot.
-pub fn Tanks.refill(edit self, factor: F64) {
+pub fn ClosedSystem.refill(edit self, factor: F64) {
   for edit level in @levels { level *= factor }
 }
 
 // Takes the snapshot that these time steps would end with, and leaves the levels as they are.
-pub fn Tanks.rehearse(edit self, steps: Size, keep_totals: Bool) {
+pub fn ClosedSystem.rehearse(edit self, steps: Size, keep_totals: Bool) {
   var rehearsal = copy self
   rehearsal.options.keep_totals = keep_totals
   _ = rehearsal.worst_drift(steps)
@@ -86,7 +88,7 @@ pub fn Tanks.rehearse(edit self, steps: Size, keep_totals: Bool) {
 
 // Runs time steps, each from the last one's point and snapshot. Returns the largest share of a
 // ring's volume that any of them had gained or lost. A run that fails goes on from its best point.
-pub fn Tanks.worst_drift(edit self, steps: Size) -> F64 {
+pub fn ClosedSystem.worst_drift(edit self, steps: Size) -> F64 {
   expected = @volumes()
 
   // A run that strays to huge values can lose its totals, so the model rejects those.
@@ -99,19 +101,19 @@ pub fn Tanks.worst_drift(edit self, steps: Size) -> F64 {
     }
 
     @snapshot = solver.snapshot()
-    for ring, volume in @volumes() {
-      if expected[ring] > 0.0 { worst = max(worst, (volume / expected[ring] - 1.0).abs()) }
+    for number, volume in @volumes() {
+      if expected[number] > 0.0 { worst = max(worst, (volume / expected[number] - 1.0).abs()) }
     }
   }
 
   worst
 }
 
-fn Tanks.volumes(self) -> [F64; 2] {
+fn ClosedSystem.volumes(self) -> [F64; 2] {
   [math.dot(@areas[..@split], @levels[..@split]), math.dot(@areas[@split..], @levels[@split..])]
 }
 
-fn Tanks.flow(self, x: [F64], step: Size, bound: F64) -> List<F64>? {
+fn ClosedSystem.flow(self, x: [F64], step: Size, bound: F64) -> List<F64>? {
   if x.any(level => level.abs() > bound or (@rejects_negative and level < 0.0)) { return none }
 
   var next = copy x
