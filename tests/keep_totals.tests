@@ -1,47 +1,15 @@
 // Turning `keep_totals` off, for a model that conserves nothing.
 
-import anderson { Options, Solution, Solver, Unsettled, solve }
+import anderson { Options, Solver, Unsettled, solve }
 import random
 import ./support/callers { any_options }
+import ./support/samples { leaky_network, network_rates, solve_network }
 
 const unguarded = Options { keep_totals: false }
-
-// The rates of a network of tanks, which are spread over this many powers of ten.
-fn network_rates(size: Size, decades: F64) -> List<F64> {
-  List.filled_by(size, i => 0.2 * 10.0.pow(-decades * F64(7 * i % size) / F64(size)))
-}
-
-// Each tank feeds two others. The first also trades with the outside, and holds 1 at the answer.
-fn leaky_network(x: [F64], rates: [F64]) -> List<F64> {
-  var next = copy x
-  for i, level in x {
-    for (to, rate) in [(i + 1, rates[i]), (2 * i + 3, rates[(i + 3) % x.size])] {
-      next[i] -= rate * level
-      next[to % x.size] += rate * level
-    }
-  }
-
-  next[0] += 0.01 * (1.0 - x[0])
-  next
-}
-
-fn solve_network(size: Size, decades: F64, options: Options) -> Solution {
-  rates = network_rates(size, decades)
-  solve(List.filled(size, 0.0), x => leaky_network(x, rates), options)
-}
 
 test "a leaky network whose rates are under 100 times apart settles with the option off" {
   solution = solve_network(40, decades: 2.0, options: unguarded)
   expect solution.record.rounds.size < 1500 and solution.point[0].is_near(1.0, 1e-4)
-}
-
-test "README.md's counts for that network are true, with the option on and off" {
-  expect solve_network(40, decades: 2.0, options: unguarded).record.rounds.size == 417
-  expect solve_network(40, decades: 2.0, options: Options {}) fails Unsettled {
-    reason: :out_of_rounds,
-    best: some(best),
-    ..,
-  } and best.point[0].is_near(0.7, 0.05)
 }
 
 test "it settles far sooner with a deep history" {

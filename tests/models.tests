@@ -2,7 +2,7 @@
 
 import anderson { Block, Options, Solution, Unsettled, solve }
 import math
-import ./support/samples { accounts, are_near, steady_drift }
+import ./support/samples { accounts, are_near, draining_tanks, steady_drift }
 
 // Returns the rounds that feeding the model its own output takes to reach the default tolerance.
 fn plain_rounds(start: [F64], model: fn([F64]) -> List<F64>?) -> Int {
@@ -107,26 +107,12 @@ test "with blocks to match, a change of units changes no round" {
   expect scaled.record == solve([0.3, 1.0, 2.5], poisson_mixture).record
 }
 
-// Tanks that drain by Torricelli's law. They settle nearly empty, and predictions overshoot to
-// levels below 0.
-fn draining_tanks(levels: [F64]) -> List<F64>? {
-  if levels.any(level => level < 0.0) { return none }
-  List.filled_by(levels.size, i => levels[i] + 0.002 * (0.01 * F64(i + 1) - levels[i].sqrt()))
-}
-
 test "an answer near the edge of what the model accepts" {
   start = List.filled(5, 4.0)
   solution = solve(start, draining_tanks)
   expect are_near(solution.point, [1e-4, 4e-4, 9e-4, 16e-4, 25e-4], 1e-6)
   expect solution.record.abandoned_shortcuts() > 0
   expect plain_rounds(start, draining_tanks) > 2000 and rounds_of(solution) < 200
-}
-
-// README.md gives these numbers.
-test "keeping the history can cost rounds" {
-  start = List.filled(5, 4.0)
-  expect rounds_of(solve(start, draining_tanks)) == 70
-  expect rounds_of(solve(start, draining_tanks, Options { keep_history: true })) == 78
 }
 
 // Gradient descent on a convex function for which Anderson mixing goes around in a circle (Mai and
@@ -177,16 +163,6 @@ test "twenty entries that each close from a millionth to all of their gap" {
 
   // The slowest entry may be a million tolerances from its answer.
   expect are_near(solution.point, List.filled(20, 1.0), 0.01)
-}
-
-// A population that grows from a few individuals to its capacity of 1. Extinction is a fixed point
-// too.
-fn growth(x: [F64]) -> List<F64> { [x[0] + 0.01 * x[0] * (1.0 - x[0])] }
-
-test "forward_only leaves a fixed point that repels" {
-  expect are_near(solve([0.01], x => growth(x)).point, [0.0], 1e-5)
-  solution = solve([0.01], x => growth(x), Options { forward_only: true })
-  expect are_near(solution.point, [1.0], 1e-5) and rounds_of(solution) < 40
 }
 
 test "forward_only keeps a mixture from collapsing into one part" {

@@ -1,19 +1,10 @@
 // Models that conserve a total. An answer has to keep it, to 1 part in 100,000.
 
-import anderson { Block, Options, Snapshot, Solver, Unsettled, solve }
+import anderson { Options, Snapshot, Solver, solve }
 import math
 import random
 import ./support/closed { ClosedSystem }
-
-fn is_kept(total: F64, expected: F64) -> Bool { total.is_near(expected, 1e-5 * expected) }
-
-// Each tank passes a share of its level to the next.
-fn ring(x: [F64], rates: [F64]) -> List<F64> {
-  List.filled_by(x.size, i => {
-    before = (i + x.size - 1) % x.size
-    x[i] - rates[i] * x[i] + rates[before] * x[before]
-  })
-}
+import ./support/samples { all_in_first, is_kept, open_ring, ring }
 
 fn swaying_rates(size: Size, step: Size) -> List<F64> {
   List.filled_by(size, i => 0.1 + 0.01 * (0.1 * F64(step) + F64(i)).sin())
@@ -64,10 +55,6 @@ test "a loop keeps two totals at once" {
   (levels, _) =
     run_loop(10, 300, keeping, (x, rates) => ring(x[..5], rates[..5]) + ring(x[5..], rates[5..]))
   expect is_kept(math.sum(levels[..5]), 5.0) and is_kept(math.sum(levels[5..]), 5.0)
-}
-
-fn all_in_first(size: Size) -> List<F64> {
-  List.filled_by(size, i => if i == 0 { 1.0 } else { 0.0 })
 }
 
 test "a Markov chain's probabilities add up to 1" {
@@ -131,13 +118,6 @@ test "closed systems that barely move keep their totals" {
 
 // A run with `keep_totals` off may lose a total, but its snapshot mustn't lose another run's.
 
-test "a ring that keeps its total by default loses it with keep_totals off" {
-  rates = [0.0001, 0.1, 0.0001, 0.001, 0.5, 0.0001]
-  keep_totals = each(true, false)
-  solution = solve(all_in_first(6), x => ring(x, rates), Options { keep_totals })
-  expect is_kept(math.sum(solution.point), 1.0) == keep_totals
-}
-
 test "a loop keeps its total with the snapshot of one that had keep_totals off, and lost its own" {
   var snapshot = Snapshot.empty()
   for (first, end, keep_totals) in [(0, 300, false), (300, 400, true)] {
@@ -164,13 +144,6 @@ test "any closed system keeps its totals with a snapshot from runs that had keep
 
 // Guarding a total mustn't cost the shortcuts that these models depend on.
 
-// Its first tank also trades with the outside, so it conserves nothing.
-fn open_ring(x: [F64], rates: [F64]) -> List<F64> {
-  var next = ring(x, rates)
-  next[0] += 0.3 * rates[0] * (2.0 - x[0])
-  next
-}
-
 test "a small model that conserves nothing settles quickly, with rates 10,000 times apart" {
   var rng = random.new(u64(each(0..200)))
   rates = List.filled_by(2 + rng.below(9), _ => 0.5 * 10.0.pow(-4.0 * rng.float()))
@@ -186,63 +159,4 @@ test "two tanks that would take tens of millions of rounds settle quickly, and k
 test "a single entry has no total to keep, however slowly it moves" {
   solution = solve([0.0], x => [x[0] + 1e-9 * (100.0 - x[0])], Options { tolerance: 1e-12 })
   expect solution.point[0].is_near(100.0, 0.001) and solution.record.rounds.size < 50
-}
-
-// README.md warns of these. They check that each warning is still true, and that its advice works.
-
-test "a run that strays to huge values can lose a total, unless they're rejected" {
-  rates = [0.0001, 0.0001, 0.5, 0.5, 0.2, 0.005, 0.005]
-  (start, options) = (all_in_first(7), Options { forward_only: true })
-  expect not is_kept(math.sum(solve(start, x => ring(x, rates), options).point), 1.0)
-
-  solution =
-    solve(start, x => if x.any(p => p.abs() > 10.0) { none } else { ring(x, rates) }, options)
-  expect is_kept(math.sum(solution.point), 1.0)
-}
-
-test "a rare run with forward_only misses the limit a little, even if huge values are rejected" {
-  var system = ClosedSystem.new(88_658, 11, decades: 4.0)
-  system.rehearse(steps: 1, keep_totals: true)
-  expect 1e-5 < system.worst_drift(steps: 1) < 2e-5
-}
-
-test "a far larger entry can cost a total some digits, unless it's given a scale" {
-  rates = [0.0001, 0.1, 0.0001, 0.1, 0.005, 0.002, 0.5, 0.002]
-  has_scale = each(false, true)
-  blocks = [
-    Block { size: 8, scale: 1.0 },
-    Block { size: 1, scale: if has_scale { 1e6 } else { 1.0 } },
-  ]
-  solution = solve(all_in_first(8) + [1e6], x => ring(x[..8], rates) + [x[8]], Options { blocks })
-  total = math.sum(solution.point[..8])
-  expect is_kept(total, 1.0) == has_scale and total.is_near(1.0, 0.001)
-}
-
-test "rates that are a million times apart can use up the rounds" {
-  is_open = each(false, true)
-  var rng = random.new(5), failed = 0
-  for _ in 0..200 {
-    rates = List.filled_by(8, _ => 0.5 * 10.0.pow(-6.0 * rng.float()))
-    _ = solve([1.0; 8], x => if is_open {
-      open_ring(x, rates)
-    } else {
-      ring(x, rates)
-    }) catch Unsettled(_) {
-      failed += 1
-    }
-  }
-
-  expect failed == if is_open { 48 } else { 8 }
-}
-
-test "a model that closes a billionth of its gap is slowed down, unless it has just one entry" {
-  (size, keep_totals) = (each(1, 2), each(true, false))
-  solution = solve(
-    List.filled(size, 0.0),
-    point => point.map(x => x + 1e-9 * (100.0 - x)),
-    Options { tolerance: 1e-12, keep_totals },
-  )
-
-  expect solution.record.rounds.size == if size == 2 and keep_totals { 921 } else { 38 }
-  expect solution.point.all(x => x.is_near(100.0, 0.001))
 }
