@@ -123,13 +123,6 @@ pub fn Piece.common_scale(self) -> F64? {
   }
 }
 
-// Returns this piece's entries of a whole vector.
-pub inline fn Piece.of(self, vector: [F64]) -> [F64] {
-  require @start + @size <= vector.size
-
-  vector[@start..@start + @size]
-}
-
 pub fn Piece.scale_at(self, index: Size) -> F64 {
   require index < @size
 

@@ -1,5 +1,5 @@
 fn largest_scaled(xs: [F64], each: [F64]) -> F64 {
-  Scales.of(each).fold(0.0, piece => piece.largest_scaled(i => piece.of(xs)[i]), max)
+  Scales.of(each).fold(0.0, piece => piece.largest_scaled(i => xs[piece.start + i]), max)
 }
 
 expect largest_scaled([8.0, -3.0], [4.0, 1.0]) == 3.0

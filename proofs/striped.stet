@@ -188,7 +188,10 @@ proof fn lane_is_a_running_sum(a: [F64], b: [F64], number: Int, lane: Int, count
 
     // The last tile's four rows each add one turn.
     row_is_a_turn(a, b, number, lane, count * tile_rows - 4)
-    row_is_a_turn(a, b, number, lane, count * tile_rows - 3)  // Kept so that all four are named.
+
+    // The prover can do without this step, but a reader would think that a row had been missed.
+    // This comment keeps `stet prove --prune` from removing it.
+    row_is_a_turn(a, b, number, lane, count * tile_rows - 3)
     row_is_a_turn(a, b, number, lane, count * tile_rows - 2)
     row_is_a_turn(a, b, number, lane, count * tile_rows - 1)
   }

@@ -1,5 +1,6 @@
-// This folder holds the solver as it was before it was tuned. The package has to give the same
-// answers, to the last bit. To change what the package does, change this version first.
+// This folder holds a plain version of the solver, with all of today's rules and none of the
+// tuning. The package has to give the same answers, to the last bit. To change what the package
+// does, change this version first.
 
 import anderson {
   Block, Misuse, Options, Reason, Record, Round, Solution, Step, Unsettled, Verdict,
