@@ -18,7 +18,7 @@ example() {
     "$package/README.md"
 }
 
-# Releases the program on standard input in a project of its own, and expects this first line.
+# Releases the program on standard input in a project of its own, and expects these first lines.
 expect_release() {
   project=$(mktemp -d "$folder/XXXXXX")
   cp -R "$folder/added/." "$project"
@@ -28,15 +28,13 @@ expect_release() {
   stet release
   stet prove --thorough
   out/main > printed
-  head -n 1 printed | grep -x "$1"
+  printf '%s\n' "$@" > expected
+  head -n $# printed | diff expected -
 }
 
-example 1 | expect_release '9.0000 3.0000'
-
-{
-  echo 'import local/anderson { Options, Snapshot, Solver }'
-  example 3
-} | expect_release '[0-9]* rounds'
+example 1 | expect_release '9.0000 3.0000' '9 rounds, 7 shortcuts accepted and 0 abandoned'
+example 2 | expect_release '0.7391'
+example 3 | expect_release '97 rounds'
 
 # A release only proves the claims that the program reaches, so this one makes every kind of call.
 sed 's|^import anderson|import local/anderson|' "$package/slow/every_call/main.stet" |
