@@ -251,6 +251,14 @@ test "a drift goes at half the pace of plain feedback, unless its steps are whol
   expect solve([60.0], x => steady_drift(x), Options { damping: 1.0 }).record.rounds.size < 6000
 }
 
+test "a drift only takes shortcuts if older changes are stored" {
+  is_carrying = each(false, true)
+  older = snapshot_of([0.0], x => [x[0] + 0.001 * (10.0 - x[0])])
+  snapshot = if is_carrying { older } else { Snapshot.empty() }
+  expect solve([0.0], x => [x[0] + 0.1], snapshot: snapshot) fails Unsettled { record, .. }
+    and (record.accepted_shortcuts() > 0) == is_carrying
+}
+
 // A species that spreads along a row of cells. Plain feedback fills 50 in 541 rounds, and 80
 // in 838.
 fn front(x: [F64]) -> List<F64> {
